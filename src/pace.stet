@@ -1,0 +1,38 @@
+// A run's settings, and how they decide the rate at which each frame is played.
+import ./trace
+
+// A multiple of normal speed, so 1.25 is a quarter faster.
+pub type Speed = Decimal(4)
+pub type Rate = Speed where 1 <= it <= 4
+pub type Step = Speed where 0 < it <= 3
+
+// A number of packets. No trace could fill a larger buffer.
+pub type Depth = Int where 1 <= it <= trace.max_size
+
+pub data Settings { target_depth: Depth, capacity: Depth, max_rate: Rate, rate_step: Step = 0.01 }
+  where target_depth <= capacity, "target_depth can't be more than capacity"
+
+pub const normal_rate: Rate = 1
+
+// Returns the rate for a frame that begins with `depth` packets in the buffer.
+pub fn next_rate(settings: Settings, previous: Rate, depth: Size) -> Rate {
+  proved require previous <= settings.max_rate
+  claim previous - settings.rate_step <= result <= previous + settings.rate_step
+  claim 1 <= result <= settings.max_rate
+
+  // A buffer that isn't too deep is never drained faster, and one that is too deep is drained.
+  claim if depth <= settings.target_depth { result == max(previous - settings.rate_step, 1) }
+  claim if depth > settings.target_depth and settings.max_rate > 1 { result > 1 }
+
+  wanted = min(wanted_rate(settings, depth), settings.max_rate)
+  wanted.clamp(previous - settings.rate_step, previous + settings.rate_step)
+}
+
+// Slowing down takes time, and the buffer goes on draining meanwhile. From a rate of 1 + b, that
+// drains about b² / (2 × step) packets. So b = √(step × excess) spends about half of the excess on
+// slowing down, which keeps a small step from carrying the buffer past its target.
+fn wanted_rate(settings: Settings, depth: Size) -> Speed {
+  excess = depth - settings.target_depth
+  if excess <= 0 { return normal_rate }
+  normal_rate + Speed.units((settings.rate_step.units * excess * normal_rate.units).isqrt())
+}
