@@ -1,0 +1,74 @@
+// The playout buffer. It holds the packets that have arrived and whose turn hasn't yet come.
+import ./pace { Depth }
+
+// What an arrival led to. With `overflow`, one packet was discarded, which may be the new one.
+pub type Arrival = kept | late | duplicate | overflow
+
+// `has_arrived` has an item for each position in the trace, and `playhead` is the position whose
+// turn is next. The playhead only moves forward, so a whole replay scans each position once.
+pub type Buffer {
+  pub readonly capacity: Depth,
+  pub readonly has_arrived: List<Bool>,
+  pub readonly playhead: Size = 0,
+  pub readonly depth: Size = 0,
+}
+  claim @playhead <= @has_arrived.size
+  claim @depth == @has_arrived[@playhead..].count(it => it)
+  claim @depth <= @capacity
+
+pub fn Buffer.new(capacity: Depth, span: Size) -> Buffer {
+  claim result.capacity == capacity and result.depth == 0
+
+  Buffer { capacity, has_arrived: List.filled(span, false) }
+}
+
+pub fn Buffer.receive(edit self, position: Size) -> Arrival {
+  require position < @has_arrived.size
+  claim @capacity == old @capacity and @playhead >= old @playhead
+  claim @depth == old @depth + if result is :kept { 1 } else { 0 }
+  claim (result is :duplicate) == (old @has_arrived)[position]
+  claim (result is :late) == (not (old @has_arrived)[position] and position < old @playhead)
+  claim if result is :overflow { old @depth == @capacity }
+
+  if @has_arrived[position] { return :duplicate }
+  @has_arrived[position] = true
+  if position < @playhead { return :late }
+  if @depth < @capacity {
+    @depth += 1
+    return :kept
+  }
+
+  // Moving past the earliest packet discards it. Discarding the newest would leave a gap that has
+  // to be sat through later, while the buffer overflows again.
+  @playhead = first_held(@has_arrived, @playhead) + 1
+  :overflow
+}
+
+// Gives the next position its turn. Returns that position, or none if its packet is missing.
+pub fn Buffer.play(edit self) -> Size? {
+  require @depth > 0
+  claim @capacity == old @capacity and @playhead == old @playhead + 1
+  claim @depth == old @depth - if result is none { 0 } else { 1 }
+  claim if result is some(position) { position == old @playhead and @has_arrived[position] }
+
+  position = @playhead
+  @playhead += 1
+  if not @has_arrived[position] { return none }
+  @depth -= 1
+  position
+}
+
+// Gives up on the missing packets that come before the earliest one in the buffer.
+pub fn Buffer.skip_missing(edit self) {
+  require @depth > 0
+  claim @capacity == old @capacity and @depth == old @depth and @playhead >= old @playhead
+
+  @playhead = first_held(@has_arrived, @playhead)
+}
+
+// Whether the call's last packet has arrived, after which there's nothing more to wait for.
+pub fn Buffer.has_heard_end(self) -> Bool { @has_arrived.last() == true }
+
+fn first_held(has_arrived: [Bool], from: Size) -> Size {
+  from + (has_arrived[from..].find(true) else panic("the buffer isn't empty"))
+}
