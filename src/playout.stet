@@ -1,0 +1,127 @@
+// Replays a trace through the buffer, frame by frame.
+import ./buffer { Buffer }
+import ./pace { Rate, Settings }
+import ./trace { Milliseconds, Trace }
+
+// What the listener gets during a frame.
+pub type Output =
+  | filling  // Playback hasn't begun.
+  | played
+  | concealed  // This frame's packet is missing, but later ones are in the buffer.
+  | underrun   // The buffer ran empty, and isn't yet back at its target.
+  | ended      // The call is over, but the trace still has stray packets.
+
+// The packets that were dropped since the frame before.
+pub data Drops { late: Size = 0, duplicates: Size = 0, overflow: Size = 0 }
+
+// `depth` is taken as the frame begins, so it includes the packet that's played, whose number is
+// `sequence`.
+pub data Frame {
+  time_ms: Milliseconds,
+  rate: Rate,
+  depth: Size,
+  output: Output,
+  sequence: Int?,
+  drops: Drops,
+}
+
+// How many of the trace's packets a frame accounts for.
+pub spec fn packets_in(frame: Frame) -> Int {
+  played = if frame.output is :played { 1 } else { 0 }
+  played + frame.drops.late + frame.drops.duplicates + frame.drops.overflow
+}
+
+spec fn is_within_limits(frames: [Frame], settings: Settings) -> Bool {
+  every frame in frames {
+    1 <= frame.rate <= settings.max_rate and frame.depth <= settings.capacity
+  }
+}
+
+spec fn is_smooth(frames: [Frame], settings: Settings) -> Bool {
+  every at in 1..frames.size {
+    -settings.rate_step <= frames[at].rate - frames[at - 1].rate <= settings.rate_step
+  }
+}
+
+spec fn is_in_order(frames: [Frame]) -> Bool {
+  every later in 0..frames.size {
+    every earlier in 0..later {
+      if frames[earlier].sequence is some(a) and frames[later].sequence is some(b) { a < b }
+    }
+  }
+}
+
+pub fn replay(trace: Trace, settings: Settings) -> List<Frame> {
+  claim is_within_limits(result, settings)
+  claim is_smooth(result, settings)
+  claim result.sum(packets_in) == trace.packets.size
+  claim is_in_order(result)
+  claim every frame in result { (frame.output is :played) == (frame.sequence is not none) }
+
+  var buffer = Buffer(settings.capacity, trace.span), frames = List<Frame>()
+  var arrived: Size = 0, now: Milliseconds = 0, rate = pace.normal_rate, output = Output.filling
+  while arrived < trace.packets.size or buffer.depth > 0 {
+    invariant is_smooth(frames, settings)
+    invariant if frames.last() is some(last) { last.rate == rate }
+    invariant arrived <= trace.packets.size and frames.sum(packets_in) + buffer.depth == arrived
+    invariant is_in_order(frames)
+    invariant every frame in frames {
+      if frame.sequence is some(played) { played < trace.first_sequence + buffer.playhead }
+    }
+
+    drops = receive_until(now, trace, edit arrived, edit buffer)
+    depth = buffer.depth
+    rate = pace.next_rate(settings, rate, depth)
+    position = play_frame(settings, edit buffer, edit output)
+    sequence = position.map(it => trace.first_sequence + it)
+    frames.push(Frame { time_ms: now, rate, depth, output, sequence, drops })
+    now += Milliseconds.units(trace.frame_ms.units * pace.normal_rate.units / rate.units)
+  }
+
+  frames
+}
+
+// Gives the buffer the packets that have come by `now`. `arrived` is how many it has been given.
+fn receive_until(
+  now: Milliseconds,
+  trace: Trace,
+  edit arrived: Size,
+  edit buffer: Buffer,
+) -> Drops {
+  claim buffer.capacity == old buffer.capacity and buffer.playhead >= old buffer.playhead
+  claim arrived <= max(old arrived, trace.packets.size)
+  claim arrived - old arrived
+    == buffer.depth - old buffer.depth + result.late + result.duplicates + result.overflow
+
+  var drops = Drops {}
+  while arrived < trace.packets.size and trace.packets[arrived].arrival_ms <= now {
+    match buffer.receive(trace.packets[arrived].position) {
+      :kept => {}
+      :late => drops.late += 1
+      :duplicate => drops.duplicates += 1
+      :overflow => drops.overflow += 1
+    }
+
+    arrived += 1
+  }
+
+  drops
+}
+
+// Moves `output` on from the last frame's to this one's, and returns the position that's played.
+fn play_frame(settings: Settings, edit buffer: Buffer, edit output: Output) -> Size? {
+  is_waiting = output is :filling | :underrun
+  if buffer.depth == 0 {
+    if buffer.has_heard_end() { output = :ended } else if not is_waiting { output = :underrun }
+    return none
+  }
+
+  if is_waiting {
+    if buffer.depth < settings.target_depth and not buffer.has_heard_end() { return none }
+    buffer.skip_missing()  // The listener has already sat through their silence.
+  }
+
+  position = buffer.play()
+  output = if position is none { :concealed } else { :played }
+  position
+}
