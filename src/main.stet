@@ -7,10 +7,16 @@ import server/auth
 import server/config
 import server/http
 import server/members
+import server/private_rows
 import server/saved_state
+import ./access
 import ./accounts
 import ./state { database }
 import ./teams
+
+// With the claims in access.stet, this means that a team's rows are only read for its members. It
+// trusts sign-in, and doesn't follow what has been read.
+claim never uses private_rows.read_as except [access.viewer_for]
 
 fn add_routes(edit router: http.Router<Text>) {
   accounts.add_routes(edit router)

@@ -1,11 +1,10 @@
 // These tests run the real server on a simulated network, disk and clock.
-import server/scenarios { TestClient, anonymous, as_user, day, kill, start, wait }
+import server/access_test { Customer }
+import server/request_search
+import server/scenarios { day, kill, start, wait }
+import ./scenes { add_seat, new_team, sign_up }
 
 fn with_server(scene: fn()) { scenarios.run(main, scene) }
-
-fn sign_up(name: Str) -> TestClient {
-  as_user(name).with_login(anonymous().post("/join", "name={name}&password={name}+password", :form))
-}
 
 test "a team is created once for each idempotency key, even across a crash" with scenarios {
   with_server(() => {
@@ -24,4 +23,30 @@ test "an old session needs the password to delete the account" with scenarios {
     expect ann.delete("/me").status() == 403
     expect ann.call("DELETE", "/me", `{"password":"ann password"}`).status() == 204
   })
+}
+
+// The tests that use this find each route by themselves, including any that's added later.
+fn set_up_customer(name: Str) -> Customer {
+  (owner, engineer, spare) = (sign_up(name), sign_up("{name}-engineer"), sign_up("{name}-spare"))
+  team = new_team(owner)
+  _ = add_seat(owner, team, engineer.name)
+  spare_seat = add_seat(owner, team, spare.name)
+  Customer {
+    people: [owner, engineer],
+    refused: [(engineer, "POST /teams/:team/members")],
+    leavers: [(spare, owner.new_request("DELETE", spare_seat, ""))],
+  }
+}
+
+test "each route keeps teams apart" with scenarios {
+  set_time_limit(5m)
+
+  // Accounts belong to no one team, so an owner may add any of them by name.
+  access_test.run(with_server, set_up_customer, [
+    :shared_input("POST /teams/:team/members", "name"),
+  ])
+}
+
+test "no sequence of requests breaks a rule" (seed: request_search.Seed) with scenarios {
+  request_search.run(with_server, seed, set_up_customer)
 }

@@ -8,8 +8,25 @@ pub type Name = Text
 
 pub data Team { name: Name }
 
+pub type Role = owner | engineer
+
+pub data SeatIndexes { member: store.Index<Text>, owner: store.Index<Text> }
+
+pub SeatIndexes is store.Indexes<(Text, Text), Role> {
+  fn add_keys(edit self, key: (Text, Text), role: Role) {
+    @member.add(key.1)
+    if role is :owner { @owner.add(key.1) }
+  }
+}
+
 // Each `Private` row belongs to a team, and only access.stet can look inside it.
-pub type State { pub teams: store.Table<Text, Private<Team>> = store.Table() }
+pub type State {
+  pub teams: store.Table<Text, Private<Team>> = store.Table(),
+
+  // By team and member.
+  pub seats: store.Table<(Text, Text), Role, store.InMemory, SeatIndexes> = store.Table(),
+}
+
 pub State is store.Tables
 
 pub const database = saved_state.Database<State>.new()
@@ -19,14 +36,42 @@ pub State is saved_state.Stored {
 
   fn rules(before: State, after: State, edit tx: Tx) {
     // A new table won't compile until it's listed here.
-    State { teams } = after
+    State { teams, seats } = after
 
     is_filed_right = teams.all_changes(before.teams, (team, _, row) => is_owned_by(row, team))
     tx.guard_rule("a row belongs to the team in its key", is_filed_right)
+
+    by_owner = teams.all_changes(before.teams, (team, _, _) => before.is_run_by(team, tx.user_id))
+      and seats.all_changes(before.seats, ((team, member), _, role) => {
+        before.is_run_by(team, tx.user_id) or (member == tx.user_id and role is none)
+      })
+
+    tx.guard_rule("only its owner changes a team, though anyone may leave", by_owner)
+
+    has_one_owner = seats.all_changes(before.seats, ((team, _), _, _) => {
+      roles = seats.all().under(team).values()
+      if teams.has(team) { roles.count(role => role is :owner) == 1 } else { roles.is_empty() }
+    })
+
+    tx.guard_rule("a team has one owner", has_one_owner)
+
+    // An honest request can go over a quota, so these have messages, and get 409.
+    has_room_for_teams =
+      teams.size() <= before.teams.size() or seats.count_by(it => it.owner, tx.user_id) <= 20
+    tx.guard_rule("quota of teams", has_room_for_teams, message: "You already own 20 teams.")
+
+    has_room_for_seats =
+      seats.all_changes(before.seats, ((team, _), _, _) => seats.count_under(team) <= 200)
+    tx.guard_rule("quota of members", has_room_for_seats, message: "The team has 200 members.")
   }
 }
 
 // A row that has been removed passes too.
 fn is_owned_by<T>(row: Private<T>?, team: Str) -> Bool {
   if row is some(stored) { stored.owner == team } else { true }
+}
+
+// A team that doesn't exist yet is run by whoever is creating it.
+fn State.is_run_by(self, team: Str, user_id: Str) -> Bool {
+  not @teams.has(team) or @seats.get((team, user_id)) == :owner
 }

@@ -1,17 +1,49 @@
 // These tests break each rule in `State.rules` on purpose. The routes never do, so nothing else
 // would notice if a rule were weakened or removed.
 
-// Returns whether the rules let `user_id` make this edit.
+// Returns whether the rules let `user_id` make this edit. Before it, Ann owns the team red, and Bo
+// is in it.
 fn is_allowed(user_id: Str, make_edit: fn(edit State)) -> Bool {
-  before = State {}
+  var before = State {}
+  before.add_team("red", "ann")
+  before.seats.put(("red", "bo"), :engineer)
   var after = copy before, tx = saved_state.fake_tx(user_id, Moment.epoch())
   make_edit(edit after)
   saved_state.run_rules(before, after, edit tx)
   tx.broken_rule is none
 }
 
+fn State.add_team(edit self, id: Str, owner: Str) {
+  @teams.put(id, Private(id, Team { name: "Voice" }))
+  @seats.put((id, owner), :owner)
+}
+
 test "a row belongs to the team in its key" {
-  team = Team { name: "Voice" }
+  team = Team { name: "Video" }
   expect is_allowed("ann", state => state.teams.put("red", Private("red", team)))
   expect not is_allowed("ann", state => state.teams.put("red", Private("blue", team)))
+}
+
+test "only its owner changes a team, though anyone may leave" {
+  expect is_allowed("ann", state => state.seats.put(("red", "cy"), :engineer))
+  expect not is_allowed(each("bo", "cy", ""), state => state.seats.put(("red", "cy"), :engineer))
+  expect not is_allowed("bo", state => state.teams.put("red", Private("red", Team { name: "B" })))
+  expect is_allowed("bo", state => state.seats.remove(("red", "bo")))
+  expect not is_allowed("cy", state => state.seats.remove(("red", "bo")))
+}
+
+test "a team has one owner" {
+  expect not is_allowed("ann", state => state.seats.remove(("red", "ann")))
+  expect not is_allowed("ann", state => state.seats.put(("red", "bo"), :owner))
+  expect not is_allowed("ann", state => state.seats.put(("no team", "ann"), :owner))
+}
+
+test "someone may own 20 teams, and a team may have 200 members" {
+  extra = each(0, 1)
+  expect is_allowed("ann", state => for n in 1..20 + extra { state.add_team("{n}", "ann") })
+    == (extra == 0)
+  expect is_allowed(
+    "ann",
+    state => for n in 2..200 + extra { state.seats.put(("red", "{n}"), :engineer) },
+  ) == (extra == 0)
 }

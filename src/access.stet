@@ -1,0 +1,37 @@
+// Who may do what. Handlers look inside rows only through these functions.
+//
+// Every member of a team may do anything with its traces and runs. Only its owner may change who is
+// in it. To anyone else, the team doesn't exist.
+import error
+import server/http { SignedIn }
+import server/private_rows { Private, Reader }
+import ./state { Role, State }
+
+// A caller who has been found to be in a team.
+pub check Viewer { reader: Reader, id: Text, pub readonly role: Role }
+
+pub fn viewer_for(state: State, caller: SignedIn<Text>, team: Str) -> Viewer {
+  claim succeeds == (state.seats.row((team, caller.id)) is not none)
+  claim if succeeds { result.reader.owner == team }
+
+  role = error.found(state.seats.get((team, caller.id)))
+  Viewer { reader: private_rows.read_as(team), id: caller.id, role }
+}
+
+// Fails with 404 if there's no such row, or it's another team's.
+pub fn Viewer.read<T: Copy + Owned>(self, stored: Private<T>?) -> T {
+  claim if succeeds { stored is some(row) and row.owner == @reader.owner }
+
+  error.found(error.found(stored).read(@reader))
+}
+
+pub fn Viewer.require_owner(self) {
+  if @role is not :owner { fail error.forbidden("only the team's owner may do that") }
+}
+
+pub fn Viewer.require_may_remove(self, member: Str) {
+  if member != @id { return @require_owner() }
+  if @role is :owner {
+    fail error.conflict("an owner can't leave their team", code: "is_owner")
+  }
+}
