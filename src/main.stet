@@ -13,6 +13,7 @@ import ./access
 import ./accounts
 import ./state { database }
 import ./teams
+import ./traces
 
 // With the claims in access.stet, this means that a team's rows are only read for its members. It
 // trusts sign-in, and doesn't follow what has been read.
@@ -21,6 +22,7 @@ claim never uses private_rows.read_as except [access.viewer_for]
 fn add_routes(edit router: http.Router<Text>) {
   accounts.add_routes(edit router)
   teams.add_routes(edit router)
+  traces.add_routes(edit router)
   router.health("/healthz", () => true)
 }
 

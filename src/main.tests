@@ -31,6 +31,8 @@ fn set_up_customer(name: Str) -> Customer {
   team = new_team(owner)
   _ = add_seat(owner, team, engineer.name)
   spare_seat = add_seat(owner, team, spare.name)
+  file = "sequence,arrival_ms,caller\n0,0,{name}\n"
+  expect owner.post("{team}/traces?name={name}", file, :text).status() == 201
   Customer {
     people: [owner, engineer],
     refused: [(engineer, "POST /teams/:team/members")],

@@ -18,3 +18,14 @@ pub fn new_team(owner: TestClient) -> Text {
 pub fn add_seat(owner: TestClient, team: Str, name: Str) -> Text {
   path_of("{team}/members", owner.post("{team}/members", named(name)))
 }
+
+// Packets 2 to 5 are held up and come together, and 1 comes twice.
+pub const bursty_call = "sequence,arrival_ms\n0,0\n1,20\n1,21\n2,100\n3,100\n4,100\n5,100\n"
+
+pub fn send_trace(member: TestClient, team: Str) -> Reply {
+  member.post("{team}/traces?name={member.name}-call", bursty_call, :text)
+}
+
+pub fn new_trace(member: TestClient, team: Str) -> Text {
+  path_of("{team}/traces", send_trace(member, team))
+}

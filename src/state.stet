@@ -1,7 +1,9 @@
 // The stored data, and the rules that every change to it has to pass.
+import server/attachments
 import server/private_rows { Private }
 import server/saved_state { Tx }
 import server/store
+import ./trace
 
 pub type Name = Text
   where not it.is_blank() and it.size <= 200, "must be 1 to 200 bytes, and not blank"
@@ -19,12 +21,25 @@ pub SeatIndexes is store.Indexes<(Text, Text), Role> {
   }
 }
 
+// A trace, whose file is kept as it was sent.
+pub data Upload {
+  name: Name,
+  format: trace.Format,
+  packets: Size,
+  lost: Size,
+  uploaded_at: Moment,
+  file: attachments.File,
+}
+
 // Each `Private` row belongs to a team, and only access.stet can look inside it.
 pub type State {
   pub teams: store.Table<Text, Private<Team>> = store.Table(),
 
   // By team and member.
   pub seats: store.Table<(Text, Text), Role, store.InMemory, SeatIndexes> = store.Table(),
+
+  // By team and id.
+  pub traces: store.Table<(Text, Text), Private<Upload>> = store.Table(),
 }
 
 pub State is store.Tables
@@ -33,12 +48,14 @@ pub const database = saved_state.Database<State>.new()
 
 pub State is saved_state.Stored {
   keeps_members = true
+  keeps_files = true
 
   fn rules(before: State, after: State, edit tx: Tx) {
     // A new table won't compile until it's listed here.
-    State { teams, seats } = after
+    State { teams, seats, traces } = after
 
     is_filed_right = teams.all_changes(before.teams, (team, _, row) => is_owned_by(row, team))
+      and traces.all_changes(before.traces, ((team, _), _, row) => is_owned_by(row, team))
     tx.guard_rule("a row belongs to the team in its key", is_filed_right)
 
     by_owner = teams.all_changes(before.teams, (team, _, _) => before.is_run_by(team, tx.user_id))
@@ -55,6 +72,12 @@ pub State is saved_state.Stored {
 
     tx.guard_rule("a team has one owner", has_one_owner)
 
+    by_member = traces.all_changes(before.traces, ((team, _), was, now) => {
+      before.seats.has((team, tx.user_id)) and (was is none or now is none)
+    })
+
+    tx.guard_rule("only a member adds or removes a trace, and nobody edits one", by_member)
+
     // An honest request can go over a quota, so these have messages, and get 409.
     has_room_for_teams =
       teams.size() <= before.teams.size() or seats.count_by(it => it.owner, tx.user_id) <= 20
@@ -63,6 +86,10 @@ pub State is saved_state.Stored {
     has_room_for_seats =
       seats.all_changes(before.seats, ((team, _), _, _) => seats.count_under(team) <= 200)
     tx.guard_rule("quota of members", has_room_for_seats, message: "The team has 200 members.")
+
+    has_room_for_traces =
+      traces.all_changes(before.traces, ((team, _), _, _) => traces.count_under(team) <= 1000)
+    tx.guard_rule("quota of traces", has_room_for_traces, message: "The team has 1,000 traces.")
   }
 }
 

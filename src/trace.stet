@@ -28,6 +28,13 @@ pub type Trace {
   pub readonly span: Size,
 }
 
+// How many of the frames that were sent have no packet in the trace.
+pub fn Trace.count_lost(self) -> Int {
+  var has_arrived = List.filled(@span, false)
+  for packet in @packets { has_arrived[packet.position] = true }
+  has_arrived.count(it => not it)
+}
+
 type Row { sequence: Int, arrival_ms: Milliseconds }
 
 const max_columns = 100

@@ -1,0 +1,104 @@
+// The routes for a team's traces.
+import json { Json }
+import server/attachments
+import server/http { Created, Reply, Request, Response, SignedIn }
+import server/private_rows { Private }
+import server/verbs { Verbs }
+import ./access { Viewer }
+import ./paging { Page, Wanted }
+import ./state { database, Name, State, Upload }
+import ./trace { Format, FrameLength, parse }
+
+const max_file_bytes = 32 << 20
+
+pub fn add_routes(edit router: http.Router<Text>) {
+  router.with(http.Options { max_body: max_file_bytes, cpu: 10s, time_limit: 10m }, group => {
+    group.write("POST /teams/:team/traces", upload)
+  })
+
+  router.read("GET /teams/:team/traces", list)
+  router.read("GET /teams/:team/traces/:id", show)
+  router.stream("GET /teams/:team/traces/:id/packets.csv", download)
+}
+
+data TraceView is Json {
+  id: Text,
+  name: Text,
+  frame_ms: FrameLength,
+  wraps: Bool,
+  packets: Int,
+  lost: Int,
+  uploaded_at: Moment,
+}
+
+fn view(id: Str, row: Upload) -> TraceView {
+  Upload { name, format, packets, lost, uploaded_at, .. } = row
+  TraceView { id, name, frame_ms: format.frame_ms, wraps: format.wraps, packets, lost, uploaded_at }
+}
+
+data NewTrace is http.Query { name: Name, frame_ms: FrameLength = 20, wraps: Bool = false }
+
+// The whole file is checked before it's stored, so that a mistake is reported at once, and no run
+// can meet one.
+fn upload(
+  caller: SignedIn<Text>,
+  request: Request,
+  team: Str,
+  new: NewTrace,
+  body: http.Body,
+) -> Response {
+  _ = access.viewer_for(database.state(), caller, team)
+  format = Format { frame_ms: new.frame_ms, wraps: new.wraps }
+  (packets, lost) = request.compute(() => {
+    parsed = parse(body.bytes, format)
+    (parsed.packets.size, parsed.count_lost())
+  })
+
+  folder = database.upload_folder()
+  attachments.create_many(caller, team, folder, [body.bytes], database, (state, tx, files) => {
+    viewer = access.viewer_for(state, caller, team)
+    row = Upload { name: new.name, format, packets, lost, uploaded_at: tx.now, file: files[0] }
+
+    // Storing a file ignores idempotency keys, so this is what makes a retry safe.
+    if find_same(state, viewer, team, row) is some(same) { return http.json_of(200, same) }
+
+    id = tx.new_id()
+    state.traces.insert((team, id), Private(team, row))
+    Created(view(id, row)).respond()
+  })
+}
+
+fn find_same(state: State, viewer: Viewer, team: Str, new: Upload) -> TraceView? {
+  for row in state.traces.all().under(team) {
+    earlier = viewer.read(row.value())
+    is_same = earlier.name == new.name
+      and earlier.format == new.format
+      and earlier.file.sha256 == new.file.sha256
+    if is_same { return view(row.key().1, earlier) }
+  }
+
+  none
+}
+
+fn list(caller: SignedIn<Text>, request: Request, team: Str, wanted: Wanted) -> Page<TraceView> {
+  database.read(request, state => {
+    viewer = access.viewer_for(state, caller, team)
+    rows = state.traces.all().under(team)
+    page = rows.page(wanted.from, wanted.limit, ((_, id), stored) => view(id, viewer.read(stored)))
+    Page { items: page.items, next: page.next }
+  })
+}
+
+fn show(caller: SignedIn<Text>, team: Str, id: Str) -> TraceView {
+  view(id, find(caller, team, id))
+}
+
+fn download(caller: SignedIn<Text>, edit out: http.Stream, request: Request, team: Str, id: Str) {
+  file = find(caller, team, id).file
+  attachments.send(request, database.upload_folder(), file, "text/csv", "packets.csv", edit out)
+}
+
+fn find(caller: SignedIn<Text>, team: Str, id: Str) -> Upload {
+  state = database.state()
+  access.viewer_for(state, caller, team).read(state.traces.get((team, id)))
+}
