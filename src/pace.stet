@@ -1,4 +1,5 @@
 // A run's settings, and how they decide the rate at which each frame is played.
+import json { Json }
 import ./trace
 
 // A multiple of normal speed, so 1.25 is a quarter faster.
@@ -11,6 +12,8 @@ pub type Depth = Int where 1 <= it <= trace.max_size
 
 pub data Settings { target_depth: Depth, capacity: Depth, max_rate: Rate, rate_step: Step = 0.01 }
   where target_depth <= capacity, "target_depth can't be more than capacity"
+
+pub Settings is Json
 
 pub const normal_rate: Rate = 1
 

@@ -29,3 +29,9 @@ pub fn send_trace(member: TestClient, team: Str) -> Reply {
 pub fn new_trace(member: TestClient, team: Str) -> Text {
   path_of("{team}/traces", send_trace(member, team))
 }
+
+pub const usual_settings = `{"target_depth":1,"capacity":3,"max_rate":1.5,"rate_step":0.25}`
+
+pub fn new_run(member: TestClient, trace: Str, settings: Str = usual_settings) -> Text {
+  path_of("{trace}/runs", member.post("{trace}/runs", settings))
+}

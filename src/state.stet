@@ -3,6 +3,8 @@ import server/attachments
 import server/private_rows { Private }
 import server/saved_state { Tx }
 import server/store
+import ./pace { Settings }
+import ./summary { Summary }
 import ./trace
 
 pub type Name = Text
@@ -31,6 +33,16 @@ pub data Upload {
   file: attachments.File,
 }
 
+pub data Done { summary: Summary, report: attachments.File }
+pub type Failure = out_of_space | server_error
+pub type Outcome = done(Done) | failed(Failure)
+
+// A run is pending until it has an outcome.
+pub data Run { settings: Settings, created_at: Moment, outcome: Outcome? = none }
+
+// A run's team, trace and id.
+pub type RunKey = (Text, Text, Text)
+
 // Each `Private` row belongs to a team, and only access.stet can look inside it.
 pub type State {
   pub teams: store.Table<Text, Private<Team>> = store.Table(),
@@ -40,6 +52,7 @@ pub type State {
 
   // By team and id.
   pub traces: store.Table<(Text, Text), Private<Upload>> = store.Table(),
+  pub runs: store.Table<RunKey, Private<Run>> = store.Table(),
 }
 
 pub State is store.Tables
@@ -52,10 +65,11 @@ pub State is saved_state.Stored {
 
   fn rules(before: State, after: State, edit tx: Tx) {
     // A new table won't compile until it's listed here.
-    State { teams, seats, traces } = after
+    State { teams, seats, traces, runs } = after
 
     is_filed_right = teams.all_changes(before.teams, (team, _, row) => is_owned_by(row, team))
       and traces.all_changes(before.traces, ((team, _), _, row) => is_owned_by(row, team))
+      and runs.all_changes(before.runs, ((team, _, _), _, row) => is_owned_by(row, team))
     tx.guard_rule("a row belongs to the team in its key", is_filed_right)
 
     by_owner = teams.all_changes(before.teams, (team, _, _) => before.is_run_by(team, tx.user_id))
@@ -78,6 +92,30 @@ pub State is saved_state.Stored {
 
     tx.guard_rule("only a member adds or removes a trace, and nobody edits one", by_member)
 
+    runs_move_forward = runs.all_changes(before.runs, ((team, _, _), was, now) => {
+      reader = private_rows.read_as(team)
+      is_member = before.seats.has((team, tx.user_id))
+      match (was?.read(reader), now?.read(reader)) {
+        (none, some(run)) => is_member and run.outcome is none
+        (some(pending), some(run)) => tx.user_id == "" and pending == Run { ..run, outcome: none }
+        (_, none) => is_member
+      }
+    })
+
+    tx.guard_rule(
+      "a member adds or removes a run, and the server finishes it once",
+      runs_move_forward,
+    )
+
+    has_trace = runs.all_changes(before.runs, ((team, id, _), _, run) => {
+      run is none or traces.has((team, id))
+    })
+      and traces.all_changes(
+        before.traces,
+        (key, _, row) => row is not none or runs.count_under(key) == 0,
+      )
+    tx.guard_rule("a run's trace exists", has_trace)
+
     // An honest request can go over a quota, so these have messages, and get 409.
     has_room_for_teams =
       teams.size() <= before.teams.size() or seats.count_by(it => it.owner, tx.user_id) <= 20
@@ -90,6 +128,10 @@ pub State is saved_state.Stored {
     has_room_for_traces =
       traces.all_changes(before.traces, ((team, _), _, _) => traces.count_under(team) <= 1000)
     tx.guard_rule("quota of traces", has_room_for_traces, message: "The team has 1,000 traces.")
+
+    has_room_for_runs =
+      runs.all_changes(before.runs, ((team, _, _), _, _) => runs.count_under(team) <= 10_000)
+    tx.guard_rule("quota of runs", has_room_for_runs, message: "The team has 10,000 runs.")
   }
 }
 

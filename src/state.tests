@@ -2,12 +2,15 @@
 // would notice if a rule were weakened or removed.
 
 // Returns whether the rules let `user_id` make this edit. Before it, Ann owns the team red, which
-// has Bo in it and a trace.
+// has Bo in it and two traces. The second has a pending run and a finished one.
 fn is_allowed(user_id: Str, make_edit: fn(edit State)) -> Bool {
   var before = State {}
   before.add_team("red", "ann")
   before.seats.put(("red", "bo"), :engineer)
   before.traces.put(("red", "t"), upload("red"))
+  before.traces.put(("red", "used"), upload("red"))
+  before.put_run("pending", new_run)
+  before.put_run("finished", finished_run)
   var after = copy before, tx = saved_state.fake_tx(user_id, Moment.epoch())
   make_edit(edit after)
   saved_state.run_rules(before, after, edit tx)
@@ -31,11 +34,23 @@ fn upload(team: Str, name: Name = "call") -> Private<Upload> {
   })
 }
 
+const new_run = Run {
+  settings: Settings { target_depth: 2, capacity: 4, max_rate: 1.5 },
+  created_at: Moment.epoch(),
+}
+
+const finished_run = Run { ..new_run, outcome: :failed(:out_of_space) }
+
+fn State.put_run(edit self, id: Str, run: Run) {
+  @runs.put(("red", "used", id), Private("red", run))
+}
+
 test "a row belongs to the team in its key" {
   team = Team { name: "Video" }
   expect is_allowed("ann", state => state.teams.put("red", Private("red", team)))
   expect not is_allowed("ann", state => state.teams.put("red", Private("blue", team)))
   expect not is_allowed("ann", state => state.traces.put(("red", "u"), upload("blue")))
+  expect not is_allowed("ann", state => state.runs.put(("red", "t", "r"), Private("blue", new_run)))
 }
 
 test "only its owner changes a team, though anyone may leave" {
@@ -73,6 +88,34 @@ test "a team may have 1,000 traces" {
   total = each(1000, 1001)
   expect is_allowed(
     "bo",
-    state => for n in 1..total { state.traces.put(("red", "{n}"), upload("red")) },
+    state => for n in 2..total { state.traces.put(("red", "{n}"), upload("red")) },
   ) == (total == 1000)
+}
+
+test "a member adds or removes a run, and the server finishes it once" {
+  user = each("bo", "cy", "")
+  expect is_allowed(user, state => state.put_run("new", new_run)) == (user == "bo")
+  expect is_allowed(user, state => state.runs.remove(("red", "used", "pending"))) == (user == "bo")
+  expect is_allowed(user, state => state.put_run("pending", finished_run)) == (user == "")
+  expect not is_allowed(user, state => state.put_run("new", finished_run))
+  expect not is_allowed(user, state => state.put_run("finished", new_run))
+
+  other_outcome = Run { ..new_run, outcome: :failed(:server_error) }
+  expect not is_allowed(user, state => state.put_run("finished", other_outcome))
+  other_settings = Run { ..finished_run, settings: Settings { ..new_run.settings, capacity: 9 } }
+  expect not is_allowed(user, state => state.put_run("pending", other_settings))
+}
+
+test "a run's trace exists" {
+  expect not is_allowed(
+    "bo",
+    state => state.runs.put(("red", "gone", "r"), Private("red", new_run)),
+  )
+  expect not is_allowed("bo", state => state.traces.remove(("red", "used")))
+}
+
+test "a team may have 10,000 runs" {
+  total = each(10_000, 10_001)
+  expect is_allowed("bo", state => for n in 2..total { state.put_run("{n}", new_run) })
+    == (total == 10_000)
 }

@@ -17,8 +17,8 @@ pub fn add_routes(edit router: http.Router<Text>) {
   })
 
   router.read("GET /teams/:team/traces", list)
-  router.read("GET /teams/:team/traces/:id", show)
-  router.stream("GET /teams/:team/traces/:id/packets.csv", download)
+  router.read("GET /teams/:team/traces/:trace", show)
+  router.stream("GET /teams/:team/traces/:trace/packets.csv", download)
 }
 
 data TraceView is Json {
@@ -89,12 +89,18 @@ fn list(caller: SignedIn<Text>, request: Request, team: Str, wanted: Wanted) -> 
   })
 }
 
-fn show(caller: SignedIn<Text>, team: Str, id: Str) -> TraceView {
-  view(id, find(caller, team, id))
+fn show(caller: SignedIn<Text>, team: Str, trace: Str) -> TraceView {
+  view(trace, find(caller, team, trace))
 }
 
-fn download(caller: SignedIn<Text>, edit out: http.Stream, request: Request, team: Str, id: Str) {
-  file = find(caller, team, id).file
+fn download(
+  caller: SignedIn<Text>,
+  edit out: http.Stream,
+  request: Request,
+  team: Str,
+  trace: Str,
+) {
+  file = find(caller, team, trace).file
   attachments.send(request, database.upload_folder(), file, "text/csv", "packets.csv", edit out)
 }
 

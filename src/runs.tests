@@ -1,0 +1,45 @@
+import server/scenarios
+import ./main
+import ./scenes { new_team, new_trace, sign_up }
+
+with scenarios
+
+test "a run is accepted with its settings, and is listed under its trace" {
+  scenarios.run(main.main, () => {
+    ann = sign_up("ann")
+    team = new_team(ann)
+    trace = new_trace(ann, team)
+    settings = `{"target_depth":2,"capacity":2,"max_rate":1.25}`
+    reply = ann.post("{trace}/runs", settings)
+    expect reply.status() == 202 and reply.text_at("status") == "pending"
+    expect reply.body.contains(
+      `{"target_depth":2,"capacity":2,"max_rate":1.2500,"rate_step":0.0100}`
+    )
+
+    id = reply.text_at("id")
+    expect ann.get("{trace}/runs/{id}").json_at("settings") == reply.json_at("settings")
+    expect ann.get("{trace}/runs").text_at("items.0.id") == id
+    expect ann.post("{team}/traces/unknown/runs", settings).status() == 404
+    expect ann.get("{team}/traces/unknown/runs").status() == 404
+  })
+}
+
+test "settings that make no sense are refused" {
+  scenarios.run(main.main, () => {
+    ann = sign_up("ann")
+    trace = new_trace(ann, new_team(ann))
+    for settings in [
+      `{"target_depth":3,"capacity":2,"max_rate":1.25}`,
+      `{"target_depth":0,"capacity":2,"max_rate":1.25}`,
+      `{"target_depth":1,"capacity":2}`,
+      `{"target_depth":1,"capacity":2,"max_rate":0.9999}`,
+      `{"target_depth":1,"capacity":2,"max_rate":4.0001}`,
+      `{"target_depth":1,"capacity":2,"max_rate":1.25,"rate_step":0}`,
+      `{"target_depth":1,"capacity":2,"max_rate":1.25,"rate_step":0.00015}`,
+    ] {
+      expect ann.post("{trace}/runs", settings).status() == 400
+    }
+
+    expect ann.get("{trace}/runs").int_at("items.size") == 0
+  })
+}
