@@ -5,7 +5,7 @@
 import error
 import server/http { SignedIn }
 import server/private_rows { Private, Reader }
-import ./state { Role, State }
+import ./state { Role, Run, RunKey, State, Upload }
 
 // A caller who has been found to be in a team.
 pub check Viewer { reader: Reader, id: Text, pub readonly role: Role }
@@ -34,4 +34,17 @@ pub fn Viewer.require_may_remove(self, member: Str) {
   if @role is :owner {
     fail error.conflict("an owner can't leave their team", code: "is_owner")
   }
+}
+
+// Returns a run and its trace for the replay, which has no caller. Returns none if the run has
+// finished or been deleted. package.stet keeps the routes from calling this.
+pub fn pending_run(state: State, key: RunKey) -> (Upload, Run)? {
+  claim if result is some((_, run)) { run.outcome is none }
+
+  (team, trace, _) = key
+  reader = private_rows.read_as(team)
+  run = try state.runs.get(key)?.read(reader)
+  if run.outcome is not none { return none }
+  upload = state.traces.get((team, trace))?.read(reader) else panic("a run's trace exists")
+  (upload, run)
 }

@@ -11,20 +11,27 @@ import server/private_rows
 import server/saved_state
 import ./access
 import ./accounts
+import ./replays
 import ./runs
 import ./state { database }
 import ./teams
 import ./traces
 
-// With the claims in access.stet, this means that a team's rows are only read for its members, and
-// by the rules, which return nothing. It trusts sign-in, and doesn't follow what has been read.
-claim never uses private_rows.read_as except [access.viewer_for, state.State.rules]
+// With the claims in access.stet, this means that a team's rows are only read for its members, for
+// a pending run's replay, and by the rules. It trusts sign-in, and doesn't follow what has been
+// read.
+claim never uses private_rows.read_as except [
+  access.viewer_for,
+  access.pending_run,
+  state.State.rules,
+]
 
 fn add_routes(edit router: http.Router<Text>) {
   accounts.add_routes(edit router)
   teams.add_routes(edit router)
   traces.add_routes(edit router)
   runs.add_routes(edit router)
+  router.background(() => replays.run())
   router.health("/healthz", () => true)
 }
 

@@ -2,7 +2,7 @@
 import server/access_test { Customer }
 import server/request_search
 import server/scenarios { day, kill, start, wait }
-import ./scenes { add_seat, new_run, new_team, path_of, sign_up }
+import ./scenes { add_seat, finished, new_run, new_team, path_of, sign_up }
 
 fn with_server(scene: fn()) { scenarios.run(main, scene) }
 
@@ -33,7 +33,7 @@ fn set_up_customer(name: Str) -> Customer {
   spare_seat = add_seat(owner, team, spare.name)
   file = "sequence,arrival_ms,caller\n0,0,{name}\n"
   trace = path_of("{team}/traces", owner.post("{team}/traces?name={name}", file, :text))
-  _ = new_run(owner, trace)
+  _ = finished(owner, new_run(owner, trace))
   Customer {
     people: [owner, engineer],
     refused: [(engineer, "POST /teams/:team/members")],

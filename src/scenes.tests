@@ -1,6 +1,6 @@
 // What the scenes share. A scene runs the real server on a simulated network, disk and clock.
 import json
-import server/scenarios { Reply, TestClient, anonymous, as_user }
+import server/scenarios { Reply, TestClient, anonymous, as_user, becomes_true }
 
 pub fn sign_up(name: Str) -> TestClient {
   as_user(name).with_login(anonymous().post("/join", "name={name}&password={name}+password", :form))
@@ -34,4 +34,10 @@ pub const usual_settings = `{"target_depth":1,"capacity":3,"max_rate":1.5,"rate_
 
 pub fn new_run(member: TestClient, trace: Str, settings: Str = usual_settings) -> Text {
   path_of("{trace}/runs", member.post("{trace}/runs", settings))
+}
+
+// Waits for the run to have an outcome, and returns it.
+pub fn finished(member: TestClient, run: Str) -> Reply {
+  expect becomes_true(1m, () => member.get(run).text_at("status") != "pending")
+  member.get(run)
 }

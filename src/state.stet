@@ -43,6 +43,15 @@ pub data Run { settings: Settings, created_at: Moment, outcome: Outcome? = none 
 // A run's team, trace and id.
 pub type RunKey = (Text, Text, Text)
 
+// The runs that are pending, by id.
+pub data RunIndexes { pending: store.Index<Text> }
+
+pub RunIndexes is store.Indexes<RunKey, Private<Run>> {
+  fn add_keys(edit self, key: RunKey, stored: Private<Run>) {
+    if stored.read_for_index(@pending).outcome is none { @pending.add(key.2) }
+  }
+}
+
 // Each `Private` row belongs to a team, and only access.stet can look inside it.
 pub type State {
   pub teams: store.Table<Text, Private<Team>> = store.Table(),
@@ -52,7 +61,7 @@ pub type State {
 
   // By team and id.
   pub traces: store.Table<(Text, Text), Private<Upload>> = store.Table(),
-  pub runs: store.Table<RunKey, Private<Run>> = store.Table(),
+  pub runs: store.Table<RunKey, Private<Run>, store.InMemory, RunIndexes> = store.Table(),
 }
 
 pub State is store.Tables

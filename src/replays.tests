@@ -1,0 +1,111 @@
+import server/scenarios {
+  becomes_true, kill, send_sigterm, set_disk_fault, start, TestClient, wait,
+}
+import ./main
+import ./scenes { finished, new_run, new_team, new_trace, sign_up, usual_settings }
+
+with scenarios
+
+fn count_with_status(member: TestClient, trace: Str, status: Str) -> Int {
+  member.get("{trace}/runs").body.count(`"status":"` + status)
+}
+
+// Starts `count` runs at once, on a disk that's slow enough for them to pile up.
+fn pile_up(members: [TestClient], trace: Str, count: Int) {
+  set_disk_fault(:slow(200ms))
+  _ = tasks.map_index(count, n => new_run(members[n % members.size], trace))
+}
+
+test "a run is replayed, and reports its totals" {
+  scenarios.run(main.main, () => {
+    ann = sign_up("ann")
+    reply = finished(ann, new_run(ann, new_trace(ann, new_team(ann))))
+    expect reply.text_at("status") == "done"
+    expect reply.body.contains(
+      `"played":5,"late":0,"duplicates":1,"overflow":1,"underruns":1,"underrun_frames":3`
+    )
+    expect reply.body.contains(`"frames":8,"peak_rate":1.5000,"peak_depth":3`)
+  })
+}
+
+test "one team's backlog doesn't hold up another's run, however many members add to it" {
+  scenarios.run(main.main, () => {
+    (ann, bo) = (sign_up("ann"), sign_up("bo"))
+    anns_team = new_team(ann)
+    (anns_trace, bos_trace) = (new_trace(ann, anns_team), new_trace(bo, new_team(bo)))
+    helpers = List.filled_by(10, n => sign_up("helper{n}"))
+    for helper in helpers { _ = scenes.add_seat(ann, anns_team, helper.name) }
+    pile_up(helpers, anns_trace, 40)
+
+    done_before = count_with_status(ann, anns_trace, "done")
+    expect finished(bo, new_run(bo, bos_trace)).text_at("status") == "done"
+    expect count_with_status(ann, anns_trace, "done") <= done_before + 6
+    expect count_with_status(ann, anns_trace, "pending") >= 20
+    expect becomes_true(5m, () => count_with_status(ann, anns_trace, "done") == 40)
+  })
+}
+
+test "a backlog is finished after a crash or a shutdown" {
+  scenarios.run(main.main, () => {
+    ann = sign_up("ann")
+    trace = new_trace(ann, new_team(ann))
+    pile_up([ann], trace, 10)
+    expect count_with_status(ann, trace, "pending") >= 5
+    if each(true, false) { kill() } else { _ = send_sigterm() }
+
+    set_disk_fault(:ok)
+    start([])
+    expect becomes_true(1m, () => count_with_status(ann, trace, "done") == 10)
+  })
+}
+
+test "a run whose report doesn't fit on the disk says so, and later runs work" {
+  scenarios.run(main.main, () => {
+    ann = sign_up("ann")
+    trace = new_trace(ann, new_team(ann))
+    pile_up([ann], trace, 10)
+    set_disk_fault(:full)
+    wait(10s)
+    set_disk_fault(:ok)
+
+    expect becomes_true(1m, () => count_with_status(ann, trace, "pending") == 0)
+    expect ann.get("{trace}/runs").contains(`"status":"failed","failure":"out_of_space"`)
+    expect finished(ann, new_run(ann, trace)).text_at("status") == "done"
+  })
+}
+
+test "whatever fails, an accepted run gets an outcome, and a retry doesn't add another" {
+  scenarios.run(main.main, () => {
+    ann = sign_up("ann")
+    trace = new_trace(ann, new_team(ann))
+    usual = finished(ann, new_run(ann, trace)).json_at("summary")
+    sender = ann.with_header("idempotency-key", "k")
+    first = simulate(() => {
+      reply = sender.post("{trace}/runs", usual_settings)
+      wait(1s)
+      reply
+    })
+
+    run = new_run(sender, trace)
+    if first.end is :status(202) { expect run.ends_with(first.text_at("id")) }
+    expect ann.get("{trace}/runs").int_at("items.size") == 2
+
+    // A disk that fails as the report is saved fails the run, but never gives it wrong numbers.
+    reply = finished(ann, run)
+    expect reply.text_at("status") == "failed" or reply.json_at("summary") == usual
+  })
+}
+
+test "a crash or a power failure at any point never fails a run" {
+  scenarios.run(main.main, () => {
+    ann = sign_up("ann")
+    trace = new_trace(ann, new_team(ann))
+    sender = ann.with_header("idempotency-key", "k")
+    simulate(only: [:crash, :power_loss], () => {
+      _ = sender.post("{trace}/runs", usual_settings)
+      wait(1s)
+    })
+
+    expect finished(ann, new_run(sender, trace)).int_at("summary.played") == 5
+  })
+}
