@@ -11,6 +11,7 @@ import server/private_rows
 import server/saved_state
 import ./access
 import ./accounts
+import ./downloads
 import ./replays
 import ./runs
 import ./state { database }
@@ -31,6 +32,7 @@ fn add_routes(edit router: http.Router<Text>) {
   teams.add_routes(edit router)
   traces.add_routes(edit router)
   runs.add_routes(edit router)
+  downloads.add_routes(edit router)
   router.background(() => replays.run())
   router.health("/healthz", () => true)
 }

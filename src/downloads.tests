@@ -1,0 +1,58 @@
+import server/scenarios { power_loss, set_disk_fault, start }
+import ./main
+import ./scenes { finished, new_run, new_team, new_trace, sign_up }
+
+with scenarios
+
+test "a timeline has a row for each frame, and outlasts a power failure" {
+  scenarios.run(main.main, () => {
+    ann = sign_up("ann")
+    run = new_run(ann, new_trace(ann, new_team(ann)))
+    _ = finished(ann, run)
+    power_loss()
+    start([])
+
+    reply = ann.get("{run}/timeline.csv")
+    expect reply.header("content-type") == sheets.content_type
+    expect reply.body.lines() == [
+      "frame,time_ms,rate,depth,output,sequence,late,duplicates,overflow",
+      "0,0.000,1.0000,1,played,0,0,0,0",
+      "1,20.000,1.0000,1,played,1,0,0,0",
+      "2,40.000,1.0000,0,underrun,,0,1,0",
+      "3,60.000,1.0000,0,underrun,,0,0,0",
+      "4,80.000,1.0000,0,underrun,,0,0,0",
+      "5,100.000,1.2500,3,played,3,0,0,1",
+      "6,116.000,1.5000,2,played,4,0,0,0",
+      "7,129.333,1.2500,1,played,5,0,0,0",
+    ]
+  })
+}
+
+test "a run has no timeline until it's done" {
+  scenarios.run(main.main, () => {
+    ann = sign_up("ann")
+    trace = new_trace(ann, new_team(ann))
+    set_disk_fault(:slow(1s))
+    reply = ann.get("{new_run(ann, trace)}/timeline.csv")
+    expect reply.status() == 409 and reply.text_at("error") == "run_pending"
+  })
+}
+
+// The search in main.tests knows a leak by a name in it, and a timeline has only numbers.
+test "a timeline isn't sent to a stranger, or to someone who has left" {
+  scenarios.run(main.main, () => {
+    (ann, bo) = (sign_up("ann"), sign_up("bo"))
+    (team, bos_team) = (new_team(ann), new_team(bo))
+    run = new_run(ann, new_trace(ann, team))
+    _ = finished(ann, run)
+    timeline = "{run}/timeline.csv"
+    expect scenarios.anonymous().get(timeline).status() == 401
+    expect bo.get(timeline).status() == 404
+    expect bo.get(timeline.replace(team, bos_team)).status() == 404
+
+    seat = scenes.add_seat(ann, team, "bo")
+    expect bo.get(timeline).status() == 200
+    expect ann.delete(seat).status() == 204
+    expect bo.get(timeline).status() == 404
+  })
+}
