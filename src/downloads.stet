@@ -1,17 +1,21 @@
 // The routes that send runs as CSV.
 import csv
 import error
+import format
 import server/exports
-import server/http { SignedIn }
+import server/http { Request, Response, SignedIn }
 import server/sheets
 import server/verbs { Verbs }
 import ./access
 import ./files
+import ./pace { Settings }
 import ./playout { Frame }
 import ./report
 import ./state { database, Done }
+import ./summary { Summary }
 
 pub fn add_routes(edit router: http.Router<Text>) {
+  router.read("GET /teams/:team/traces/:trace/comparison.csv", compare)
   router.with(exports.long, group => {
     group.stream("GET /teams/:team/traces/:trace/runs/:id/timeline.csv", send_timeline)
   })
@@ -23,6 +27,36 @@ fn new_sheet(header: Str) -> csv.Writer {
   for name in header.words() { sheet.write_cell(name) }
   sheet.end_row()
   sheet
+}
+
+// Puts a trace's runs side by side, with a row for each one that's done.
+fn compare(caller: SignedIn<Text>, request: Request, team: Str, trace: Str) -> Response {
+  database.read(request, state => {
+    viewer = access.viewer_for(state, caller, team)
+    _ = viewer.read(state.traces.get((team, trace)))
+
+    var sheet = csv.Writer.for_programs(',')
+    sheet.write_header<ComparedRun>()
+    for row in state.runs.all().under((team, trace)) {
+      run = viewer.read(row.value())
+      some(:done(done)) = run.outcome else continue
+      sheet.write_record(ComparedRun {
+        run: row.key().2,
+        settings: format.Flat(run.settings),
+        summary: format.Flat(done.summary),
+      }) catch _ {
+        panic("each field fits in a cell")
+      }
+    }
+
+    sheets.download("comparison.csv", sheet)
+  })
+}
+
+data ComparedRun is csv.Csv {
+  run: Text,
+  settings: format.Flat<Settings>,
+  summary: format.Flat<Summary>,
 }
 
 fn send_timeline(caller: SignedIn<Text>, edit out: http.Stream, team: Str, trace: Str, id: Str) {

@@ -56,3 +56,26 @@ test "a timeline isn't sent to a stranger, or to someone who has left" {
     expect bo.get(timeline).status() == 404
   })
 }
+
+test "a comparison has a row for each run of that trace that's done" {
+  scenarios.run(main.main, () => {
+    ann = sign_up("ann")
+    team = new_team(ann)
+    trace = new_trace(ann, team)
+    tight = finished(ann, new_run(ann, trace)).text_at("id")
+    roomy = finished(ann, new_run(ann, trace, `{"target_depth":4,"capacity":9,"max_rate":1}`))
+      .text_at("id")
+
+    other = ann.post("{team}/traces?name=other", scenes.bursty_call, :text)
+    _ = finished(ann, new_run(ann, scenes.path_of("{team}/traces", other)))
+    set_disk_fault(:slow(1s))
+    _ = new_run(ann, trace)
+
+    expect ann.get("{trace}/comparison.csv").body.lines() == [
+      "run,target_depth,capacity,max_rate,rate_step,played,late,duplicates,overflow,underruns,"
+        + "underrun_frames,concealed_frames,sped_up_frames,frames,peak_rate,peak_depth,mean_depth",
+      "{tight},1,3,1.5000,0.2500,5,0,1,1,1,3,0,3,8,1.5000,3,1.00",
+      "{roomy},4,9,1.0000,0.0100,6,0,1,0,0,0,0,0,11,1.0000,6,2.73",
+    ]
+  })
+}
