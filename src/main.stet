@@ -12,6 +12,7 @@ import server/saved_state
 import ./access
 import ./accounts
 import ./downloads
+import ./removal
 import ./replays
 import ./runs
 import ./state { database }
@@ -33,6 +34,7 @@ fn add_routes(edit router: http.Router<Text>) {
   traces.add_routes(edit router)
   runs.add_routes(edit router)
   downloads.add_routes(edit router)
+  removal.add_routes(edit router)
   router.background(() => replays.run())
   router.health("/healthz", () => true)
 }

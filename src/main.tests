@@ -36,7 +36,7 @@ fn set_up_customer(name: Str) -> Customer {
   _ = finished(owner, new_run(owner, trace))
   Customer {
     people: [owner, engineer],
-    refused: [(engineer, "POST /teams/:team/members")],
+    refused: [(engineer, "POST /teams/:team/members"), (engineer, "DELETE /teams/:team")],
     leavers: [(spare, owner.new_request("DELETE", spare_seat, ""))],
   }
 }

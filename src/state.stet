@@ -125,6 +125,12 @@ pub State is saved_state.Stored {
       )
     tx.guard_rule("a run's trace exists", has_trace)
 
+    leaves_nothing = teams.all_changes(before.teams, (team, _, row) => {
+      row is not none or (seats.count_under(team) == 0 and traces.count_under(team) == 0)
+    })
+
+    tx.guard_rule("a deleted team leaves nothing behind", leaves_nothing)
+
     // An honest request can go over a quota, so these have messages, and get 409.
     has_room_for_teams =
       teams.size() <= before.teams.size() or seats.count_by(it => it.owner, tx.user_id) <= 20

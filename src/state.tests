@@ -119,3 +119,13 @@ test "a team may have 10,000 runs" {
   expect is_allowed("bo", state => for n in 2..total { state.put_run("{n}", new_run) })
     == (total == 10_000)
 }
+
+test "a deleted team leaves nothing behind" {
+  left = each("nothing", "seats", "traces")
+  expect (left == "nothing") == is_allowed("ann", state => {
+    state.teams.clear()
+    state.runs.clear()
+    if left != "seats" { state.seats.clear() }
+    if left != "traces" { state.traces.clear() }
+  })
+}

@@ -1,0 +1,77 @@
+// Deleting runs, traces, teams and accounts, along with what belongs to them. A file is deleted
+// with the row that holds it.
+import server/http { Request, Response, SignedIn }
+import server/members
+import server/saved_state { Tx }
+import server/verbs { Verbs }
+import ./access
+import ./state { database, State }
+
+pub fn add_routes(edit router: http.Router<Text>) {
+  router.write("DELETE /teams/:team/traces/:trace/runs/:id", delete_run)
+  router.write("DELETE /teams/:team/traces/:trace", delete_trace)
+  router.write("DELETE /teams/:team", delete_team)
+  database.background(edit router, operator => {
+    members.clean_up_removed(operator, database, leave_one_team)
+  })
+}
+
+fn delete_run(
+  caller: SignedIn<Text>,
+  request: Request,
+  team: Str,
+  trace: Str,
+  id: Str,
+) -> Response {
+  database.write(request, caller, (state, _) => {
+    _ = access.viewer_for(state, caller, team).read(state.runs.get((team, trace, id)))
+    state.runs.remove((team, trace, id))
+    http.empty(204)
+  })
+}
+
+fn delete_trace(caller: SignedIn<Text>, request: Request, team: Str, trace: Str) -> Response {
+  database.write(request, caller, (state, _) => {
+    _ = access.viewer_for(state, caller, team).read(state.traces.get((team, trace)))
+    _ = state.runs.remove_range(:under((team, trace)))
+    state.traces.remove((team, trace))
+    http.empty(204)
+  })
+}
+
+fn delete_team(caller: SignedIn<Text>, request: Request, team: Str) -> Response {
+  database.write(request, caller, (state, tx) => {
+    access.viewer_for(state, caller, team).require_owner()
+    remove_team(edit state, edit tx, team)
+    http.empty(204)
+  })
+}
+
+fn remove_team(edit state: State, edit tx: Tx, team: Str) {
+  // A new table won't compile until it's listed here.
+  State { teams: _, seats: _, traces: _, runs: _ } = state
+
+  for (_, member) in state.seats.all().under(team).keys() { tx.withhold_stored_responses(member) }
+  _ = state.runs.remove_range(:under(team))
+  _ = state.traces.remove_range(:under(team))
+  _ = state.seats.remove_range(:under(team))
+  state.teams.remove(team)
+}
+
+// Takes a deleted account out of one team, or returns false if it's in none. The others keep the
+// team's work, so a team is only deleted with its last member.
+fn leave_one_team(edit state: State, edit tx: Tx, member: Str) -> Bool {
+  seat = state.seats.all_with_key(it => it.member, member).limit(1).keys().first() else return false
+  was_owner = state.seats.get(seat) == :owner
+  state.seats.remove(seat)
+  if not was_owner { return true }
+
+  // Ids are in order of time, so this is the member with the oldest account.
+  if state.seats.all().under(seat.0).limit(1).keys().first() is some(successor) {
+    state.seats.put(successor, :owner)
+  } else {
+    remove_team(edit state, edit tx, seat.0)
+  }
+
+  true
+}

@@ -1,0 +1,79 @@
+import tasks
+import server/scenarios { becomes_true, count_files_containing, stored_rows, wait }
+import ./main
+import ./scenes { add_seat, finished, new_run, new_team, new_trace, sign_up }
+
+with scenarios
+
+fn is_store_empty() -> Bool {
+  ["teams", "seats", "traces", "runs"].all(name => stored_rows(name).is_empty())
+    and count_files_containing("sequence,arrival_ms") == 0
+}
+
+test "deleting a run leaves its trace, and deleting a trace takes its runs and its file" {
+  scenarios.run(main.main, () => {
+    ann = sign_up("ann")
+    trace = new_trace(ann, new_team(ann))
+    (first, second) = (new_run(ann, trace), new_run(ann, trace))
+    _ = finished(ann, second)
+
+    expect ann.delete(first).status() == 204
+    expect ann.get(first).status() == 404 and ann.get("{second}/timeline.csv").status() == 200
+    expect count_files_containing("sequence,arrival_ms") == 1
+
+    expect ann.delete(trace).status() == 204
+    expect ann.get(second).status() == 404
+    expect becomes_true(1m, () => count_files_containing("sequence,arrival_ms") == 0)
+  })
+}
+
+test "only its owner deletes a team, and then nothing is left of it" {
+  scenarios.run(main.main, () => {
+    (ann, bo) = (sign_up("ann"), sign_up("bo"))
+    team = new_team(ann)
+    _ = add_seat(ann, team, "bo")
+    _ = finished(bo, new_run(bo, new_trace(bo, team)))
+
+    expect bo.delete(team).status() == 403
+    expect ann.delete(team).status() == 204
+    expect becomes_true(1m, is_store_empty)
+  })
+}
+
+test "a team outlasts its owner's account, and goes with its last member's" {
+  scenarios.run(main.main, () => {
+    (ann, bo, cy) = (sign_up("ann"), sign_up("bo"), sign_up("cy"))
+    (team, _) = (new_team(ann), new_team(ann))
+    for name in ["cy", "bo"] { _ = add_seat(ann, team, name) }
+    run = new_run(ann, new_trace(ann, team))
+
+    expect ann.delete("/me").status() == 204
+    expect becomes_true(1m, () => bo.get("/teams").text_at("items.0.role") == "owner")
+    expect finished(cy, run).text_at("status") == "done"
+
+    expect tasks.map([bo, cy], member => member.delete("/me").status()) == [204, 204]
+    expect becomes_true(1m, is_store_empty)
+  })
+}
+
+test "a trace that's deleted while runs are added and replayed leaves none behind" {
+  scenarios.run(main.main, () => {
+    (ann, bo) = (sign_up("ann"), sign_up("bo"))
+    team = new_team(ann)
+    _ = add_seat(ann, team, "bo")
+    trace = new_trace(ann, team)
+
+    simulate(only: [], () => {
+      _ = new_run(bo, trace)
+      (added, deleted) = tasks.all(
+        () => bo.post("{trace}/runs", scenes.usual_settings).status(),
+        () => ann.delete(trace).status(),
+      )
+      expect added is 202 | 404 and deleted == 204
+      wait(1s)
+    })
+
+    expect stored_rows("runs").is_empty()
+    expect finished(bo, new_run(bo, new_trace(bo, team))).text_at("status") == "done"
+  })
+}
