@@ -64,7 +64,11 @@ fn send_timeline(caller: SignedIn<Text>, edit out: http.Stream, team: Str, trace
   exports.send_with(
     database.upload_folder().path,
     caller.id,
-    exports.File { name: "timeline.csv", content_type: sheets.content_type },
+    exports.File {
+      name: "timeline.csv",
+      content_type: sheets.content_type,
+      max_per_caller: 4,  // A chart that compares runs fetches their timelines together.
+    },
     spool => {
       var sheet = new_sheet("frame time_ms rate depth output sequence late duplicates overflow")
       var number = 0

@@ -1,3 +1,4 @@
+import tasks
 import server/scenarios { power_loss, set_disk_fault, start }
 import ./main
 import ./scenes { finished, new_run, new_team, new_trace, sign_up }
@@ -77,5 +78,16 @@ test "a comparison has a row for each run of that trace that's done" {
       "{tight},1,3,1.5000,0.2500,5,0,1,1,1,3,0,3,8,1.5000,3,1.00",
       "{roomy},4,9,1.0000,0.0100,6,0,1,0,0,0,0,0,11,1.0000,6,2.73",
     ]
+  })
+}
+
+test "someone may download four timelines at once" {
+  scenarios.run(main.main, () => {
+    ann = sign_up("ann")
+    run = new_run(ann, new_trace(ann, new_team(ann)))
+    _ = finished(ann, run)
+    statuses =
+      simulate(only: [], () => tasks.map_index(4, _ => ann.get("{run}/timeline.csv").status()))
+    expect statuses == [200, 200, 200, 200]
   })
 }
