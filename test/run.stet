@@ -1,14 +1,39 @@
-// Runs the built server, for what a simulation can't show: real sockets and files, speed and
-// memory. It starts in an empty folder, with the program's path in PROGRAM and its address in URL.
+// Runs the largest trace through the built server, for what a simulation can't show: real sockets
+// and files, speed and memory. It starts in an empty folder, with the program's path in PROGRAM and
+// its address in URL.
+import csv
 import exec
+import io
 import json { Json }
+import random
 import settings
+import tasks
 import unix
 import web
 
-data Login is Json { name: Text, password: Text }
+type Speed = Decimal(4)
+
 data Joined is Json { token: Text }
 data Made is Json { id: Text }
+data Totals { played: Int, late: Int, duplicates: Int, overflow: Int, frames: Int }
+data Run is Json { status: Text, summary: Totals? }
+
+data Row is csv.Csv {
+  frame: Int,
+  rate: Speed,
+  depth: Int,
+  sequence: Int?,
+  late: Int,
+  duplicates: Int,
+  overflow: Int,
+}
+
+const packet_count = 500_000
+const run_settings = `{"target_depth":4,"capacity":30,"max_rate":1.25,"rate_step":0.01}`
+
+fn verify(holds: Bool, what: Literal) {
+  if not holds { panic("it isn't true that {what}") }
+}
 
 // Starts the server, and waits until it says that it's ready.
 fn start() -> exec.Child {
@@ -19,17 +44,78 @@ fn start() -> exec.Child {
   server
 }
 
+// An RTP call with jitter, losses and copies, which stalls every 20 s. It's padded to nearly 32
+// MiB.
+fn largest_trace() -> Text {
+  var rng = random.new(1), file = "sequence,arrival_ms,padding\n"
+  padding = "x".repeat(52)
+  for n in 0..packet_count {
+    sent = if n % 100 == 99 { n - 1 } else { n }
+    released = max(sent, sent / 1000 * 1000 + 40)
+    file.add("{sent % 65_536},{released * 20 + rng.below(60)},{padding}\n")
+  }
+
+  file
+}
+
+fn wait_for_totals(api: web.Client, run: Url) -> Totals {
+  for _ in 0..600 {
+    reply = api.get_json<Run>(run)
+    if reply.status != "pending" { return reply.summary else panic("the run failed") }
+    _ = tasks.sleep(100ms)
+  }
+
+  panic("the run took over a minute")
+}
+
+// Checks the spec's rules on the file that a user gets.
+fn verify_timeline(timeline: Str, totals: Totals) {
+  rows = csv.decode<Row>(timeline, ',')
+  verify(rows.size == totals.frames, "each frame has a row")
+  var previous: Speed = 1
+  for at, row in rows {
+    verify(row.frame == at, "the frames are numbered in order")
+    verify((row.rate - previous).abs() <= 0.01, "the rate moves by at most a step")
+    verify(1 <= row.rate <= 1.25, "the rate is in its range")
+    verify(row.depth <= 30, "the buffer is within its capacity")
+    previous = row.rate
+  }
+
+  counts = [
+    rows.count(row => row.sequence is not none),
+    rows.sum(row => row.late),
+    rows.sum(row => row.duplicates),
+    rows.sum(row => row.overflow),
+  ]
+  verify(
+    counts == [totals.played, totals.late, totals.duplicates, totals.overflow],
+    "the totals agree",
+  )
+  verify(counts.sum() == packet_count, "each packet is counted once")
+  verify(counts.all(count => count > 0), "the trace has packets of each kind")
+}
+
 fn main() {
   url = settings.url("URL") else panic("URL isn't set")
   var api = web.Client { site: web.site(url) }, server = start()
-  login = Login { name: "ann", password: "a long password" }
-  token = api.post_json<Joined>("/join", json.encode(login)).token
+  token = api.post_json<Joined>("/join", `{"name":"ann","password":"a long password"}`).token
   api.auth = web.bearer_from_secret(copy token, url)
-  _ = api.post_json<Made>("/teams", `{"name":"Voice"}`)
+  team = api.post_json<Made>("/teams", `{"name":"Voice"}`).id
+
+  file = largest_trace()
+  uploaded = api.post("/teams/{team}/traces?name=long&wraps=true", :bytes("text/csv", file))
+  trace = json.decode<Made>(uploaded.body).id
+  run = api.post_json<Made>("/teams/{team}/traces/{trace}/runs", run_settings).id
+
+  // The server is killed during the replay, which it has to take up again.
+  _ = exec.stop(server, :kill, 0s)
+  server = start()
+  totals = wait_for_totals(api, "/teams/{team}/traces/{trace}/runs/{run}")
+
+  api.download("/teams/{team}/traces/{trace}/runs/{run}/timeline.csv", "timeline.csv")
+  verify_timeline(io.read_text("timeline.csv"), totals)
 
   // On Windows, :term is a kill.
   stopped = exec.stop(server, :term, 10s)
-  if stopped is not :exited(0) and Process.system() is not :windows {
-    panic("the server didn't stop cleanly")
-  }
+  verify(stopped is :exited(0) or Process.system() is :windows, "the server stops cleanly")
 }
