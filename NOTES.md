@@ -22,3 +22,29 @@
 6. Only my team can see or change its traces and runs.
 7. A run that was accepted gets an outcome, even if the server restarts, and the outcome never
    changes. Another team's backlog doesn't keep it waiting.
+
+## Other rules
+
+- A trace has at most 32 MiB, 100 columns and 500,000 packets. Its sequence numbers and its arrival
+  times each span at most 500,000 frames, which is 2 h 46 min at 20 ms. `frame_ms` is 1 to 1,000.
+- A trace's rows may come in any order, and those with the same time arrive in the file's order.
+  Other columns are ignored. A file with a mistake is refused whole.
+- A trace's `lost` is how many numbers between its lowest and its highest never arrived. They aren't
+  packets of the trace, so no run counts them.
+- With `wraps`, a timeline's sequence numbers go on past 65,535, and are below 0 for packets that were
+  sent before a wrap that the first arrival came after.
+- Uploading the same file with the same name and format returns the earlier trace, with 200.
+- A frame's depth includes the packet that it plays, and its drops are those since the frame before.
+  `underruns` counts the times that the buffer ran empty, and `mean_depth` is a mean over frames.
+- Playback never slows below normal, so a buffer that's under its target only deepens by an underrun
+  or a change in the network's delay.
+- A run fails with `out_of_space` if its report doesn't fit in the team's quota or on the disk, and
+  otherwise with `server_error`. It isn't retried, so start another. A restart doesn't fail a run.
+- A comparison leaves out runs that aren't done, and their timelines get 409. Someone may download
+  four timelines at once, and a fifth gets 429.
+- Someone may create teams until they own 20. A team may have 200 members, 1,000 traces, 10,000 runs
+  and 1 GiB of traces and reports.
+- Any member may delete a trace, which deletes its runs. Only the owner may delete the team.
+- An owner adds an account by its name, without asking it. Anyone but the owner may leave.
+- If an owner deletes their account, the team goes to the member with the oldest account, or is
+  deleted if it has no other.
