@@ -90,5 +90,5 @@ members, traces and runs.
 
 **Only tested:** reading a trace; the replay's timing, its underruns and which count each packet goes
 in, against a plain model; that nothing is played before it arrives; that a replay ends; that draining
-doesn't overshoot; the rest of the summary; saving a timeline and writing it as CSV; who may list a
+a burst causes no underrun; the rest of the summary; saving a timeline and writing it as CSV; who may list a
 team's members; that teams take turns; and that accepted runs survive crashes and power failures.

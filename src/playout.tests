@@ -47,7 +47,7 @@ test "a faster frame is shorter" {
 test "a burst is drained back to the target, without draining so far as to cause an underrun" {
   rate_step = each<pace.Step>(0.0001, 0.002, 0.01, 0.3, 3)
   max_rate = each<Rate>(1.05, 1.5, 4)
-  target_depth = each(2, 5)
+  target_depth = each(1, 2, 5)
 
   // The network stalls for a second, and then delivers all that it held.
   arrivals = List.filled_by(3000, n => (n, if 100 <= n < 150 { 3000 } else { n * 20 }))
