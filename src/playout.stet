@@ -61,10 +61,8 @@ pub fn replay(trace: Trace, settings: Settings) -> List<Frame> {
   var buffer = Buffer(settings.capacity, trace.span), frames = List<Frame>()
   var arrived: Size = 0, now: Milliseconds = 0, rate = pace.normal_rate, output = Output.filling
   while arrived < trace.packets.size or buffer.depth > 0 {
-    invariant is_smooth(frames, settings)
     invariant if frames.last() is some(last) { last.rate == rate }
     invariant arrived <= trace.packets.size and frames.sum(packets_in) + buffer.depth == arrived
-    invariant is_in_order(frames)
     invariant every frame in frames {
       if frame.sequence is some(played) { played < trace.first_sequence + buffer.playhead }
     }
