@@ -40,8 +40,7 @@
   or a change in the network's delay.
 - A run fails with `out_of_space` if its report doesn't fit in the team's quota or on the disk, and
   otherwise with `server_error`. It isn't retried, so start another. A restart doesn't fail a run.
-- A comparison leaves out runs that aren't done, and their timelines get 409. Someone may download
-  four timelines at once, and a fifth gets 429.
+- A comparison leaves out runs that aren't done, and their timelines get 409.
 - Someone may create teams until they own 20. A team may have 200 members, 1,000 traces, 10,000 runs
   and 1 GiB of traces and reports.
 - Any member may delete a trace, which deletes its runs. Only the owner may delete the team.

@@ -18,10 +18,6 @@ pub fn viewer_for(state: State, caller: SignedIn<Text>, team: Str) -> Viewer {
   Viewer { reader: private_rows.read_as(team), id: caller.id, role }
 }
 
-pub fn is_member(state: State, caller: SignedIn<Text>, team: Str) -> Bool {
-  state.seats.has((team, caller.id))
-}
-
 // Fails with 404 if there's no such row, or it's another team's.
 pub fn Viewer.read<T: Copy + Owned>(self, stored: Private<T>?) -> T {
   claim if succeeds { stored is some(row) and row.owner == @reader.owner }

@@ -81,7 +81,7 @@ test "a comparison has a row for each run of that trace that's done" {
   })
 }
 
-test "someone may download four timelines at once" {
+test "someone may download several timelines at once" {
   scenarios.run(main.main, () => {
     ann = sign_up("ann")
     run = new_run(ann, new_trace(ann, new_team(ann)))

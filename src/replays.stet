@@ -72,7 +72,7 @@ fn replay(key: RunKey) {
   trace_file = files.read(upload.file)
   (totals, report_file) = cores.compute(() => {
     frames = playout.replay(trace.parse(trace_file, upload.format), run.settings)
-    (summary.summarize(frames), report.encode(frames))
+    (summary.summarize(frames), report.timeline_csv(frames))
   }) else fail error.unavailable("the replay was canceled")
 
   folder = database.upload_folder()

@@ -1,25 +1,26 @@
-// The file that keeps a run's timeline. It's a series of batches, so that reading it never takes
-// all of the frames at once.
-import bytes { Bytes }
-import error
+// A run's report, which is its timeline as CSV. It's stored as it will be downloaded.
+import csv
 import ./playout { Frame }
 
-data Batch { frames: List<Frame> }
-Batch is Bytes { is_saved = true }
+const header = "frame time_ms rate depth output sequence late duplicates overflow"
 
-const batch_size = 1000
-
-pub fn encode(frames: [Frame]) -> List<u8> {
-  var file = List<u8>()
-  for chunk in frames.chunks(batch_size) { bytes.encode_to(Batch { frames: chunk }, edit file) }
-  file
-}
-
-pub fn each_batch<E>(file: [u8], use_frames: fn([Frame]) fails E | error.Error)
-    fails E | error.Error {
-  var at = 0
-  while at < file.size {
-    batch = bytes.try_decode_at<Batch>(file, edit at) else fail error.other("a report is damaged")
-    use_frames(batch.frames)
+// No cell holds a user's text, so none can run as a formula in a spreadsheet.
+pub fn timeline_csv(frames: [Frame]) -> Text {
+  var sheet = csv.Writer.for_programs(',')
+  for name in header.words() { sheet.write_cell(name) }
+  for number, frame in frames {
+    sheet.write_row([
+      "{number}",
+      "{frame.time_ms}",
+      "{frame.rate}",
+      "{frame.depth}",
+      "{frame.output}",
+      if frame.sequence is some(sequence) { "{sequence}" } else { "" },
+      "{frame.drops.late}",
+      "{frame.drops.duplicates}",
+      "{frame.drops.overflow}",
+    ])
   }
+
+  sheet.take_text()
 }

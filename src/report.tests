@@ -1,31 +1,34 @@
-fn decode(file: [u8]) -> List<Frame> {
-  var all = List<Frame>()
-  each_batch(file, frames => all.extend(frames))
-  all
+import ./pace
+import ./trace
+
+data Row is csv.Csv {
+  frame: Int,
+  time_ms: trace.Milliseconds,
+  rate: pace.Rate,
+  depth: Int,
+  output: Text,
+  sequence: Int?,
+  late: Int,
+  duplicates: Int,
+  overflow: Int,
 }
 
 test "any frames read back as they were written" (frames: List<Frame>) {
-  expect decode(encode(frames)) == frames
-}
-
-fn numbered(count: Size) -> List<Frame> {
-  drops = playout.Drops {}
-  List.filled_by(count, n => Frame {
-    time_ms: 0,
-    rate: 1,
-    depth: 1,
-    output: :played,
-    sequence: n,
-    drops,
-  })
-}
-
-test "no frame is lost or repeated where batches meet" {
-  frames = numbered(each(999, 1000, 1001, 2500))
-  expect decode(encode(frames)) == frames
-}
-
-test "a batch that's cut short is an error" {
-  file = encode(numbered(1001))
-  expect decode(file[..file.size - 1]) fails error.Error { status: 500, .. }
+  rows = csv.decode<Row>(timeline_csv(frames), ',')
+  expect rows.size == frames.size
+  for number, frame in frames {
+    Frame { time_ms, rate, depth, output, sequence, drops } = frame
+    playout.Drops { late, duplicates, overflow } = drops
+    expect rows[number] == Row {
+      frame: number,
+      time_ms,
+      rate,
+      depth,
+      output: output.name,
+      sequence,
+      late,
+      duplicates,
+      overflow,
+    }
+  }
 }
