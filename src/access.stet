@@ -5,7 +5,9 @@
 import error
 import server/http { SignedIn }
 import server/private_rows { Private, Reader }
-import ./state { Role, Run, RunKey, State, Upload }
+import ./pace { Settings }
+import ./state { Role, Run, RunKey, State }
+import ./trace { Trace }
 
 // A caller who has been found to be in a team.
 pub check Viewer { reader: Reader, id: Text, pub readonly role: Role }
@@ -36,15 +38,18 @@ pub fn Viewer.require_may_remove(self, member: Str) {
   }
 }
 
-// Returns a run and its trace for the replay, which has no caller. Returns none if the run has
-// finished or been deleted. package.stet keeps the routes from calling this.
-pub fn pending_run(state: State, key: RunKey) -> (Upload, Run)? {
-  claim if result is some((_, run)) { run.outcome is none }
+// These two are for replays, which have no caller, so package.stet keeps the routes from using
+// them. Both return none if the run has finished or been deleted.
+pub fn pending_run(state: State, key: RunKey) -> Run? {
+  claim if result is some(run) { run.outcome is none }
 
-  (team, trace, _) = key
-  reader = private_rows.read_as(team)
-  run = try state.runs.get(key)?.read(reader)
-  if run.outcome is not none { return none }
-  upload = state.traces.get((team, trace))?.read(reader) else panic("a run's trace exists")
-  (upload, run)
+  run = try state.runs.get(key)?.read(private_rows.read_as(key.0))
+  if run.outcome is none { run } else { none }
+}
+
+pub fn pending_replay(state: State, key: RunKey) -> (Trace, Settings)? {
+  run = try pending_run(state, key)
+  trace = state.packets_of(key.0, key.1)?.read(private_rows.read_as(key.0))
+    else panic("a run's trace exists")
+  (trace, run.settings)
 }

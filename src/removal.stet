@@ -33,8 +33,7 @@ fn delete_run(
 fn delete_trace(caller: SignedIn<Text>, request: Request, team: Str, trace: Str) -> Response {
   database.write(request, caller, (state, _) => {
     _ = access.viewer_for(state, caller, team).read(state.traces.get((team, trace)))
-    _ = state.runs.remove_range(:under((team, trace)))
-    state.traces.remove((team, trace))
+    state.remove_trace(team, trace)
     http.empty(204)
   })
 }
@@ -48,14 +47,8 @@ fn delete_team(caller: SignedIn<Text>, request: Request, team: Str) -> Response 
 }
 
 fn remove_team(edit state: State, edit tx: Tx, team: Str) {
-  // A new table won't compile until it's listed here.
-  State { teams: _, seats: _, traces: _, runs: _ } = state
-
   for (_, member) in state.seats.all().under(team).keys() { tx.withhold_stored_responses(member) }
-  _ = state.runs.remove_range(:under(team))
-  _ = state.traces.remove_range(:under(team))
-  _ = state.seats.remove_range(:under(team))
-  state.teams.remove(team)
+  state.remove_team(team)
 }
 
 // Takes a deleted account out of one team, or returns false if it's in none. The others keep the

@@ -1,13 +1,24 @@
 import tasks
-import server/scenarios { becomes_true, count_files_containing, stored_rows, wait }
+import server/saved_state_disk
+import server/scenarios { becomes_true, count_files_containing, send_sigterm, wait }
 import ./main
 import ./scenes { add_seat, finished, new_run, new_team, new_trace, sign_up }
 
 with scenarios
 
-fn is_store_empty() -> Bool {
-  ["teams", "seats", "traces", "runs"].all(name => stored_rows(name).is_empty())
-    and count_files_containing("sequence,arrival_ms") == 0
+// Stops the server, and returns how many teams, seats, traces and runs it has saved.
+fn count_saved_rows() -> List<Int> {
+  _ = send_sigterm()
+  with saved_state.Store = saved_state_disk.open_in(database, "data") {
+    state = database.state()
+    [state.teams.size(), state.seats.size(), state.traces.size(), state.runs.size()]
+  }
+}
+
+fn expect_nothing_left() {
+  expect becomes_true(1m, () => count_files_containing("sequence,arrival_ms") == 0)
+  expect count_files_containing("frame,time_ms") == 0
+  expect count_saved_rows() == [0, 0, 0, 0]
 }
 
 test "deleting a run leaves its trace, and deleting a trace takes its runs and its file" {
@@ -36,7 +47,7 @@ test "only its owner deletes a team, and then nothing is left of it" {
 
     expect bo.delete(team).status() == 403
     expect ann.delete(team).status() == 204
-    expect becomes_true(1m, is_store_empty)
+    expect_nothing_left()
   })
 }
 
@@ -52,7 +63,7 @@ test "a team outlasts its owner's account, and goes with its last member's" {
     expect finished(cy, run).text_at("status") == "done"
 
     expect tasks.map([bo, cy], member => member.delete("/me").status()) == [204, 204]
-    expect becomes_true(1m, is_store_empty)
+    expect_nothing_left()
   })
 }
 
@@ -73,7 +84,7 @@ test "a trace that's deleted while runs are added and replayed leaves none behin
       wait(1s)
     })
 
-    expect stored_rows("runs").is_empty()
     expect finished(bo, new_run(bo, new_trace(bo, team))).text_at("status") == "done"
+    expect count_saved_rows() == [1, 2, 1, 1]  // just the new trace and its run
   })
 }

@@ -10,15 +10,14 @@ import tasks
 import server/attachments
 import server/private_rows { Private }
 import server/rules
+import server/store
 import server/tenancy
 import server/work_queue
 import ./access
-import ./files
 import ./playout
 import ./report
 import ./state { database, Done, Failure, Outcome, Run, RunKey, State }
 import ./summary
-import ./trace
 
 locked port Backlog = work_queue.Queue<RunKey, ()>
 
@@ -68,10 +67,10 @@ fn finish(key: RunKey) {
 }
 
 fn replay(key: RunKey) {
-  (upload, run) = access.pending_run(database.state(), key) else return
-  trace_file = files.read(upload.file)
+  (trace, settings) =
+    store.read_state(database.state(), state => access.pending_replay(state, key)) else return
   (totals, report_file) = cores.compute(() => {
-    frames = playout.replay(trace.parse(trace_file, upload.format), run.settings)
+    frames = playout.replay(trace, settings)
     (summary.summarize(frames), report.timeline_csv(frames))
   }) else fail error.unavailable("the replay was canceled")
 
@@ -105,6 +104,6 @@ fn save_failure(key: RunKey, failure: Failure) {
 
 // Does nothing if the run has been deleted meanwhile, or an attempt that seemed to fail was saved.
 fn set_outcome(edit state: State, key: RunKey, outcome: Outcome) {
-  (_, run) = access.pending_run(state, key) else return
+  run = access.pending_run(state, key) else return
   state.runs.put(key, Private(key.0, Run { ..run, outcome }))
 }

@@ -70,6 +70,8 @@ test "a run whose report doesn't fit on the disk says so, and later runs work" {
 
     expect becomes_true(1m, () => count_with_status(ann, trace, "pending") == 0)
     expect ann.get("{trace}/runs").contains(`"status":"failed","failure":"out_of_space"`)
+
+    wait(1s)  // The store refuses new rows until it has set its reserve aside again.
     expect finished(ann, new_run(ann, trace)).text_at("status") == "done"
   })
 }

@@ -5,7 +5,7 @@ import server/saved_state { Tx }
 import server/store
 import ./pace { Settings }
 import ./summary { Summary }
-import ./trace
+import ./trace { Trace }
 
 pub type Name = Text
   where not it.is_blank() and it.size <= 200, "must be 1 to 200 bytes, and not blank"
@@ -61,6 +61,11 @@ pub type State {
 
   // By team and id.
   pub traces: store.Table<(Text, Text), Private<Upload>> = store.Table(),
+
+  // What each trace's file was read as, for its replays. These rows are large, so they're on disk,
+  // and the rules don't read them. Only `add_trace` and `remove_trace` change them.
+  packets: store.Table<(Text, Text), Private<Trace>, store.OnDisk> = store.Table(),
+
   pub runs: store.Table<RunKey, Private<Run>, store.InMemory, RunIndexes> = store.Table(),
 }
 
@@ -68,13 +73,35 @@ pub State is store.Tables
 
 pub const database = saved_state.Database<State>.new()
 
+pub fn State.add_trace(edit self, team: Str, id: Str, take upload: Upload, take parsed: Trace) {
+  @traces.insert((team, id), Private(team, upload))
+  @packets.insert((team, id), Private(team, parsed))
+}
+
+pub fn State.packets_of(self, team: Str, id: Str) -> Private<Trace>? { @packets.get((team, id)) }
+
+pub fn State.remove_trace(edit self, team: Str, id: Str) {
+  _ = @runs.remove_range(:under((team, id)))
+  @packets.remove((team, id))
+  @traces.remove((team, id))
+}
+
+pub fn State.remove_team(edit self, team: Str) {
+  // A new table won't compile until it's listed here.
+  State { teams: _, seats: _, traces: _, packets: _, runs: _ } = self
+
+  for (_, id) in @traces.all().under(team).keys() { @remove_trace(team, id) }
+  _ = @seats.remove_range(:under(team))
+  @teams.remove(team)
+}
+
 pub State is saved_state.Stored {
   keeps_members = true
   keeps_files = true
 
   fn rules(before: State, after: State, edit tx: Tx) {
     // A new table won't compile until it's listed here.
-    State { teams, seats, traces, runs } = after
+    State { teams, seats, traces, packets, runs } = after
 
     is_filed_right = teams.all_changes(before.teams, (team, _, row) => is_owned_by(row, team))
       and traces.all_changes(before.traces, ((team, _), _, row) => is_owned_by(row, team))
@@ -100,6 +127,10 @@ pub State is saved_state.Stored {
     })
 
     tx.guard_rule("only a member adds or removes a trace, and nobody edits one", by_member)
+
+    has_packets =
+      traces.all_changes(before.traces, (key, _, row) => packets.has(key) == (row is not none))
+    tx.guard_rule("a trace's packets come and go with it", has_packets)
 
     runs_move_forward = runs.all_changes(before.runs, ((team, _, _), was, now) => {
       reader = private_rows.read_as(team)

@@ -7,8 +7,8 @@ fn is_allowed(user_id: Str, make_edit: fn(edit State)) -> Bool {
   var before = State {}
   before.add_team("red", "ann")
   before.seats.put(("red", "bo"), :engineer)
-  before.traces.put(("red", "t"), upload("red"))
-  before.traces.put(("red", "used"), upload("red"))
+  before.put_trace("t")
+  before.put_trace("used")
   before.put_run("pending", new_run)
   before.put_run("finished", finished_run)
   var after = copy before, tx = saved_state.fake_tx(user_id, Moment.epoch())
@@ -34,6 +34,14 @@ fn upload(team: Str, name: Name = "call") -> Private<Upload> {
   })
 }
 
+fn State.put_trace(edit self, id: Str, owner: Str = "red") {
+  @traces.put(("red", id), upload(owner))
+  @packets.put(
+    ("red", id),
+    Private(owner, trace.parse("sequence,arrival_ms\n0,0", trace.Format {})),
+  )
+}
+
 const new_run = Run {
   settings: Settings { target_depth: 2, capacity: 4, max_rate: 1.5 },
   created_at: Moment.epoch(),
@@ -49,7 +57,7 @@ test "a row belongs to the team in its key" {
   team = Team { name: "Video" }
   expect is_allowed("ann", state => state.teams.put("red", Private("red", team)))
   expect not is_allowed("ann", state => state.teams.put("red", Private("blue", team)))
-  expect not is_allowed("ann", state => state.traces.put(("red", "u"), upload("blue")))
+  expect not is_allowed("ann", state => state.put_trace("u", owner: "blue"))
   expect not is_allowed("ann", state => state.runs.put(("red", "t", "r"), Private("blue", new_run)))
 }
 
@@ -79,17 +87,14 @@ test "someone may own 20 teams, and a team may have 200 members" {
 
 test "only a member adds or removes a trace, and nobody edits one" {
   user = each("bo", "cy", "")
-  expect is_allowed(user, state => state.traces.put(("red", "u"), upload("red"))) == (user == "bo")
-  expect is_allowed(user, state => state.traces.remove(("red", "t"))) == (user == "bo")
+  expect is_allowed(user, state => state.put_trace("u")) == (user == "bo")
+  expect is_allowed(user, state => state.remove_trace("red", "t")) == (user == "bo")
   expect not is_allowed(user, state => state.traces.put(("red", "t"), upload("red", "other")))
 }
 
 test "a team may have 1,000 traces" {
   total = each(1000, 1001)
-  expect is_allowed(
-    "bo",
-    state => for n in 2..total { state.traces.put(("red", "{n}"), upload("red")) },
-  ) == (total == 1000)
+  expect is_allowed("bo", state => for n in 2..total { state.put_trace("{n}") }) == (total == 1000)
 }
 
 test "a member adds or removes a run, and the server finishes it once" {
@@ -111,7 +116,10 @@ test "a run's trace exists" {
     "bo",
     state => state.runs.put(("red", "gone", "r"), Private("red", new_run)),
   )
-  expect not is_allowed("bo", state => state.traces.remove(("red", "used")))
+  expect not is_allowed("bo", state => {
+    state.traces.remove(("red", "used"))
+    state.packets.remove(("red", "used"))
+  })
 }
 
 test "a team may have 10,000 runs" {
@@ -126,6 +134,13 @@ test "a deleted team leaves nothing behind" {
     state.teams.clear()
     state.runs.clear()
     if left != "seats" { state.seats.clear() }
-    if left != "traces" { state.traces.clear() }
+    if left != "traces" {
+      for id in ["t", "used"] { state.remove_trace("red", id) }
+    }
   })
+}
+
+test "a trace's packets come and go with it" {
+  expect not is_allowed("bo", state => state.traces.put(("red", "u"), upload("red")))
+  expect not is_allowed("bo", state => state.traces.remove(("red", "t")))
 }

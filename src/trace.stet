@@ -1,6 +1,7 @@
 // A packet arrival trace, and how it's read from an uploaded CSV file.
 import csv
 import error
+import server/store
 
 pub type Milliseconds = Decimal(3)
 
@@ -27,6 +28,8 @@ pub type Trace {
   pub readonly first_sequence: Int,
   pub readonly span: Size,
 }
+
+pub Trace is store.Row
 
 // How many of the frames that were sent have no packet in the trace.
 pub fn Trace.count_lost(self) -> Int {

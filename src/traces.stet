@@ -2,7 +2,6 @@
 import json { Json }
 import server/attachments
 import server/http { Created, Reply, Request, Response, SignedIn }
-import server/private_rows { Private }
 import server/verbs { Verbs }
 import ./access { Viewer }
 import ./paging { Page, Wanted }
@@ -49,10 +48,8 @@ fn upload(
 ) -> Response {
   _ = access.viewer_for(database.state(), caller, team)
   format = Format { frame_ms: new.frame_ms, wraps: new.wraps }
-  (packets, lost) = request.compute(() => {
-    parsed = parse(body.bytes, format)
-    (parsed.packets.size, parsed.count_lost())
-  })
+  parsed = request.compute(() => parse(body.bytes, format))
+  (packets, lost) = (parsed.packets.size, parsed.count_lost())
 
   folder = database.upload_folder()
   attachments.create_many(caller, team, folder, [body.bytes], database, (state, tx, files) => {
@@ -63,7 +60,7 @@ fn upload(
     if find_same(state, viewer, team, row) is some(same) { return http.json_of(200, same) }
 
     id = tx.new_id()
-    state.traces.insert((team, id), Private(team, row))
+    state.add_trace(team, id, row, parsed)
     Created(view(id, row)).respond()
   })
 }
