@@ -6,6 +6,7 @@ import server/verbs { Verbs }
 import ./access
 import ./pace { Settings }
 import ./paging { Page, Wanted }
+import ./replays
 import ./state { database, Failure, Run }
 import ./summary { Summary }
 
@@ -47,6 +48,7 @@ fn create(
     id = tx.new_id()
     run = Run { settings, created_at: tx.now }
     state.runs.insert((team, trace, id), Private(team, run))
+    replays.add(edit tx, team, trace, id)
     Accepted(view(id, run)).respond()
   })
 }

@@ -43,15 +43,6 @@ pub data Run { settings: Settings, created_at: Moment, outcome: Outcome? = none 
 // A run's team, trace and id.
 pub type RunKey = (Text, Text, Text)
 
-// The runs that are pending, by id.
-pub data RunIndexes { pending: store.Index<Text> }
-
-pub RunIndexes is store.Indexes<RunKey, Private<Run>> {
-  fn add_keys(edit self, key: RunKey, stored: Private<Run>) {
-    if stored.read_for_index(@pending).outcome is none { @pending.add(key.2) }
-  }
-}
-
 // Each `Private` row belongs to a team, and only access.stet can look inside it.
 pub type State {
   pub teams: store.Table<Text, Private<Team>> = store.Table(),
@@ -66,7 +57,7 @@ pub type State {
   // and the rules don't read them. Only `add_trace` and `remove_trace` change them.
   packets: store.Table<(Text, Text), Private<Trace>, store.OnDisk> = store.Table(),
 
-  pub runs: store.Table<RunKey, Private<Run>, store.InMemory, RunIndexes> = store.Table(),
+  pub runs: store.Table<RunKey, Private<Run>> = store.Table(),
 }
 
 pub State is store.Tables
@@ -98,6 +89,7 @@ pub fn State.remove_team(edit self, team: Str) {
 pub State is saved_state.Stored {
   keeps_members = true
   keeps_files = true
+  keeps_jobs = true
 
   fn rules(before: State, after: State, edit tx: Tx) {
     // A new table won't compile until it's listed here.
