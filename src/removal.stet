@@ -1,6 +1,7 @@
 // Deleting runs, traces, teams and accounts, along with what belongs to them. A file is deleted
 // with the row that holds it.
 import server/http { Request, Response, SignedIn }
+import server/jobs
 import server/members
 import server/saved_state { Tx }
 import server/verbs { Verbs }
@@ -9,8 +10,14 @@ import ./state { database, State }
 
 pub fn add_routes(edit router: http.Router<Text>) {
   router.write("DELETE /teams/:team/traces/:trace/runs/:id", delete_run)
-  router.write("DELETE /teams/:team/traces/:trace", delete_trace)
-  router.write("DELETE /teams/:team", delete_team)
+
+  // Deleting a full quota of runs takes about half of the time that a change usually gets.
+  router.with(http.Options { cpu: 10s, time_limit: 1m }, group => {
+    group.write("DELETE /teams/:team/traces/:trace", delete_trace)
+    group.write("DELETE /teams/:team", delete_team)
+  })
+
+  router.background(() => jobs.when_due(database, State.discard_times, State.free_packets))
   database.background(edit router, operator => {
     members.clean_up_removed(operator, database, leave_one_team)
   })
@@ -31,9 +38,9 @@ fn delete_run(
 }
 
 fn delete_trace(caller: SignedIn<Text>, request: Request, team: Str, trace: Str) -> Response {
-  database.write(request, caller, (state, _) => {
+  database.write(request, caller, (state, tx) => {
     _ = access.viewer_for(state, caller, team).read(state.traces.get((team, trace)))
-    state.remove_trace(team, trace)
+    state.remove_trace(team, trace, tx.now)
     http.empty(204)
   })
 }
@@ -48,7 +55,7 @@ fn delete_team(caller: SignedIn<Text>, request: Request, team: Str) -> Response 
 
 fn remove_team(edit state: State, edit tx: Tx, team: Str) {
   for (_, member) in state.seats.all().under(team).keys() { tx.withhold_stored_responses(member) }
-  state.remove_team(team)
+  state.remove_team(team, tx.now)
 }
 
 // Takes a deleted account out of one team, or returns false if it's in none. The others keep the

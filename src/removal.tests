@@ -1,6 +1,7 @@
 import tasks
 import server/saved_state_disk
 import server/scenarios { becomes_true, count_files_containing, send_sigterm, wait }
+import server/store
 import ./main
 import ./scenes { add_seat, finished, new_run, new_team, new_trace, sign_up }
 
@@ -35,6 +36,12 @@ test "deleting a run leaves its trace, and deleting a trace takes its runs and i
     expect ann.delete(trace).status() == 204
     expect ann.get(second).status() == 404
     expect becomes_true(1m, () => count_files_containing("sequence,arrival_ms") == 0)
+
+    _ = send_sigterm()
+    [_, "teams", team, "traces", id] = trace.split('/').list() else panic("that's its path")
+    with saved_state.Store = saved_state_disk.open_in(database, "data") {
+      expect store.read_state(database.state(), state => state.packets_of(team, id) is none)
+    }
   })
 }
 

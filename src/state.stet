@@ -43,6 +43,12 @@ pub data Run { settings: Settings, created_at: Moment, outcome: Outcome? = none 
 // A run's team, trace and id.
 pub type RunKey = (Text, Text, Text)
 
+pub data DiscardedIndexes { since: store.Due }
+
+pub DiscardedIndexes is store.Indexes<(Text, Text), Moment> {
+  fn add_keys(edit self, _key: (Text, Text), since: Moment) { @since.add(since) }
+}
+
 // Each `Private` row belongs to a team, and only access.stet can look inside it.
 pub type State {
   pub teams: store.Table<Text, Private<Team>> = store.Table(),
@@ -54,8 +60,12 @@ pub type State {
   pub traces: store.Table<(Text, Text), Private<Upload>> = store.Table(),
 
   // What each trace's file was read as, for its replays. These rows are large, so they're on disk,
-  // and the rules don't read them. Only `add_trace` and `remove_trace` change them.
+  // and the rules don't read them. Only `add_trace` and `free_packets` change them.
   packets: store.Table<(Text, Text), Private<Trace>, store.OnDisk> = store.Table(),
+
+  // The deleted traces whose packets are still to be freed. Removing a row from the disk reads it,
+  // so freeing all of a team's in one change could take seconds and gigabytes.
+  discarded: store.Table<(Text, Text), Moment, store.InMemory, DiscardedIndexes> = store.Table(),
 
   pub runs: store.Table<RunKey, Private<Run>> = store.Table(),
 }
@@ -71,17 +81,25 @@ pub fn State.add_trace(edit self, team: Str, id: Str, take upload: Upload, take 
 
 pub fn State.packets_of(self, team: Str, id: Str) -> Private<Trace>? { @packets.get((team, id)) }
 
-pub fn State.remove_trace(edit self, team: Str, id: Str) {
+pub fn State.remove_trace(edit self, team: Str, id: Str, now: Moment) {
   _ = @runs.remove_range(:under((team, id)))
-  @packets.remove((team, id))
   @traces.remove((team, id))
+  @discarded.insert((team, id), now)
 }
 
-pub fn State.remove_team(edit self, team: Str) {
-  // A new table won't compile until it's listed here.
-  State { teams: _, seats: _, traces: _, packets: _, runs: _ } = self
+pub fn State.discard_times(self) -> store.Times<(Text, Text)> { @discarded.times(it => it.since) }
 
-  for (_, id) in @traces.all().under(team).keys() { @remove_trace(team, id) }
+pub fn State.free_packets(edit self, edit tx: Tx, key: (Text, Text)) {
+  tx.allow_when_full()
+  @packets.remove(key)
+  @discarded.remove(key)
+}
+
+pub fn State.remove_team(edit self, team: Str, now: Moment) {
+  // A new table won't compile until it's listed here.
+  State { teams: _, seats: _, traces: _, packets: _, discarded: _, runs: _ } = self
+
+  for (_, id) in @traces.all().under(team).keys() { @remove_trace(team, id, now) }
   _ = @seats.remove_range(:under(team))
   @teams.remove(team)
 }
@@ -93,7 +111,7 @@ pub State is saved_state.Stored {
 
   fn rules(before: State, after: State, edit tx: Tx) {
     // A new table won't compile until it's listed here.
-    State { teams, seats, traces, packets, runs } = after
+    State { teams, seats, traces, packets, discarded, runs } = after
 
     is_filed_right = teams.all_changes(before.teams, (team, _, row) => is_owned_by(row, team))
       and traces.all_changes(before.traces, ((team, _), _, row) => is_owned_by(row, team))
@@ -120,8 +138,10 @@ pub State is saved_state.Stored {
 
     tx.guard_rule("only a member adds or removes a trace, and nobody edits one", by_member)
 
-    has_packets =
-      traces.all_changes(before.traces, (key, _, row) => packets.has(key) == (row is not none))
+    has_packets = traces.all_changes(before.traces, (key, _, row) => {
+      if row is none { discarded.has(key) } else { packets.has(key) }
+    })
+
     tx.guard_rule("a trace's packets come and go with it", has_packets)
 
     runs_move_forward = runs.all_changes(before.runs, ((team, _, _), was, now) => {

@@ -88,7 +88,7 @@ test "someone may own 20 teams, and a team may have 200 members" {
 test "only a member adds or removes a trace, and nobody edits one" {
   user = each("bo", "cy", "")
   expect is_allowed(user, state => state.put_trace("u")) == (user == "bo")
-  expect is_allowed(user, state => state.remove_trace("red", "t")) == (user == "bo")
+  expect is_allowed(user, state => state.remove_trace("red", "t", Moment.epoch())) == (user == "bo")
   expect not is_allowed(user, state => state.traces.put(("red", "t"), upload("red", "other")))
 }
 
@@ -118,7 +118,7 @@ test "a run's trace exists" {
   )
   expect not is_allowed("bo", state => {
     state.traces.remove(("red", "used"))
-    state.packets.remove(("red", "used"))
+    state.discarded.put(("red", "used"), Moment.epoch())
   })
 }
 
@@ -135,7 +135,7 @@ test "a deleted team leaves nothing behind" {
     state.runs.clear()
     if left != "seats" { state.seats.clear() }
     if left != "traces" {
-      for id in ["t", "used"] { state.remove_trace("red", id) }
+      for id in ["t", "used"] { state.remove_trace("red", id, Moment.epoch()) }
     }
   })
 }
@@ -143,4 +143,14 @@ test "a deleted team leaves nothing behind" {
 test "a trace's packets come and go with it" {
   expect not is_allowed("bo", state => state.traces.put(("red", "u"), upload("red")))
   expect not is_allowed("bo", state => state.traces.remove(("red", "t")))
+}
+
+test "a deleted trace's packets are due to be freed, and another trace's are kept" {
+  var state = State {}, tx = saved_state.fake_tx("", Moment.epoch())
+  for id in ["t", "u"] { state.put_trace(id) }
+  state.remove_trace("red", "t", Moment.epoch())
+  expect state.discarded.all().keys() == [("red", "t")]
+
+  state.free_packets(edit tx, ("red", "t"))
+  expect state.packets.all().keys() == [("red", "u")] and state.discarded.size() == 0
 }
