@@ -29,6 +29,26 @@ test "a timeline has a row for each frame, and outlasts a power failure" {
   })
 }
 
+test "a video trace is replayed with its own length of frame, and its numbers go on past a wrap" {
+  scenarios.run(main.main, () => {
+    ann = sign_up("ann")
+    traces = "{new_team(ann)}/traces"
+    file = "sequence,arrival_ms\n65534,0.5\n65535,33.833\n0,67.167\n1,100.499\n"
+    uploaded = ann.post("{traces}?name=video&frame_ms=33.333&wraps=true", file, :text)
+    run = new_run(ann, scenes.path_of(traces, uploaded))
+    _ = finished(ann, run)
+
+    // The second packet is just in time, and the third misses its frame by a microsecond.
+    expect ann.get("{run}/timeline.csv").body.lines()[1..] == [
+      "0,0.000,1.0000,1,played,65534,0,0,0",
+      "1,33.333,1.0000,1,played,65535,0,0,0",
+      "2,66.666,1.0000,0,underrun,,0,0,0",
+      "3,99.999,1.2500,2,played,65536,0,0,0",
+      "4,126.665,1.0000,1,played,65537,0,0,0",
+    ]
+  })
+}
+
 test "a run has no timeline until it's done" {
   scenarios.run(main.main, () => {
     ann = sign_up("ann")

@@ -2,7 +2,7 @@
 // written from the rules in README.md, and calls none of the code that it checks.
 import ./pace { Settings }
 import ./playout
-import ./trace
+import ./trace { Format, FrameLength }
 
 // With few values, packets often collide, tie with each other and land on a frame's boundary.
 type Sequence = Int where 0 <= it <= 15
@@ -11,16 +11,17 @@ type Small = Int where 1 <= it <= 5
 
 type Sent { sequence: Sequence, tick: Tick }
 
-const tick_micros = 5_000
+// A packet as the model sees it, with the number that the timeline should give it.
+type Heard { sequence: Int, micros: Int }
 
-fn model(sent: [Sent], settings: Settings) -> List<Text> {
-  var coming = sent.sorted_by(packet => packet.tick), rows = List<Text>()
-  var seen = Set<Int>(), held = List<Int>(), turn = 0, wait: Text? = "filling"
+fn model(sent: [Heard], frame_micros: Int, settings: Settings) -> List<Text> {
+  var coming = sent.sorted_by(packet => packet.micros), rows = List<Text>()
+  var seen = Set<Int>(), held = List<Int>(), turn = Int.min_value(), wait: Text? = "filling"
   var now = 0, rate = 10_000
-  first_tick = coming[0].tick
+  start = coming[0].micros
   while not coming.is_empty() or not held.is_empty() {
     var late = 0, duplicates = 0, overflow = 0
-    while not coming.is_empty() and (coming[0].tick - first_tick) * tick_micros <= now {
+    while not coming.is_empty() and coming[0].micros - start <= now {
       sequence = coming.remove(0).sequence
       if seen.has(sequence) {
         duplicates += 1
@@ -56,7 +57,7 @@ fn model(sent: [Sent], settings: Settings) -> List<Text> {
     }
 
     rows.push("{now} {rate} {depth} {output} {late} {duplicates} {overflow}")
-    now += 20_000 * 10_000 / rate
+    now += frame_micros * 10_000 / rate
   }
 
   rows
@@ -77,26 +78,76 @@ fn row_of(frame: playout.Frame) -> Text {
   "{frame.time_ms.units} {frame.rate.units} {frame.depth} {output} {drops}"
 }
 
-test "a replay agrees with the model, and plays nothing before it has arrived" (
-  first: Sent,
-  others: List<Sent>,
-  target_depth: Small,
-  room: Small,
-  max_rate: pace.Rate,
-  rate_step: pace.Step,
-) {
-  sent = [first] + others
-  settings = Settings { target_depth, capacity: target_depth + room - 1, max_rate, rate_step }
-  rows = sent.map(packet => "{packet.sequence},{packet.tick * 5}\n")
-  file = "sequence,arrival_ms\n" + rows.join("")
-  frames = playout.replay(trace.parse(file, trace.Format {}), settings)
-  expect frames.map(row_of) == model(sent, settings)
+// `write` gives the number that the file has for a packet.
+fn expect_agreement(sent: [Heard], format: Format, settings: Settings, write: fn(Int) -> Int) {
+  rows = sent.map(packet => {
+    "{write(packet.sequence)},{packet.micros / 1000}.{(packet.micros % 1000).zero_pad(3)}\n"
+  })
 
-  start = sent.map(packet => packet.tick).min() else panic("there's a packet")
+  frames = playout.replay(trace.parse("sequence,arrival_ms\n" + rows.join(""), format), settings)
+  expect frames.map(row_of) == model(sent, format.frame_ms.units, settings)
+
+  start = sent.map(packet => packet.micros).min() else panic("there's a packet")
   for frame in frames {
     sequence = frame.sequence else continue
     expect sent.any(packet => {
-      packet.sequence == sequence and (packet.tick - start) * tick_micros <= frame.time_ms.units
+      packet.sequence == sequence and packet.micros - start <= frame.time_ms.units
     })
   }
+}
+
+type Tuning { target_depth: Small, room: Small, max_rate: pace.Rate, rate_step: pace.Step }
+
+fn Tuning.settings(self) -> Settings {
+  Tuning { target_depth, room, max_rate, rate_step } = self
+  Settings { target_depth, capacity: target_depth + room - 1, max_rate, rate_step }
+}
+
+test "a replay agrees with the model, and plays nothing before it has arrived" (
+  first: Sent,
+  others: List<Sent>,
+  tuning: Tuning,
+) {
+  sent = ([first] + others).map(it => Heard { sequence: it.sequence, micros: it.tick * 5_000 })
+  expect_agreement(sent, Format {}, tuning.settings(), sequence => sequence)
+}
+
+// How many microseconds a packet comes after its tick. It's often 0 or 1, which puts the packet on
+// either side of a frame's boundary.
+type Lag = Int where 0 <= it <= 4_999
+
+// Here a tick is a quarter of a frame, and the clock began long before the call.
+fn heard_at(packet: Sent, lag: Lag, frame_ms: FrameLength) -> Heard {
+  micros = 1_800_000_000_000_123 + packet.tick * frame_ms.units / 4 + lag
+  Heard { sequence: packet.sequence, micros }
+}
+
+test "a replay agrees with the model for any length of frame, and times to the microsecond" (
+  first: Sent,
+  others: List<(Sent, Lag)>,
+  any_length: FrameLength,
+  tuning: Tuning,
+) {
+  frame_ms = each<FrameLength>(16.667, 33.333, any_length)
+  sent = ([(first, Lag(0))] + others).map(((packet, lag)) => heard_at(packet, lag, frame_ms))
+  expect_agreement(sent, Format { frame_ms }, tuning.settings(), sequence => sequence)
+}
+
+test "a replay agrees with the model when the numbers wrap" (
+  first: Sent,
+  others: List<(Sent, Lag)>,
+  wraps_at: Sequence,
+  frame_ms: FrameLength,
+  tuning: Tuning,
+) {
+  var sent = ([(first, Lag(0))] + others).map(((packet, lag)) => heard_at(packet, lag, frame_ms))
+
+  // The first packet to arrive keeps the number that it has in the file, and the rest count from
+  // it.
+  earliest = sent.sorted_by(packet => packet.micros)[0].sequence
+  shift = if earliest < wraps_at { 65_536 - wraps_at } else { -wraps_at }
+  for edit packet in sent { packet.sequence += shift }
+
+  format = Format { frame_ms, wraps: true }
+  expect_agreement(sent, format, tuning.settings(), sequence => sequence.floor_mod(65_536))
 }
