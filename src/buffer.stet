@@ -17,7 +17,8 @@ pub type Buffer {
   claim @depth <= @capacity
 
 pub fn Buffer.new(capacity: Depth, span: Size) -> Buffer {
-  claim result.capacity == capacity and result.depth == 0
+  claim result.capacity == capacity and result.depth == 0 and result.playhead == 0
+  claim result.has_arrived.size == span and not result.has_arrived.has(true)
 
   Buffer { capacity, has_arrived: List.filled(span, false) }
 }
@@ -25,6 +26,7 @@ pub fn Buffer.new(capacity: Depth, span: Size) -> Buffer {
 pub fn Buffer.receive(edit self, position: Size) -> Arrival {
   require position < @has_arrived.size
   claim @capacity == old @capacity and @playhead >= old @playhead
+  claim @has_arrived == (old @has_arrived).with_item_at(position, true)
   claim @depth == old @depth + if result is :kept { 1 } else { 0 }
   claim (result is :duplicate) == (old @has_arrived)[position]
   claim (result is :late) == (not (old @has_arrived)[position] and position < old @playhead)
@@ -48,6 +50,7 @@ pub fn Buffer.receive(edit self, position: Size) -> Arrival {
 pub fn Buffer.play(edit self) -> Size? {
   require @depth > 0
   claim @capacity == old @capacity and @playhead == old @playhead + 1
+  claim @has_arrived == old @has_arrived
   claim @depth == old @depth - if result is none { 0 } else { 1 }
   claim if result is some(position) { position == old @playhead and @has_arrived[position] }
 
@@ -62,6 +65,7 @@ pub fn Buffer.play(edit self) -> Size? {
 pub fn Buffer.skip_missing(edit self) {
   require @depth > 0
   claim @capacity == old @capacity and @depth == old @depth and @playhead >= old @playhead
+  claim @has_arrived == old @has_arrived
 
   @playhead = first_held(@has_arrived, @playhead)
 }

@@ -51,7 +51,27 @@ spec fn is_in_order(frames: [Frame]) -> Bool {
   }
 }
 
+// Whether the buffer has been given the trace's first `count` packets, and no others.
+spec fn has_received(buffer: Buffer, trace: Trace, count: Int) -> Bool {
+  0 <= count <= trace.packets.size
+    and buffer.has_arrived.size == trace.span
+    and every position in 0..trace.span {
+      buffer.has_arrived[position] == any at in 0..count { trace.packets[at].position == position }
+    }
+}
+
+// How many microseconds remain until a packet comes, if there is such a packet.
+spec fn wait_for(trace: Trace, at: Int, now: Milliseconds) -> Int {
+  if trace.packets.get(at) is some(packet) {
+    max(packet.arrival_ms.units - now.units, 0)
+  } else {
+    0
+  }
+}
+
 pub fn replay(trace: Trace, settings: Settings) -> List<Frame> {
+  claim terminates
+  claim not result.is_empty()
   claim is_within_limits(result, settings)
   claim is_smooth(result, settings)
   claim result.sum(packets_in) == trace.packets.size
@@ -61,6 +81,13 @@ pub fn replay(trace: Trace, settings: Settings) -> List<Frame> {
   var buffer = Buffer(settings.capacity, trace.span), frames = List<Frame>()
   var arrived: Size = 0, now: Milliseconds = 0, rate = pace.normal_rate, output = Output.filling
   while arrived < trace.packets.size or buffer.depth > 0 {
+    // Time passes until the next packet comes, and after the last one each frame uses up a turn.
+    decreases (
+      trace.packets.size - arrived,
+      wait_for(trace, arrived, now),
+      trace.span - buffer.playhead,
+    )
+    invariant has_received(buffer, trace, arrived)
     invariant if frames.last() is some(last) { last.rate == rate }
     invariant arrived <= trace.packets.size and frames.sum(packets_in) + buffer.depth == arrived
     invariant every frame in frames {
@@ -86,13 +113,17 @@ fn receive_until(
   edit arrived: Size,
   edit buffer: Buffer,
 ) -> Drops {
+  proved require has_received(buffer, trace, arrived)
+  claim has_received(buffer, trace, arrived) and arrived >= old arrived
+  claim if arrived < trace.packets.size { trace.packets[arrived].arrival_ms > now }
   claim buffer.capacity == old buffer.capacity and buffer.playhead >= old buffer.playhead
-  claim arrived <= max(old arrived, trace.packets.size)
   claim arrived - old arrived
     == buffer.depth - old buffer.depth + result.late + result.duplicates + result.overflow
 
   var drops = Drops {}
   while arrived < trace.packets.size and trace.packets[arrived].arrival_ms <= now {
+    invariant has_received(buffer, trace, arrived)
+
     match buffer.receive(trace.packets[arrived].position) {
       :kept => {}
       :late => drops.late += 1

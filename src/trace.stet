@@ -20,14 +20,20 @@ pub data Format { frame_ms: FrameLength = 20, wraps: Bool = false }
 // arrival.
 pub data Packet { position: Size, arrival_ms: Milliseconds }
 
-// The packets are in the order that they arrived. `span` is how many frames were sent, including
-// any that were lost on the way.
+// `span` is how many frames were sent, including any that were lost on the way.
 pub type Trace {
   pub readonly frame_ms: FrameLength,
   pub readonly packets: List<Packet>,
   pub readonly first_sequence: Int,
   pub readonly span: Size,
 }
+  // The packets are in the order that they arrived.
+  claim every at in 1..@packets.size { @packets[at - 1].arrival_ms <= @packets[at].arrival_ms }
+  claim @packets.first() is some(first) and first.arrival_ms == 0
+
+  // A replay waits for the call's last packet, so that has to come.
+  claim every packet in @packets { packet.position < @span }
+  claim any packet in @packets { packet.position == @span - 1 }
 
 pub Trace is store.Row
 
