@@ -1,6 +1,7 @@
 // Replays a trace through the buffer, frame by frame.
 import ./buffer { Buffer }
 import ./pace { Rate, Settings }
+import ./promises { arrived_by, end_of, packets_in }
 import ./trace { Milliseconds, Trace }
 
 // What the listener gets during a frame.
@@ -25,32 +26,6 @@ pub data Frame {
   drops: Drops,
 }
 
-// How many of the trace's packets a frame accounts for.
-pub spec fn packets_in(frame: Frame) -> Int {
-  played = if frame.output is :played { 1 } else { 0 }
-  played + frame.drops.late + frame.drops.duplicates + frame.drops.overflow
-}
-
-spec fn is_within_limits(frames: [Frame], settings: Settings) -> Bool {
-  every frame in frames {
-    1 <= frame.rate <= settings.max_rate and frame.depth <= settings.capacity
-  }
-}
-
-spec fn is_smooth(frames: [Frame], settings: Settings) -> Bool {
-  every at in 1..frames.size {
-    -settings.rate_step <= frames[at].rate - frames[at - 1].rate <= settings.rate_step
-  }
-}
-
-spec fn is_in_order(frames: [Frame]) -> Bool {
-  every later in 0..frames.size {
-    every earlier in 0..later {
-      if frames[earlier].sequence is some(a) and frames[later].sequence is some(b) { a < b }
-    }
-  }
-}
-
 // Whether the buffer has been given the trace's first `count` packets, and no others.
 spec fn has_received(buffer: Buffer, trace: Trace, count: Int) -> Bool {
   0 <= count <= trace.packets.size
@@ -72,11 +47,14 @@ spec fn wait_for(trace: Trace, at: Int, now: Milliseconds) -> Int {
 pub fn replay(trace: Trace, settings: Settings) -> List<Frame> {
   claim terminates
   claim not result.is_empty()
-  claim is_within_limits(result, settings)
-  claim is_smooth(result, settings)
+  claim promises.is_within_limits(result, settings)
+  claim promises.is_smooth(result, settings)
   claim result.sum(packets_in) == trace.packets.size
-  claim is_in_order(result)
+  claim promises.is_in_order(result)
   claim every frame in result { (frame.output is :played) == (frame.sequence is not none) }
+  claim promises.keeps_time(result, trace)
+  claim promises.plays_only_what_arrived(result, trace)
+  claim promises.shows_true_depths(result, trace)
 
   var buffer = Buffer(settings.capacity, trace.span), frames = List<Frame>()
   var arrived: Size = 0, now: Milliseconds = 0, rate = pace.normal_rate, output = Output.filling
@@ -89,6 +67,8 @@ pub fn replay(trace: Trace, settings: Settings) -> List<Frame> {
     )
     invariant has_received(buffer, trace, arrived)
     invariant if frames.last() is some(last) { last.rate == rate }
+    invariant now.units == if frames.last() is some(last) { end_of(last, trace) } else { 0 }
+    invariant every at in 0..arrived { trace.packets[at].arrival_ms <= now }
     invariant arrived <= trace.packets.size and frames.sum(packets_in) + buffer.depth == arrived
     invariant every frame in frames {
       if frame.sequence is some(played) { played < trace.first_sequence + buffer.playhead }
@@ -114,8 +94,10 @@ fn receive_until(
   edit buffer: Buffer,
 ) -> Drops {
   proved require has_received(buffer, trace, arrived)
+  proved require every at in 0..arrived { trace.packets[at].arrival_ms <= now }
   claim has_received(buffer, trace, arrived) and arrived >= old arrived
-  claim if arrived < trace.packets.size { trace.packets[arrived].arrival_ms > now }
+  claim every at, packet in trace.packets { (at < arrived) == (packet.arrival_ms <= now) }
+  claim arrived == arrived_by(now, trace)
   claim buffer.capacity == old buffer.capacity and buffer.playhead >= old buffer.playhead
   claim arrived - old arrived
     == buffer.depth - old buffer.depth + result.late + result.duplicates + result.overflow

@@ -2,6 +2,7 @@
 import json { Json }
 import ./pace { Speed }
 import ./playout { Frame }
+import ./promises
 import ./trace { Milliseconds }
 
 pub type MeanDepth = Decimal(2)
@@ -25,7 +26,7 @@ pub data Summary is Json {
 pub fn summarize(frames: [Frame]) -> Summary {
   require not frames.is_empty()
   claim result.played + result.late + result.duplicates + result.overflow
-    == frames.sum(playout.packets_in)
+    == frames.sum(promises.packets_in)
 
   Summary {
     played: frames.count(frame => frame.output is :played),
