@@ -16,6 +16,10 @@ pub type Buffer {
   claim @depth == @has_arrived[@playhead..].count(it => it)
   claim @depth <= @capacity
 
+pub spec fn Buffer.holds(self, position: Int) -> Bool {
+  @playhead <= position < @has_arrived.size and @has_arrived[position]
+}
+
 pub fn Buffer.new(capacity: Depth, span: Size) -> Buffer {
   claim result.capacity == capacity and result.depth == 0 and result.playhead == 0
   claim result.has_arrived.size == span and not result.has_arrived.has(true)
@@ -30,7 +34,14 @@ pub fn Buffer.receive(edit self, position: Size) -> Arrival {
   claim @depth == old @depth + if result is :kept { 1 } else { 0 }
   claim (result is :duplicate) == (old @has_arrived)[position]
   claim (result is :late) == (not (old @has_arrived)[position] and position < old @playhead)
-  claim if result is :overflow { old @depth == @capacity }
+  claim if result is :overflow { old @depth == @capacity } else { @playhead == old @playhead }
+
+  // The playhead stops just past the packet that's discarded, which was the earliest.
+  claim if result is :overflow {
+    @playhead > old @playhead
+      and @has_arrived[@playhead - 1]
+      and every passed in old @playhead..@playhead - 1 { not @has_arrived[passed] }
+  }
 
   if @has_arrived[position] { return :duplicate }
   @has_arrived[position] = true
@@ -53,6 +64,7 @@ pub fn Buffer.play(edit self) -> Size? {
   claim @has_arrived == old @has_arrived
   claim @depth == old @depth - if result is none { 0 } else { 1 }
   claim if result is some(position) { position == old @playhead and @has_arrived[position] }
+  claim (result is none) == not @has_arrived[old @playhead]
 
   position = @playhead
   @playhead += 1
@@ -65,7 +77,8 @@ pub fn Buffer.play(edit self) -> Size? {
 pub fn Buffer.skip_missing(edit self) {
   require @depth > 0
   claim @capacity == old @capacity and @depth == old @depth and @playhead >= old @playhead
-  claim @has_arrived == old @has_arrived
+  claim @has_arrived == old @has_arrived and @holds(@playhead)
+  claim every passed in old @playhead..@playhead { not @has_arrived[passed] }
 
   @playhead = first_held(@has_arrived, @playhead)
 }

@@ -1,7 +1,12 @@
 // Replays a trace through the buffer, frame by frame.
+part proofs/playout
+
 import ./buffer { Buffer }
 import ./pace { Rate, Settings }
-import ./promises { arrived_by, end_of, packets_in }
+import ./promises {
+  arrived_by, counts_its_packets, end_of, first_copy, is_repeat, packets_in, times_counted,
+  times_dropped,
+}
 import ./trace { Milliseconds, Trace }
 
 // What the listener gets during a frame.
@@ -12,8 +17,16 @@ pub type Output =
   | underrun   // The buffer ran empty, and isn't yet back at its target.
   | ended      // The call is over, but the trace still has stray packets.
 
-// The packets that were dropped since the frame before.
-pub data Drops { late: Size = 0, duplicates: Size = 0, overflow: Size = 0 }
+// The packets that were dropped since the frame before. The lists say which packets each count
+// stands for, by their indexes in the trace.
+pub data Drops {
+  late: Size = 0,
+  duplicates: Size = 0,
+  overflow: Size = 0,
+  late_packets: ProofOnly<List<Int>> = proof_only([]),
+  duplicate_packets: ProofOnly<List<Int>> = proof_only([]),
+  overflow_packets: ProofOnly<List<Int>> = proof_only([]),
+}
 
 // `depth` is taken as the frame begins, so it includes the packet that's played, whose number is
 // `sequence`.
@@ -26,24 +39,6 @@ pub data Frame {
   drops: Drops,
 }
 
-// Whether the buffer has been given the trace's first `count` packets, and no others.
-spec fn has_received(buffer: Buffer, trace: Trace, count: Int) -> Bool {
-  0 <= count <= trace.packets.size
-    and buffer.has_arrived.size == trace.span
-    and every position in 0..trace.span {
-      buffer.has_arrived[position] == any at in 0..count { trace.packets[at].position == position }
-    }
-}
-
-// How many microseconds remain until a packet comes, if there is such a packet.
-spec fn wait_for(trace: Trace, at: Int, now: Milliseconds) -> Int {
-  if trace.packets.get(at) is some(packet) {
-    max(packet.arrival_ms.units - now.units, 0)
-  } else {
-    0
-  }
-}
-
 pub fn replay(trace: Trace, settings: Settings) -> List<Frame> {
   claim terminates
   claim not result.is_empty()
@@ -52,6 +47,8 @@ pub fn replay(trace: Trace, settings: Settings) -> List<Frame> {
   claim result.sum(packets_in) == trace.packets.size
   claim promises.is_in_order(result)
   claim every frame in result { (frame.output is :played) == (frame.sequence is not none) }
+  claim promises.counts_each_packet_once(result, trace)
+  claim every frame in result { counts_its_packets(frame.drops) }
   claim promises.keeps_time(result, trace)
   claim promises.plays_only_what_arrived(result, trace)
   claim promises.shows_true_depths(result, trace)
@@ -70,6 +67,11 @@ pub fn replay(trace: Trace, settings: Settings) -> List<Frame> {
     invariant now.units == if frames.last() is some(last) { end_of(last, trace) } else { 0 }
     invariant every at in 0..arrived { trace.packets[at].arrival_ms <= now }
     invariant arrived <= trace.packets.size and frames.sum(packets_in) + buffer.depth == arrived
+    invariant every packet in 0..trace.packets.size {
+      frames.sum(frame => times_counted(packet, frame, trace))
+        == times_gone(packet, trace, arrived, buffer.playhead)
+    }
+
     invariant every frame in frames {
       if frame.sequence is some(played) { played < trace.first_sequence + buffer.playhead }
     }
@@ -77,7 +79,9 @@ pub fn replay(trace: Trace, settings: Settings) -> List<Frame> {
     drops = receive_until(now, trace, edit arrived, edit buffer)
     depth = buffer.depth
     rate = pace.next_rate(settings, rate, depth)
+    spec turn = buffer.playhead
     position = play_frame(settings, edit buffer, edit output)
+    proof if buffer.playhead > turn { only_the_earliest_leaves(buffer, trace, arrived, turn) }
     sequence = position.map(it => trace.first_sequence + it)
     frames.push(Frame { time_ms: now, rate, depth, output, sequence, drops })
     now += Milliseconds.units(trace.frame_ms.units * pace.normal_rate.units / rate.units)
@@ -101,16 +105,40 @@ fn receive_until(
   claim buffer.capacity == old buffer.capacity and buffer.playhead >= old buffer.playhead
   claim arrived - old arrived
     == buffer.depth - old buffer.depth + result.late + result.duplicates + result.overflow
+  claim counts_its_packets(result)
+  claim every packet in 0..trace.packets.size {
+    times_dropped(packet, result)
+      == times_gone(packet, trace, arrived, buffer.playhead)
+        - times_gone(packet, trace, old arrived, old buffer.playhead)
+  }
 
   var drops = Drops {}
   while arrived < trace.packets.size and trace.packets[arrived].arrival_ms <= now {
     invariant has_received(buffer, trace, arrived)
+    invariant counts_its_packets(drops)
+    invariant every packet in 0..trace.packets.size {
+      times_dropped(packet, drops)
+        == times_gone(packet, trace, arrived, buffer.playhead)
+          - times_gone(packet, trace, old arrived, old buffer.playhead)
+    }
 
+    spec turn = buffer.playhead
     match buffer.receive(trace.packets[arrived].position) {
       :kept => {}
-      :late => drops.late += 1
-      :duplicate => drops.duplicates += 1
-      :overflow => drops.overflow += 1
+      :late => {
+        drops.late += 1
+        drops.late_packets = proof_only(drops.late_packets + [arrived])
+      }
+      :duplicate => {
+        drops.duplicates += 1
+        drops.duplicate_packets = proof_only(drops.duplicate_packets + [arrived])
+      }
+      :overflow => {
+        proof only_the_earliest_leaves(buffer, trace, arrived + 1, turn)
+        drops.overflow += 1
+        drops.overflow_packets =
+          proof_only(drops.overflow_packets + [first_copy(buffer.playhead - 1, trace)])
+      }
     }
 
     arrived += 1
@@ -121,6 +149,12 @@ fn receive_until(
 
 // Moves `output` on from the last frame's to this one's, and returns the position that's played.
 fn play_frame(settings: Settings, edit buffer: Buffer, edit output: Output) -> Size? {
+  claim buffer.has_arrived == old buffer.has_arrived and buffer.playhead >= old buffer.playhead
+  claim every passed in old buffer.playhead..buffer.playhead - 1 { not buffer.has_arrived[passed] }
+  claim (result is not none)
+    == (buffer.playhead > old buffer.playhead and buffer.has_arrived[buffer.playhead - 1])
+  claim if result is some(position) { position == buffer.playhead - 1 }
+
   is_waiting = output is :filling | :underrun
   if buffer.depth == 0 {
     if buffer.has_heard_end() { output = :ended } else if not is_waiting { output = :underrun }

@@ -1,7 +1,7 @@
 // The terms in which `playout.replay` makes its claims. They judge a timeline by its trace and its
 // settings, and call none of the code that makes one.
 import ./pace { Settings }
-import ./playout { Frame }
+import ./playout { Drops, Frame }
 import ./trace { Milliseconds, Trace }
 
 // How many of the trace's packets a frame accounts for.
@@ -66,4 +66,51 @@ pub spec fn shows_true_depths(frames: [Frame], trace: Trace) -> Bool {
 
 pub spec fn arrived_by(time: Milliseconds, trace: Trace) -> Int {
   trace.packets.count(packet => packet.arrival_ms <= time)
+}
+
+// Below, a packet is named by its index in the trace, since copies share a sequence number.
+
+// Whether a packet with the same number arrived before this one.
+pub spec fn is_repeat(packet: Int, trace: Trace) -> Bool {
+  0 <= packet < trace.packets.size and any earlier in 0..packet {
+    trace.packets[earlier].position == trace.packets[packet].position
+  }
+}
+
+pub spec fn first_copy(position: Int, trace: Trace) -> Int {
+  claim every at, packet in trace.packets {
+    (at == result) == (packet.position == position and not is_repeat(at, trace))
+  }
+
+  claim every at, packet in trace.packets {
+    if packet.position == position {
+      0 <= result <= at and trace.packets[result].position == position
+    }
+  }
+
+  trace.packets.find_where(packet => packet.position == position) else trace.packets.size
+}
+
+pub spec fn times_dropped(packet: Int, drops: Drops) -> Int {
+  drops.late_packets.count_of(packet)
+    + drops.duplicate_packets.count_of(packet)
+    + drops.overflow_packets.count_of(packet)
+}
+
+pub spec fn times_counted(packet: Int, frame: Frame, trace: Trace) -> Int {
+  is_played =
+    frame.sequence is some(played) and packet == first_copy(played - trace.first_sequence, trace)
+  Int(is_played) + times_dropped(packet, frame.drops)
+}
+
+pub spec fn counts_each_packet_once(frames: [Frame], trace: Trace) -> Bool {
+  every packet in 0..trace.packets.size {
+    frames.sum(frame => times_counted(packet, frame, trace)) == 1
+  }
+}
+
+pub spec fn counts_its_packets(drops: Drops) -> Bool {
+  drops.late == drops.late_packets.size
+    and drops.duplicates == drops.duplicate_packets.size
+    and drops.overflow == drops.overflow_packets.size
 }

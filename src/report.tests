@@ -18,7 +18,7 @@ test "any frames read back as they were written" (frames: List<Frame>) {
   expect rows.size == frames.size
   for number, frame in frames {
     Frame { time_ms, rate, depth, output, sequence, drops } = frame
-    playout.Drops { late, duplicates, overflow } = drops
+    playout.Drops { late, duplicates, overflow, .. } = drops
     expect rows[number] == Row {
       frame: number,
       time_ms,
