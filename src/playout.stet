@@ -4,8 +4,8 @@ part proofs/playout
 import ./buffer { Buffer }
 import ./pace { Rate, Settings }
 import ./promises {
-  arrived_by, counts_its_packets, end_of, first_copy, is_repeat, packets_in, times_counted,
-  times_dropped,
+  arrived_by, counts_its_packets, end_of, drops_fairly, first_copy, has_reasons, turn_after,
+  turn_after_overflow, is_repeat, packets_in, times_counted, times_dropped,
 }
 import ./trace { Milliseconds, Trace }
 
@@ -49,6 +49,7 @@ pub fn replay(trace: Trace, settings: Settings) -> List<Frame> {
   claim every frame in result { (frame.output is :played) == (frame.sequence is not none) }
   claim promises.counts_each_packet_once(result, trace)
   claim every frame in result { counts_its_packets(frame.drops) }
+  claim every at, frame in result { drops_fairly(frame, result[..at], trace, settings) }
   claim promises.keeps_time(result, trace)
   claim promises.plays_only_what_arrived(result, trace)
   claim promises.shows_true_depths(result, trace)
@@ -66,6 +67,9 @@ pub fn replay(trace: Trace, settings: Settings) -> List<Frame> {
     invariant if frames.last() is some(last) { last.rate == rate }
     invariant now.units == if frames.last() is some(last) { end_of(last, trace) } else { 0 }
     invariant every at in 0..arrived { trace.packets[at].arrival_ms <= now }
+    invariant arrived
+      == if frames.last() is some(last) { arrived_by(last.time_ms, trace) } else { 0 }
+    invariant buffer.playhead == turn_after(frames, trace)
     invariant arrived <= trace.packets.size and frames.sum(packets_in) + buffer.depth == arrived
     invariant every packet in 0..trace.packets.size {
       frames.sum(frame => times_counted(packet, frame, trace))
@@ -106,6 +110,9 @@ fn receive_until(
   claim arrived - old arrived
     == buffer.depth - old buffer.depth + result.late + result.duplicates + result.overflow
   claim counts_its_packets(result)
+  claim has_reasons(result, trace, old arrived, arrived, old buffer.playhead)
+  claim buffer.playhead == turn_after_overflow(result, old buffer.playhead, trace)
+  claim if result.overflow > 0 { buffer.depth == buffer.capacity }
   claim every packet in 0..trace.packets.size {
     times_dropped(packet, result)
       == times_gone(packet, trace, arrived, buffer.playhead)
@@ -116,6 +123,8 @@ fn receive_until(
   while arrived < trace.packets.size and trace.packets[arrived].arrival_ms <= now {
     invariant has_received(buffer, trace, arrived)
     invariant counts_its_packets(drops)
+    invariant buffer.playhead == turn_after_overflow(drops, old buffer.playhead, trace)
+    invariant has_reasons(drops, trace, old arrived, arrived, old buffer.playhead)
     invariant every packet in 0..trace.packets.size {
       times_dropped(packet, drops)
         == times_gone(packet, trace, arrived, buffer.playhead)

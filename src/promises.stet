@@ -114,3 +114,41 @@ pub spec fn counts_its_packets(drops: Drops) -> Bool {
     and drops.duplicates == drops.duplicate_packets.size
     and drops.overflow == drops.overflow_packets.size
 }
+
+// A packet is only dropped for a true reason. `earlier` is the frames before this one.
+pub spec fn drops_fairly(frame: Frame, earlier: [Frame], trace: Trace, settings: Settings) -> Bool {
+  from = if earlier.last() is some(last) { arrived_by(last.time_ms, trace) } else { 0 }
+  to = arrived_by(frame.time_ms, trace)
+  has_reasons(frame.drops, trace, from, to, turn_after(earlier, trace))
+    and if frame.drops.overflow > 0 { frame.depth == settings.capacity }
+}
+
+// The packets in `from..to` have just arrived, and before that it was the turn of position `turn`.
+pub spec fn has_reasons(drops: Drops, trace: Trace, from: Int, to: Int, turn: Int) -> Bool {
+  new_turn = turn_after_overflow(drops, turn, trace)
+  every packet in drops.duplicate_packets { from <= packet < to and is_repeat(packet, trace) }
+    and every packet in drops.late_packets {
+      from <= packet < to and not is_repeat(packet, trace) and position_of(packet, trace) < new_turn
+    }
+    and every packet in drops.overflow_packets {
+      0 <= packet < to
+        and not is_repeat(packet, trace)
+        and turn <= position_of(packet, trace) < new_turn
+    }
+}
+
+// The position whose turn is next, going by the timeline.
+pub spec fn turn_after(frames: [Frame], trace: Trace) -> Int {
+  last = frames.last() else return 0
+  if last.sequence is some(played) { return played - trace.first_sequence + 1 }
+  turn = turn_after(frames[..frames.size - 1], trace)
+  turn_after_overflow(last.drops, turn, trace) + Int(last.output is :concealed)
+}
+
+pub spec fn turn_after_overflow(drops: Drops, turn: Int, trace: Trace) -> Int {
+  if drops.overflow_packets.last() is some(packet) { position_of(packet, trace) + 1 } else { turn }
+}
+
+spec fn position_of(packet: Int, trace: Trace) -> Int {
+  trace.packets.get(packet)?.position else -1
+}
