@@ -50,6 +50,7 @@ pub fn replay(trace: Trace, settings: Settings) -> List<Frame> {
   claim promises.counts_each_packet_once(result, trace)
   claim every frame in result { counts_its_packets(frame.drops) }
   claim every at, frame in result { drops_fairly(frame, result[..at], trace, settings) }
+  claim every at, frame in result { promises.plays_fairly(frame, result[..at], trace, settings) }
   claim promises.keeps_time(result, trace)
   claim promises.plays_only_what_arrived(result, trace)
   claim promises.shows_true_depths(result, trace)
@@ -65,6 +66,7 @@ pub fn replay(trace: Trace, settings: Settings) -> List<Frame> {
     )
     invariant has_received(buffer, trace, arrived)
     invariant if frames.last() is some(last) { last.rate == rate }
+    invariant output == (frames.last()?.output else :filling)
     invariant now.units == if frames.last() is some(last) { end_of(last, trace) } else { 0 }
     invariant every at in 0..arrived { trace.packets[at].arrival_ms <= now }
     invariant arrived

@@ -49,9 +49,7 @@ pub spec fn end_of(frame: Frame, trace: Trace) -> Int {
 pub spec fn plays_only_what_arrived(frames: [Frame], trace: Trace) -> Bool {
   every frame in frames {
     if frame.sequence is some(played) {
-      any packet in trace.packets {
-        trace.first_sequence + packet.position == played and packet.arrival_ms <= frame.time_ms
-      }
+      has_come(played - trace.first_sequence, frame.time_ms, trace)
     }
   }
 }
@@ -151,4 +149,30 @@ pub spec fn turn_after_overflow(drops: Drops, turn: Int, trace: Trace) -> Int {
 
 spec fn position_of(packet: Int, trace: Trace) -> Int {
   trace.packets.get(packet)?.position else -1
+}
+
+// The listener gets the packet whose turn it is, and only goes without for a true reason. `earlier`
+// is the frames before this one.
+pub spec fn plays_fairly(frame: Frame, earlier: [Frame], trace: Trace, settings: Settings) -> Bool {
+  previous = earlier.last()?.output else :filling
+  was_waiting = previous is :filling | :underrun
+  has_heard_end = has_come(trace.span - 1, frame.time_ms, trace)
+  is_ready = frame.depth >= settings.target_depth or has_heard_end
+  turn = turn_after_overflow(frame.drops, turn_after(earlier, trace), trace)
+  match frame.output {
+    :played => frame.sequence is some(played)
+      and if was_waiting {
+        is_ready and played >= trace.first_sequence + turn
+      } else {
+        played == trace.first_sequence + turn
+      }
+    :concealed => not was_waiting and frame.depth > 0 and not has_come(turn, frame.time_ms, trace)
+    :filling => previous is :filling and not is_ready
+    :underrun => not is_ready and (previous is :underrun or (not was_waiting and frame.depth == 0))
+    :ended => has_heard_end and frame.depth == 0
+  }
+}
+
+pub spec fn has_come(position: Int, time: Milliseconds, trace: Trace) -> Bool {
+  any packet in trace.packets { packet.position == position and packet.arrival_ms <= time }
 }
