@@ -12,10 +12,12 @@ import server/rules
 import server/saved_state { Tx }
 import server/store
 import ./access
+import ./pace { Settings }
 import ./playout
 import ./report
 import ./state { database, Done, Failure, Outcome, Run, RunKey, State }
-import ./summary
+import ./summary { Summary }
+import ./trace { Trace }
 
 data Replay { team: Text, trace: Text, run: Text }
 Replay is Json { is_saved = true }
@@ -64,10 +66,8 @@ fn attempt(job: jobs.Job<Replay>) -> Failure? {
 fn replay(key: RunKey) {
   work = store.read_state(database.state(), state => access.pending_replay(state, key))
   (trace, settings) = work else return
-  (totals, timeline) = cores.compute(() => {
-    frames = playout.replay(trace, settings)
-    (summary.summarize(frames), report.timeline_csv(frames))
-  }) else fail error.unavailable("the replay was canceled")
+  (totals, timeline) = cores.compute(() => summary_and_timeline(trace, settings))
+    else fail error.unavailable("the replay was canceled")
 
   folder = database.upload_folder()
   attachments.create_many(
@@ -80,6 +80,15 @@ fn replay(key: RunKey) {
       set_outcome(edit state, key, :done(Done { summary: totals, report: files[0] }))
     },
   )
+}
+
+fn summary_and_timeline(trace: Trace, settings: Settings) -> (Summary, Text) {
+  // So the rule on saved summaries never fails a run whose replay was of its own trace and
+  // settings.
+  claim result.0.fits(trace.packets.size, settings)
+
+  frames = playout.replay(trace, settings)
+  (summary.summarize(frames), report.timeline_csv(frames))
 }
 
 fn save_failure(edit state: State, edit _tx: Tx, job: Replay, failure: Failure?) {

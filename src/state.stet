@@ -75,6 +75,9 @@ pub State is store.Tables
 pub const database = saved_state.Database<State>.new()
 
 pub fn State.add_trace(edit self, team: Str, id: Str, take upload: Upload, take parsed: Trace) {
+  // The rules judge a run's summary by this count, since they don't read the packets.
+  proved require upload.packets == parsed.packets.size
+
   @traces.insert((team, id), Private(team, upload))
   @packets.insert((team, id), Private(team, parsed))
 }
@@ -167,6 +170,16 @@ pub State is saved_state.Stored {
         (key, _, row) => row is not none or runs.count_under(key) == 0,
       )
     tx.guard_rule("a run's trace exists", has_trace)
+
+    summary_fits = runs.all_changes(before.runs, ((team, id, _), _, row) => {
+      reader = private_rows.read_as(team)
+      run = row?.read(reader) else return true
+      some(:done(done)) = run.outcome else return true
+      traces.get((team, id))?.read(reader) is some(upload)
+        and done.summary.fits(upload.packets, run.settings)
+    })
+
+    tx.guard_rule("a run's summary fits its own trace and settings", summary_fits)
 
     leaves_nothing = teams.all_changes(before.teams, (team, _, row) => {
       row is not none or (seats.count_under(team) == 0 and traces.count_under(team) == 0)

@@ -111,6 +111,41 @@ test "a member adds or removes a run, and the server finishes it once" {
   expect not is_allowed(user, state => state.put_run("pending", other_settings))
 }
 
+// The trace has one packet, and the run has a capacity of 4 and a largest rate of 1.5.
+fn may_finish_with(change: fn(edit Summary)) -> Bool {
+  var totals = Summary {
+    played: 1,
+    late: 0,
+    duplicates: 0,
+    overflow: 0,
+    underruns: 0,
+    underrun_frames: 0,
+    concealed_frames: 0,
+    sped_up_frames: 0,
+    frames: 1,
+    peak_rate: 1.5,
+    peak_depth: 4,
+    mean_depth: 1,
+  }
+
+  change(edit totals)
+  done = Done { summary: totals, report: attachments.fake_file() }
+  is_allowed("", state => state.put_run("pending", Run { ..new_run, outcome: :done(done) }))
+}
+
+test "a run's summary fits its own trace and settings" {
+  expect may_finish_with(_ => {})
+  expect may_finish_with(it => it = Summary { ..it, played: 0, overflow: 1, peak_rate: 1 })
+
+  expect not may_finish_with(it => it.played = each(0, 2))
+  expect not may_finish_with(it => it.late = 1)
+  expect not may_finish_with(it => it.duplicates = 1)
+  expect not may_finish_with(it => it.overflow = 1)
+  expect not may_finish_with(it => it = Summary { ..it, late: 1, overflow: -1 })
+  expect not may_finish_with(it => it.peak_rate = each<pace.Speed>(0.9999, 1.5001))
+  expect not may_finish_with(it => it.peak_depth = each(-1, 5))
+}
+
 test "a run's trace exists" {
   expect not is_allowed(
     "bo",

@@ -1,6 +1,6 @@
 // The totals of a replay, by which runs are compared.
 import json { Json }
-import ./pace { Speed }
+import ./pace { Settings, Speed }
 import ./playout { Frame }
 import ./promises
 import ./trace { Milliseconds }
@@ -23,10 +23,31 @@ pub data Summary is Json {
   mean_depth: MeanDepth,
 }
 
+// Whether this could be the summary of a trace of that many packets, replayed with those settings.
+pub fn Summary.fits(self, packets: Size, settings: Settings) -> Bool {
+  min(min(@played, @late), min(@duplicates, @overflow)) >= 0
+    and i128(@played) + @late + @duplicates + @overflow == packets
+    and 1 <= @peak_rate <= settings.max_rate
+    and 0 <= @peak_depth <= settings.capacity
+}
+
 pub fn summarize(frames: [Frame]) -> Summary {
   require not frames.is_empty()
   claim result.played + result.late + result.duplicates + result.overflow
     == frames.sum(promises.packets_in)
+  claim result.played == frames.count(frame => frame.output is :played)
+  claim result.late == frames.sum(frame => frame.drops.late)
+  claim result.duplicates == frames.sum(frame => frame.drops.duplicates)
+  claim result.overflow == frames.sum(frame => frame.drops.overflow)
+  claim result.late >= 0 and result.duplicates >= 0 and result.overflow >= 0
+  claim result.underruns == range_list(0, frames.size).count(at => begins_underrun(frames, at))
+
+  // A peak is reached, and never passed.
+  claim any frame in frames { frame.rate == result.peak_rate }
+  claim any frame in frames { frame.depth == result.peak_depth }
+  claim every frame in frames {
+    frame.rate <= result.peak_rate and frame.depth <= result.peak_depth
+  }
 
   Summary {
     played: frames.count(frame => frame.output is :played),
@@ -45,9 +66,18 @@ pub fn summarize(frames: [Frame]) -> Summary {
   }
 }
 
+spec fn begins_underrun(frames: [Frame], at: Int) -> Bool {
+  frames.get(at)?.output == :underrun and frames.get(at - 1)?.output != :underrun
+}
+
 fn count_underruns(frames: [Frame]) -> Int {
+  claim result == range_list(0, frames.size).count(at => begins_underrun(frames, at))
+
   var underruns = 0, was_underrun = false
-  for frame in frames {
+  for done, frame in frames {
+    invariant was_underrun == (frames.get(done - 1)?.output == :underrun)
+    invariant underruns == range_list(0, done).count(at => begins_underrun(frames, at))
+
     is_underrun = frame.output is :underrun
     if is_underrun and not was_underrun { underruns += 1 }
     was_underrun = is_underrun
