@@ -5,6 +5,7 @@
 import error
 import server/http { SignedIn }
 import server/private_rows { Private, Reader }
+import server/saved_state { Tx }
 import ./pace { Settings }
 import ./state { Role, Run, RunKey, State }
 import ./trace { Trace }
@@ -18,6 +19,15 @@ pub fn viewer_for(state: State, caller: SignedIn<Text>, team: Str) -> Viewer {
 
   role = error.found(state.seats.get((team, caller.id)))
   Viewer { reader: private_rows.read_as(team), id: caller.id, role }
+}
+
+// The same inside a change, for the user that it's made for, whom the rules judge it by.
+pub fn writer_for(state: State, tx: Tx, team: Str) -> Viewer {
+  claim succeeds == (state.seats.row((team, tx.user_id)) is not none)
+  claim if succeeds { result.reader.owner == team }
+
+  role = error.found(state.seats.get((team, tx.user_id)))
+  Viewer { reader: private_rows.read_as(team), id: tx.user_id, role }
 }
 
 // Fails with 404 if there's no such row, or it's another team's.

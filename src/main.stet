@@ -25,6 +25,7 @@ import ./traces
 // read.
 claim never uses private_rows.read_as except [
   access.viewer_for,
+  access.writer_for,
   access.pending_run,
   access.pending_replay,
   state.State.rules,

@@ -30,8 +30,8 @@ fn delete_run(
   trace: Str,
   id: Str,
 ) -> Response {
-  database.write(request, caller, (state, _) => {
-    _ = access.viewer_for(state, caller, team).read(state.runs.get((team, trace, id)))
+  database.write(request, caller, (state, tx) => {
+    _ = access.writer_for(state, tx, team).read(state.runs.get((team, trace, id)))
     state.runs.remove((team, trace, id))
     http.empty(204)
   })
@@ -39,7 +39,7 @@ fn delete_run(
 
 fn delete_trace(caller: SignedIn<Text>, request: Request, team: Str, trace: Str) -> Response {
   database.write(request, caller, (state, tx) => {
-    _ = access.viewer_for(state, caller, team).read(state.traces.get((team, trace)))
+    _ = access.writer_for(state, tx, team).read(state.traces.get((team, trace)))
     state.remove_trace(team, trace, tx.now)
     http.empty(204)
   })
@@ -47,7 +47,7 @@ fn delete_trace(caller: SignedIn<Text>, request: Request, team: Str, trace: Str)
 
 fn delete_team(caller: SignedIn<Text>, request: Request, team: Str) -> Response {
   database.write(request, caller, (state, tx) => {
-    access.viewer_for(state, caller, team).require_owner()
+    access.writer_for(state, tx, team).require_owner()
     remove_team(edit state, edit tx, team)
     http.empty(204)
   })
@@ -61,6 +61,8 @@ fn remove_team(edit state: State, edit tx: Tx, team: Str) {
 // Takes a deleted account out of one team, or returns false if it's in none. The others keep the
 // team's work, so a team is only deleted with its last member.
 fn leave_one_team(edit state: State, edit tx: Tx, member: Str) -> Bool {
+  require member == tx.user_id  // The rules judge this change as the account's own.
+
   seat = state.seats.all_with_key(it => it.member, member).limit(1).keys().first() else return false
   was_owner = state.seats.get(seat) == :owner
   state.seats.remove(seat)

@@ -98,5 +98,6 @@ fn save_failure(edit state: State, edit _tx: Tx, job: Replay, failure: Failure?)
 // Does nothing if the run has been deleted meanwhile, or an attempt that seemed to fail was saved.
 fn set_outcome(edit state: State, key: RunKey, outcome: Outcome) {
   pending = access.pending_run(state, key) else return
+  if not state.traces.has((key.0, key.1)) { panic("a run's trace exists") }
   state.runs.put(key, Private(key.0, Run { ..pending, outcome }))
 }

@@ -44,7 +44,7 @@ fn create(
   settings: Settings,
 ) -> Response {
   database.write(request, caller, (state, tx) => {
-    _ = access.viewer_for(state, caller, team).read(state.traces.get((team, trace)))
+    _ = access.writer_for(state, tx, team).read(state.traces.get((team, trace)))
     id = tx.new_id()
     run = Run { settings, created_at: tx.now }
     state.runs.insert((team, trace, id), Private(team, run))

@@ -102,7 +102,15 @@ pub fn State.remove_team(edit self, team: Str, now: Moment) {
   // A new table won't compile until it's listed here.
   State { teams: _, seats: _, traces: _, packets: _, discarded: _, runs: _ } = self
 
-  for (_, id) in @traces.all().under(team).keys() { @remove_trace(team, id, now) }
+  keys = @traces.all().under(team).keys()
+  for done, key in keys {
+    invariant every at in 0..done { @discarded.row(keys[at]) is not none }
+
+    @discarded.insert(key, now)
+  }
+
+  _ = @runs.remove_range(:under(team))
+  _ = @traces.remove_range(:under(team))
   _ = @seats.remove_range(:under(team))
   @teams.remove(team)
 }
@@ -119,14 +127,17 @@ pub State is saved_state.Stored {
     is_filed_right = teams.all_changes(before.teams, (team, _, row) => is_owned_by(row, team))
       and traces.all_changes(before.traces, ((team, _), _, row) => is_owned_by(row, team))
       and runs.all_changes(before.runs, ((team, _, _), _, row) => is_owned_by(row, team))
-    tx.guard_rule("a row belongs to the team in its key", is_filed_right)
+    kept_is_filed_right = tx.keeps_rule("a row belongs to the team in its key", is_filed_right)
+    proved require kept_is_filed_right
 
     by_owner = teams.all_changes(before.teams, (team, _, _) => before.is_run_by(team, tx.user_id))
       and seats.all_changes(before.seats, ((team, member), _, role) => {
         before.is_run_by(team, tx.user_id) or (member == tx.user_id and role is none)
       })
 
-    tx.guard_rule("only its owner changes a team, though anyone may leave", by_owner)
+    kept_by_owner =
+      tx.keeps_rule("only its owner changes a team, though anyone may leave", by_owner)
+    proved require kept_by_owner
 
     has_one_owner = seats.all_changes(before.seats, ((team, _), _, _) => {
       roles = seats.all().under(team).values()
@@ -139,13 +150,16 @@ pub State is saved_state.Stored {
       before.seats.has((team, tx.user_id)) and (was is none or now is none)
     })
 
-    tx.guard_rule("only a member adds or removes a trace, and nobody edits one", by_member)
+    kept_by_member =
+      tx.keeps_rule("only a member adds or removes a trace, and nobody edits one", by_member)
+    proved require kept_by_member
 
     has_packets = traces.all_changes(before.traces, (key, _, row) => {
       if row is none { discarded.has(key) } else { packets.has(key) }
     })
 
-    tx.guard_rule("a trace's packets come and go with it", has_packets)
+    kept_has_packets = tx.keeps_rule("a trace's packets come and go with it", has_packets)
+    proved require kept_has_packets
 
     runs_move_forward = runs.all_changes(before.runs, ((team, _, _), was, now) => {
       reader = private_rows.read_as(team)
@@ -157,10 +171,11 @@ pub State is saved_state.Stored {
       }
     })
 
-    tx.guard_rule(
+    kept_runs_move_forward = tx.keeps_rule(
       "a member adds or removes a run, and the server finishes it once",
       runs_move_forward,
     )
+    proved require kept_runs_move_forward
 
     has_trace = runs.all_changes(before.runs, ((team, id, _), _, run) => {
       run is none or traces.has((team, id))
@@ -169,7 +184,8 @@ pub State is saved_state.Stored {
         before.traces,
         (key, _, row) => row is not none or runs.count_under(key) == 0,
       )
-    tx.guard_rule("a run's trace exists", has_trace)
+    kept_has_trace = tx.keeps_rule("a run's trace exists", has_trace)
+    proved require kept_has_trace
 
     summary_fits = runs.all_changes(before.runs, ((team, id, _), _, row) => {
       reader = private_rows.read_as(team)
@@ -185,7 +201,8 @@ pub State is saved_state.Stored {
       row is not none or (seats.count_under(team) == 0 and traces.count_under(team) == 0)
     })
 
-    tx.guard_rule("a deleted team leaves nothing behind", leaves_nothing)
+    kept_leaves_nothing = tx.keeps_rule("a deleted team leaves nothing behind", leaves_nothing)
+    proved require kept_leaves_nothing
 
     // An honest request can go over a quota, so these have messages, and get 409.
     has_room_for_teams =

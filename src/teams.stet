@@ -43,7 +43,7 @@ fn list(caller: SignedIn<Text>, request: Request, wanted: Wanted) -> Page<TeamVi
 
 fn add_member(caller: SignedIn<Text>, request: Request, team: Str, new: Named) -> Response {
   database.write(request, caller, (state, tx) => {
-    access.viewer_for(state, caller, team).require_owner()
+    access.writer_for(state, tx, team).require_owner()
     member = tx.members.by_name(new.name)
       else fail error.bad_request("no account has that name", code: "unknown_account")
     if state.seats.has((team, member.id)) {
@@ -75,7 +75,7 @@ fn list_members(
 
 fn remove_member(caller: SignedIn<Text>, request: Request, team: Str, member: Str) -> Response {
   database.write(request, caller, (state, tx) => {
-    access.viewer_for(state, caller, team).require_may_remove(member)
+    access.writer_for(state, tx, team).require_may_remove(member)
     if not state.seats.has((team, member)) { fail error.not_found() }
     state.seats.remove((team, member))
     tx.withhold_stored_responses(member)

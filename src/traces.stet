@@ -53,7 +53,7 @@ fn upload(
 
   folder = database.upload_folder()
   attachments.create_many(caller, team, folder, [body.bytes], database, (state, tx, files) => {
-    viewer = access.viewer_for(state, caller, team)
+    viewer = access.writer_for(state, tx, team)
     row = Upload { name: new.name, format, packets, lost, uploaded_at: tx.now, file: files[0] }
 
     // Storing a file ignores idempotency keys, so this is what makes a retry safe.
