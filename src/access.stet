@@ -6,6 +6,7 @@ import error
 import server/http { SignedIn }
 import server/private_rows { Private, Reader }
 import server/saved_state { Tx }
+import server/store
 import ./pace { Settings }
 import ./state { Role, Run, RunKey, State }
 import ./trace { Trace }
@@ -14,19 +15,19 @@ import ./trace { Trace }
 pub check Viewer { reader: Reader, id: Text, pub readonly role: Role }
 
 pub fn viewer_for(state: State, caller: SignedIn<Text>, team: Str) -> Viewer {
-  claim succeeds == (state.seats.row((team, caller.id)) is not none)
+  claim succeeds == state.has_seat(team, caller.id)
   claim if succeeds { result.reader.owner == team }
 
-  role = error.found(state.seats.get((team, caller.id)))
+  role = error.found(state.role_of(team, caller.id))
   Viewer { reader: private_rows.read_as(team), id: caller.id, role }
 }
 
 // The same inside a change, for the user that it's made for, whom the rules judge it by.
 pub fn writer_for(state: State, tx: Tx, team: Str) -> Viewer {
-  claim succeeds == (state.seats.row((team, tx.user_id)) is not none)
+  claim succeeds == state.has_seat(team, tx.user_id)
   claim if succeeds { result.reader.owner == team }
 
-  role = error.found(state.seats.get((team, tx.user_id)))
+  role = error.found(state.role_of(team, tx.user_id))
   Viewer { reader: private_rows.read_as(team), id: tx.user_id, role }
 }
 
@@ -35,6 +36,14 @@ pub fn Viewer.read<T: Copy + Owned>(self, stored: Private<T>?) -> T {
   claim if succeeds { stored is some(row) and row.owner == @reader.owner }
 
   error.found(error.found(stored).read(@reader))
+}
+
+pub fn Viewer.seats(self, state: State) -> store.Iter<(Text, Text), Role, store.InMemory> {
+  state.seats_in(@reader)
+}
+
+pub fn Viewer.has_teammate(self, state: State, member: Str) -> Bool {
+  state.has_seat_in(@reader, member)
 }
 
 pub fn Viewer.require_owner(self) {

@@ -31,6 +31,9 @@ claim never uses private_rows.read_as except [
   state.State.rules,
 ]
 
+// Every other way to a team's seats takes a Reader for it, or gives the caller's own.
+claim never uses state.State.role_of except [access.viewer_for, access.writer_for]
+
 fn add_routes(edit router: http.Router<Text>) {
   accounts.add_routes(edit router)
   teams.add_routes(edit router)

@@ -3,7 +3,6 @@
 import server/http { Request, Response, SignedIn }
 import server/jobs
 import server/members
-import server/saved_state { Tx }
 import server/verbs { Verbs }
 import ./access
 import ./state { database, State }
@@ -19,7 +18,7 @@ pub fn add_routes(edit router: http.Router<Text>) {
 
   router.background(() => jobs.when_due(database, State.discard_times, State.free_packets))
   database.background(edit router, operator => {
-    members.clean_up_removed(operator, database, leave_one_team)
+    members.clean_up_removed(operator, database, State.leave_one_team)
   })
 }
 
@@ -48,32 +47,7 @@ fn delete_trace(caller: SignedIn<Text>, request: Request, team: Str, trace: Str)
 fn delete_team(caller: SignedIn<Text>, request: Request, team: Str) -> Response {
   database.write(request, caller, (state, tx) => {
     access.writer_for(state, tx, team).require_owner()
-    remove_team(edit state, edit tx, team)
+    state.remove_team(edit tx, team)
     http.empty(204)
   })
-}
-
-fn remove_team(edit state: State, edit tx: Tx, team: Str) {
-  for (_, member) in state.seats.all().under(team).keys() { tx.withhold_stored_responses(member) }
-  state.remove_team(team, tx.now)
-}
-
-// Takes a deleted account out of one team, or returns false if it's in none. The others keep the
-// team's work, so a team is only deleted with its last member.
-fn leave_one_team(edit state: State, edit tx: Tx, member: Str) -> Bool {
-  require member == tx.user_id  // The rules judge this change as the account's own.
-
-  seat = state.seats.all_with_key(it => it.member, member).limit(1).keys().first() else return false
-  was_owner = state.seats.get(seat) == :owner
-  state.seats.remove(seat)
-  if not was_owner { return true }
-
-  // Ids are in order of time, so this is the member with the oldest account.
-  if state.seats.all().under(seat.0).limit(1).keys().first() is some(successor) {
-    state.seats.put(successor, :owner)
-  } else {
-    remove_team(edit state, edit tx, seat.0)
-  }
-
-  true
 }

@@ -1,4 +1,5 @@
 import tasks
+import server/saved_state
 import server/saved_state_disk
 import server/scenarios { becomes_true, count_files_containing, send_sigterm, wait }
 import server/store
@@ -12,7 +13,7 @@ fn count_saved_rows() -> List<Int> {
   _ = send_sigterm()
   with saved_state.Store = saved_state_disk.open_in(database, "data") {
     state = database.state()
-    [state.teams.size(), state.seats.size(), state.traces.size(), state.runs.size()]
+    [state.teams.size(), state.count_seats(), state.traces.size(), state.runs.size()]
   }
 }
 

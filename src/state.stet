@@ -1,6 +1,7 @@
 // The stored data, and the rules that every change to it has to pass.
 import server/attachments
-import server/private_rows { Private }
+import server/http { SignedIn }
+import server/private_rows { Private, Reader }
 import server/saved_state { Tx }
 import server/store
 import ./pace { Settings }
@@ -53,8 +54,8 @@ pub DiscardedIndexes is store.Indexes<(Text, Text), Moment> {
 pub type State {
   pub teams: store.Table<Text, Private<Team>> = store.Table(),
 
-  // By team and member.
-  pub seats: store.Table<(Text, Text), Role, store.InMemory, SeatIndexes> = store.Table(),
+  // By team and member. `Private` wouldn't hide a key, so the table itself is private.
+  seats: store.Table<(Text, Text), Role, store.InMemory, SeatIndexes> = store.Table(),
 
   // By team and id.
   pub traces: store.Table<(Text, Text), Private<Upload>> = store.Table(),
@@ -73,6 +74,47 @@ pub type State {
 pub State is store.Tables
 
 pub const database = saved_state.Database<State>.new()
+
+pub spec fn State.has_seat(self, team: Str, member: Str) -> Bool {
+  @seats.row((team, member)) is not none
+}
+
+// This would tell anyone who is in a team, so main.stet lists who may call it.
+pub fn State.role_of(self, team: Str, member: Str) -> Role? { @seats.get((team, member)) }
+
+// The seats of the team that the reader is for.
+pub fn State.seats_in(self, reader: Reader) -> store.Iter<(Text, Text), Role, store.InMemory> {
+  claim every key, _ in result.rows_left() { key.0 == reader.owner }
+
+  @seats.all().under(reader.owner)
+}
+
+pub fn State.has_seat_in(self, reader: Reader, member: Str) -> Bool {
+  claim result == @has_seat(reader.owner, member)
+
+  @seats.has((reader.owner, member))
+}
+
+// The caller's own seats, in all teams.
+pub fn State.seats_of(
+  self,
+  caller: SignedIn<Text>,
+) -> store.Iter<(Text, Text), Role, store.InMemory, store.ByIndex<(Text, Text)>> {
+  claim every key, _ in result.rows_left() { key.1 == caller.id }
+
+  @seats.all_with_key(it => it.member, caller.id)
+}
+
+pub fn State.count_seats(self) -> Int { @seats.size() }
+
+pub fn State.add_seat(edit self, team: Str, member: Str, role: Role) {
+  @seats.insert((team, member), role)
+}
+
+pub fn State.remove_seat(edit self, edit tx: Tx, team: Str, member: Str) {
+  @seats.remove((team, member))
+  tx.withhold_stored_responses(member)
+}
 
 pub fn State.add_trace(edit self, team: Str, id: Str, take upload: Upload, take parsed: Trace) {
   // The rules judge a run's summary by this count, since they don't read the packets.
@@ -98,21 +140,42 @@ pub fn State.free_packets(edit self, edit tx: Tx, key: (Text, Text)) {
   @discarded.remove(key)
 }
 
-pub fn State.remove_team(edit self, team: Str, now: Moment) {
+pub fn State.remove_team(edit self, edit tx: Tx, team: Str) {
   // A new table won't compile until it's listed here.
   State { teams: _, seats: _, traces: _, packets: _, discarded: _, runs: _ } = self
 
+  for (_, member) in @seats.all().under(team).keys() { tx.withhold_stored_responses(member) }
   keys = @traces.all().under(team).keys()
   for done, key in keys {
     invariant every at in 0..done { @discarded.row(keys[at]) is not none }
 
-    @discarded.insert(key, now)
+    @discarded.insert(key, tx.now)
   }
 
   _ = @runs.remove_range(:under(team))
   _ = @traces.remove_range(:under(team))
   _ = @seats.remove_range(:under(team))
   @teams.remove(team)
+}
+
+// Takes a deleted account out of one team, or returns false if it's in none. The others keep the
+// team's work, so a team is only deleted with its last member.
+pub fn State.leave_one_team(edit self, edit tx: Tx, member: Str) -> Bool {
+  require member == tx.user_id  // The rules judge this change as the account's own.
+
+  seat = @seats.all_with_key(it => it.member, member).limit(1).keys().first() else return false
+  was_owner = @seats.get(seat) == :owner
+  @seats.remove(seat)
+  if not was_owner { return true }
+
+  // Ids are in order of time, so this is the member with the oldest account.
+  if @seats.all().under(seat.0).limit(1).keys().first() is some(successor) {
+    @seats.put(successor, :owner)
+  } else {
+    @remove_team(edit tx, seat.0)
+  }
+
+  true
 }
 
 pub State is saved_state.Stored {

@@ -24,15 +24,14 @@ fn create(caller: SignedIn<Text>, request: Request, new: Named) -> Response {
   database.write(request, caller, (state, tx) => {
     id = tx.new_id()
     state.teams.insert(id, Private(id, Team { name: new.name }))
-    state.seats.insert((id, tx.user_id), :owner)
+    state.add_seat(id, tx.user_id, :owner)
     Created(TeamView { id, name: new.name, role: :owner }).respond()
   })
 }
 
 fn list(caller: SignedIn<Text>, request: Request, wanted: Wanted) -> Page<TeamView> {
   database.read(request, state => {
-    seats = state.seats.all_with_key(it => it.member, caller.id)
-    page = seats.page(wanted.from, wanted.limit, ((id, _), role) => {
+    page = state.seats_of(caller).page(wanted.from, wanted.limit, ((id, _), role) => {
       team = access.viewer_for(state, caller, id).read(state.teams.get(id))
       TeamView { id, name: team.name, role }
     })
@@ -43,14 +42,15 @@ fn list(caller: SignedIn<Text>, request: Request, wanted: Wanted) -> Page<TeamVi
 
 fn add_member(caller: SignedIn<Text>, request: Request, team: Str, new: Named) -> Response {
   database.write(request, caller, (state, tx) => {
-    access.writer_for(state, tx, team).require_owner()
+    viewer = access.writer_for(state, tx, team)
+    viewer.require_owner()
     member = tx.members.by_name(new.name)
       else fail error.bad_request("no account has that name", code: "unknown_account")
-    if state.seats.has((team, member.id)) {
+    if viewer.has_teammate(state, member.id) {
       fail error.conflict("they're already in the team", code: "already_member")
     }
 
-    state.seats.insert((team, member.id), :engineer)
+    state.add_seat(team, member.id, :engineer)
     Created(MemberView { id: member.id, name: member.name, role: :engineer }).respond()
   })
 }
@@ -63,8 +63,8 @@ fn list_members(
 ) -> Page<MemberView> {
   accounts = database.members()
   database.read(request, state => {
-    _ = access.viewer_for(state, caller, team)
-    page = state.seats.all().under(team).page(wanted.from, wanted.limit, ((_, id), role) => {
+    seats = access.viewer_for(state, caller, team).seats(state)
+    page = seats.page(wanted.from, wanted.limit, ((_, id), role) => {
       account = try accounts.get(id)  // A seat outlasts a deleted account by a moment.
       MemberView { id, name: account.name, role }
     })
@@ -75,10 +75,10 @@ fn list_members(
 
 fn remove_member(caller: SignedIn<Text>, request: Request, team: Str, member: Str) -> Response {
   database.write(request, caller, (state, tx) => {
-    access.writer_for(state, tx, team).require_may_remove(member)
-    if not state.seats.has((team, member)) { fail error.not_found() }
-    state.seats.remove((team, member))
-    tx.withhold_stored_responses(member)
+    viewer = access.writer_for(state, tx, team)
+    viewer.require_may_remove(member)
+    if not viewer.has_teammate(state, member) { fail error.not_found() }
+    state.remove_seat(edit tx, team, member)
     http.empty(204)
   })
 }
