@@ -1,8 +1,8 @@
 // These tests run the real server on a simulated network, disk and clock.
 import server/access_test { Customer }
 import server/request_search
-import server/scenarios { day, kill, start, wait }
-import ./scenes { add_seat, finished, new_run, new_team, path_of, sign_up }
+import server/scenarios { day, kill, set_disk_fault, start, wait }
+import ./scenes { add_seat, finished, named, new_run, new_team, new_trace, path_of, sign_up }
 
 fn with_server(scene: fn()) { scenarios.run(main, scene) }
 
@@ -31,7 +31,10 @@ fn set_up_customer(name: Str) -> Customer {
   team = new_team(owner)
   _ = add_seat(owner, team, engineer.name)
   spare_seat = add_seat(owner, team, spare.name)
-  file = "sequence,arrival_ms,caller\n0,0,{name}\n"
+
+  // A timeline has only numbers, so each customer's has one of its own, by which a leak is known.
+  sequence = 50_000 + name.bytes.sum(byte => Int(byte))
+  file = "sequence,arrival_ms,caller\n{sequence},0,{name}\n"
   trace = path_of("{team}/traces", owner.post("{team}/traces?name={name}", file, :text))
   _ = finished(owner, new_run(owner, trace))
   Customer {
@@ -48,6 +51,50 @@ test "each route keeps teams apart" with scenarios {
   access_test.run(with_server, set_up_customer, [
     :shared_input("POST /teams/:team/members", "name"),
   ])
+}
+
+// The test above wouldn't notice a refusal that gives away what exists, or how far a run has got.
+test "a stranger, or someone who has left, is answered as if the team didn't exist" with scenarios {
+  with_server(() => {
+    (ann, bo, cy, _) = (sign_up("ann"), sign_up("bo"), sign_up("cy"), sign_up("di"))
+    team = new_team(ann)
+    seat = add_seat(ann, team, "di")
+    trace = new_trace(ann, team)
+    done = new_run(ann, trace)
+    _ = finished(ann, done)
+    expect ann.delete(add_seat(ann, team, "cy")).status() == 204
+    set_disk_fault(:slow(1s))
+    pending = new_run(ann, trace)
+
+    requests: List<(Str, Text, Text)> = [
+      ("DELETE", team, ""),
+      ("GET", "{team}/members", ""),
+      ("POST", "{team}/members", named("di")),
+      ("POST", "{team}/members", named("nobody")),
+      ("DELETE", seat, ""),
+      ("GET", "{team}/traces", ""),
+      ("POST", "{team}/traces?name=ann-call", scenes.bursty_call),
+      ("POST", "{team}/traces?name=bad", "not a trace"),
+      ("GET", trace, ""),
+      ("DELETE", trace, ""),
+      ("GET", "{trace}/packets.csv", ""),
+      ("GET", "{trace}/comparison.csv", ""),
+      ("GET", "{trace}/runs", ""),
+      ("POST", "{trace}/runs", scenes.usual_settings),
+      ("GET", done, ""),
+      ("DELETE", done, ""),
+      ("GET", "{done}/timeline.csv", ""),
+      ("GET", "{pending}/timeline.csv", ""),
+    ]
+    expect ann.get(pending).text_at("status") == "pending"
+    for outsider in [bo, cy] {
+      for (method, path, body) in requests {
+        real = outsider.call(method, path, body)
+        made_up = outsider.call(method, path.replace(team, "/teams/" + "0".repeat(32)), body)
+        expect real.status() == 404 and made_up.status() == 404 and real.body == made_up.body
+      }
+    }
+  })
 }
 
 test "no sequence of requests breaks a rule" (seed: request_search.Seed) with scenarios {
