@@ -1,3 +1,4 @@
+import json
 import tasks
 import server/scenarios { power_loss, set_disk_fault, start }
 import ./main
@@ -98,6 +99,70 @@ test "a comparison has a row for each run of that trace that's done" {
       "{tight},1,3,1.5000,0.2500,5,0,1,1,1,3,0,3,8,1.5000,3,1.00",
       "{roomy},4,9,1.0000,0.0100,6,0,1,0,0,0,0,0,11,1.0000,6,2.73",
     ]
+  })
+}
+
+type Few = Int where 1 <= it <= 4
+type Sequence = Int where 0 <= it <= 15
+type Time = Int where 0 <= it <= 300
+
+data TimelineRow is csv.Csv {
+  rate: pace.Speed,
+  depth: Int,
+  output: Text,
+  late: Int,
+  duplicates: Int,
+  overflow: Int,
+}
+
+// Adds up a downloaded timeline as its user would, without the code that makes a summary.
+fn add_up(timeline: Str) -> Summary {
+  rows = csv.decode<TimelineRow>(timeline, ',')
+  stretches = rows.chunks_by(row => row.output == "underrun")
+  Summary {
+    played: rows.count(row => row.output == "played"),
+    late: rows.sum(row => row.late),
+    duplicates: rows.sum(row => row.duplicates),
+    overflow: rows.sum(row => row.overflow),
+    underruns: stretches.count(stretch => stretch[0].output == "underrun"),
+    underrun_frames: rows.count(row => row.output == "underrun"),
+    concealed_frames: rows.count(row => row.output == "concealed"),
+    sped_up_frames: rows.count(row => row.rate != 1),
+    frames: rows.size,
+    peak_rate: rows.map(row => row.rate).sorted()[rows.size - 1],
+    peak_depth: rows.map(row => row.depth).sorted()[rows.size - 1],
+    mean_depth: summary.MeanDepth.units(
+      rows.sum(row => row.depth).mul_div(100, rows.size, :half_even) else panic("it's small")
+    ),
+  }
+}
+
+test "each row of a comparison has its run's settings, and the totals of its timeline" (
+  arrivals: List<(Sequence, Time)>,
+  tunings: [(Few, Few, pace.Rate, pace.Step); 3],
+) {
+  rows = arrivals.map(((sequence, time)) => "{sequence},{time}\n")
+  file = "sequence,arrival_ms\n0,0\n" + rows.join("")
+  scenarios.run(main.main, () => {
+    ann = sign_up("ann")
+    traces = "{new_team(ann)}/traces"
+    trace = scenes.path_of(traces, ann.post("{traces}?name=call", file, :text))
+
+    var expected = List<ComparedRun>()
+    for (target_depth, room, max_rate, rate_step) in tunings {
+      settings = Settings { target_depth, capacity: target_depth + room - 1, max_rate, rate_step }
+      run = new_run(ann, trace, json.encode(settings))
+      reply = finished(ann, run)
+      totals = add_up(ann.get("{run}/timeline.csv").body)
+      expect json.decode<Summary>(reply.json_at("summary")) == totals
+      expected.push(ComparedRun {
+        run: reply.text_at("id"),
+        settings: format.Flat(settings),
+        summary: format.Flat(totals),
+      })
+    }
+
+    expect csv.decode<ComparedRun>(ann.get("{trace}/comparison.csv").body, ',') == expected
   })
 }
 
