@@ -1,20 +1,16 @@
 // Runs the largest trace through the built server, for what a simulation can't show: real sockets
-// and files, speed and memory. It starts in an empty folder, with the program's path in PROGRAM and
-// its address in URL.
+// and files, speed and memory.
 import csv
 import exec
 import io
 import json { Json }
 import random
-import settings
 import tasks
-import unix
 import web
+import ./harness { Made, sign_up, start, stop, verify }
 
 type Speed = Decimal(4)
 
-data Joined is Json { token: Text }
-data Made is Json { id: Text }
 data Totals { played: Int, late: Int, duplicates: Int, overflow: Int, frames: Int }
 data Run is Json { status: Text, summary: Totals? }
 
@@ -30,19 +26,6 @@ data Row is csv.Csv {
 
 const packet_count = 500_000
 const run_settings = `{"target_depth":4,"capacity":30,"max_rate":1.25,"rate_step":0.01}`
-
-fn verify(holds: Bool, what: Literal) {
-  if not holds { panic("it isn't true that {what}") }
-}
-
-// Starts the server, and waits until it says that it's ready.
-fn start() -> exec.Child {
-  program = settings.program("PROGRAM") else panic("PROGRAM isn't set")
-  options = exec.Start { output: :pipe, error: :inherit, overrides: exec.any_environment() }
-  :started(server) = exec.start(program, options) else panic("the server didn't start")
-  if Exec.stream(server, :output)?.next() is none { panic("the server didn't start") }
-  server
-}
 
 // An RTP call with jitter, losses and copies, which stalls every 20 s. It's padded to nearly 32
 // MiB.
@@ -96,10 +79,8 @@ fn verify_timeline(timeline: Str, totals: Totals) {
 }
 
 fn main() {
-  url = settings.url("URL") else panic("URL isn't set")
-  var api = web.Client { site: web.site(url) }, server = start()
-  token = api.post_json<Joined>("/join", `{"name":"ann","password":"a long password"}`).token
-  api.auth = web.bearer_from_secret(copy token, url)
+  var server = start()
+  api = sign_up()
   team = api.post_json<Made>("/teams", `{"name":"Voice"}`).id
 
   file = largest_trace()
@@ -114,8 +95,5 @@ fn main() {
 
   api.download("/teams/{team}/traces/{trace}/runs/{run}/timeline.csv", "timeline.csv")
   verify_timeline(io.read_text("timeline.csv"), totals)
-
-  // On Windows, :term is a kill.
-  stopped = exec.stop(server, :term, 10s)
-  verify(stopped is :exited(0) or Process.system() is :windows, "the server stops cleanly")
+  stop(server)
 }

@@ -1,0 +1,91 @@
+// Deletes a team that has as many traces and runs as it may, and checks that this is quick and
+// takes little memory. slow/full_quota.stet does the same with a full GiB of files.
+import io
+import json { Json }
+import tasks
+import web
+import ./harness { Made, sign_up, start, stop, stop_and_measure, verify }
+
+const trace_count = 1000
+const run_count = 10_000
+const run_settings = `{"target_depth":1,"capacity":1,"max_rate":1}`
+
+// A deletion takes about 0.5 s, and the server about 70 MB. The scripts run side by side, maybe on
+// a slower machine, so it's mostly the memory that would show that it read the traces' packets.
+const max_wait = 5s
+const max_memory = 200 << 20
+
+data Run is Json { status: Text }
+
+fn upload(api: web.Client, team: Str, name: Str, file: Str) -> Text {
+  json.decode<Made>(api.post("/teams/{team}/traces?name={name}", :bytes("text/csv", file)).body).id
+}
+
+// The runs are all of one small trace. Each of the others has `packets` of the shortest rows.
+fn fill(api: web.Client, team: Str, packets: Size) {
+  small = upload(api, team, "small", "sequence,arrival_ms\n0,0\n")
+  file = "sequence,arrival_ms\n" + "0,0\n".repeat(packets)
+  _ = tasks.map_index(4, sender => {
+    for n in 1 + sender..trace_count by 4 { _ = upload(api, team, "{n}", file) }
+  })
+
+  senders = 20
+  _ = tasks.map_index(senders, _ => {
+    var last = ""
+    for _ in 0..run_count / senders {
+      last = api.post_json<Made>("/teams/{team}/traces/{small}/runs", run_settings).id
+    }
+
+    wait_until("the runs are done", () => {
+      api.get_json<Run>("/teams/{team}/traces/{small}/runs/{last}").status == "done"
+    })
+  })
+}
+
+fn wait_until<E>(what: Literal, holds: fn() -> Bool fails E) {
+  deadline = Clock.monotonic() + 5m
+  while not holds() {
+    verify(Clock.monotonic() < deadline, what)
+    _ = tasks.sleep(100ms)
+  }
+}
+
+// The folder also has the library's own entries, whose names begin with a dash.
+fn count_files() -> Int {
+  io.list_names("data/blobs").count(name => not name.starts_with("-"))
+}
+
+fn delete_quickly(api: web.Client, team: Str) -> Duration {
+  began = Clock.monotonic()
+  _ = api.request("/teams/{team}", web.Request { method: "DELETE" })
+  took = Clock.monotonic() - began
+  verify(took <= max_wait, "a team is deleted quickly")
+  took
+}
+
+fn new_team(api: web.Client) -> Text { api.post_json<Made>("/teams", `{"name":"Voice"}`).id }
+
+pub fn delete_full_team(packets: Size) {
+  var server = start()
+  api = sign_up()
+  team = new_team(api)
+  fill(api, team, packets)
+  wait_until("each trace and run has a file", () => count_files() == trace_count + run_count)
+
+  // A new process, so that the peak of its memory isn't that of the uploads.
+  stop(server)
+  server = start()
+  took = delete_quickly(api, team)
+
+  // Other changes aren't kept waiting while the files and packets are freed.
+  wait_until("the files are deleted", () => {
+    _ = delete_quickly(api, new_team(api))
+    count_files() == 0
+  })
+
+  peak = stop_and_measure(server)
+  Log.line("the deletion took {took}, and the server at most {peak >> 20} MiB")
+  verify(peak <= max_memory, "deleting a team takes little memory")
+}
+
+fn main() { delete_full_team(20_000) }

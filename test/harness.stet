@@ -1,0 +1,52 @@
+// What the scripts share. Each starts in an empty folder, with the built program's path in PROGRAM
+// and its address in URL.
+import exec
+import json { Json }
+import settings
+import unix
+import web
+
+data Joined is Json { token: Text }
+pub data Made is Json { id: Text }
+
+pub fn verify(holds: Bool, what: Literal) {
+  if not holds { panic("it isn't true that {what}") }
+}
+
+// Starts the server, and waits until it says that it's ready.
+pub fn start() -> exec.Child {
+  program = settings.program("PROGRAM") else panic("PROGRAM isn't set")
+  options = exec.Start { output: :pipe, error: :inherit, overrides: exec.any_environment() }
+  :started(server) = exec.start(program, options) else panic("the server didn't start")
+  if Exec.stream(server, :output)?.next() is none { panic("the server didn't start") }
+  server
+}
+
+pub fn stop(server: exec.Child) {
+  // On Windows, :term is a kill.
+  stopped = exec.stop(server, :term, 10s)
+  verify(stopped is :exited(0) or Process.system() is :windows, "the server stops cleanly")
+}
+
+// Stops the server, and returns a number of bytes that its memory never went over.
+pub fn stop_and_measure(server: exec.Child) -> Int {
+  _ = Exec.signal(server, :term, false)
+  _ = Exec.wait_without_reaping(server)
+  :ok(_, _, peak) = Exec.resource_usage(server) else panic("the server's usage isn't known")
+  verify(
+    Exec.wait(server) is :exited(0) or Process.system() is :windows,
+    "the server stops cleanly",
+  )
+
+  // Linux only reports a child's peak if it's higher than its parent's.
+  :ok(_, _, own_peak) = Process.resource_usage() else panic("this script's usage isn't known")
+  peak else own_peak
+}
+
+pub fn sign_up() -> web.Client {
+  url = settings.url("URL") else panic("URL isn't set")
+  var api = web.Client { site: web.site(url) }
+  token = api.post_json<Joined>("/join", `{"name":"ann","password":"a long password"}`).token
+  api.auth = web.bearer_from_secret(copy token, url)
+  api
+}
