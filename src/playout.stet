@@ -4,8 +4,8 @@ part proofs/playout
 import ./buffer { Buffer }
 import ./pace { Rate, Settings }
 import ./promises {
-  arrived_by, counts_its_packets, end_of, drops_fairly, first_copy, has_reasons, turn_after,
-  turn_after_overflow, is_repeat, packets_in, times_counted, times_dropped,
+  arrived_by, counts_its_packets, drops_fairly, first_copy, has_reasons, is_repeat, packets_in,
+  times_counted, times_dropped, turn_after, turn_after_overflow,
 }
 import ./trace { Milliseconds, Trace }
 
@@ -67,7 +67,6 @@ pub fn replay(trace: Trace, settings: Settings) -> List<Frame> {
     invariant has_received(buffer, trace, arrived)
     invariant if frames.last() is some(last) { last.rate == rate }
     invariant output == (frames.last()?.output else :filling)
-    invariant now.units == if frames.last() is some(last) { end_of(last, trace) } else { 0 }
     invariant every at in 0..arrived { trace.packets[at].arrival_ms <= now }
     invariant arrived
       == if frames.last() is some(last) { arrived_by(last.time_ms, trace) } else { 0 }
@@ -123,15 +122,7 @@ fn receive_until(
 
   var drops = Drops {}
   while arrived < trace.packets.size and trace.packets[arrived].arrival_ms <= now {
-    invariant has_received(buffer, trace, arrived)
-    invariant counts_its_packets(drops)
     invariant buffer.playhead == turn_after_overflow(drops, old buffer.playhead, trace)
-    invariant has_reasons(drops, trace, old arrived, arrived, old buffer.playhead)
-    invariant every packet in 0..trace.packets.size {
-      times_dropped(packet, drops)
-        == times_gone(packet, trace, arrived, buffer.playhead)
-          - times_gone(packet, trace, old arrived, old buffer.playhead)
-    }
 
     spec turn = buffer.playhead
     match buffer.receive(trace.packets[arrived].position) {

@@ -42,7 +42,7 @@ pub spec fn keeps_time(frames: [Frame], trace: Trace) -> Bool {
 }
 
 // In microseconds.
-pub spec fn end_of(frame: Frame, trace: Trace) -> Int {
+spec fn end_of(frame: Frame, trace: Trace) -> Int {
   frame.time_ms.units + trace.frame_ms.units * 10_000 / frame.rate.units
 }
 

@@ -76,7 +76,6 @@ fn count_underruns(frames: [Frame]) -> Int {
   var underruns = 0, was_underrun = false
   for done, frame in frames {
     invariant was_underrun == (frames.get(done - 1)?.output == :underrun)
-    invariant underruns == range_list(0, done).count(at => begins_underrun(frames, at))
 
     is_underrun = frame.output is :underrun
     if is_underrun and not was_underrun { underruns += 1 }

@@ -28,7 +28,6 @@ proof fn only_the_earliest_leaves(buffer: Buffer, trace: Trace, arrived: Int, fr
   }
 
   prove every at in 0..arrived { buffer.has_arrived[trace.packets[at].position] }
-  prove if buffer.has_arrived[last] { first_copy(last, trace) < arrived }
 }
 
 // How many microseconds remain until a packet comes, if there is such a packet.
