@@ -5,7 +5,7 @@ import ./buffer { Buffer }
 import ./pace { Rate, Settings }
 import ./promises {
   arrived_by, counts_its_packets, drops_fairly, first_copy, has_reasons, is_repeat, packets_in,
-  times_counted, times_dropped, turn_after, turn_after_overflow,
+  times_counted, times_dropped, turn_after, turn_after_overflow, were_overtaken,
 }
 import ./trace { Milliseconds, Trace }
 
@@ -50,6 +50,7 @@ pub fn replay(trace: Trace, settings: Settings) -> List<Frame> {
   claim promises.counts_each_packet_once(result, trace)
   claim every frame in result { counts_its_packets(frame.drops) }
   claim every at, frame in result { drops_fairly(frame, result[..at], trace, settings) }
+  claim every frame in result { were_overtaken(frame.drops.late_packets, trace) }
   claim every at, frame in result { promises.plays_fairly(frame, result[..at], trace, settings) }
   claim promises.keeps_time(result, trace)
   claim promises.plays_only_what_arrived(result, trace)
@@ -65,6 +66,7 @@ pub fn replay(trace: Trace, settings: Settings) -> List<Frame> {
       trace.span - buffer.playhead,
     )
     invariant has_received(buffer, trace, arrived)
+    invariant follows_arrivals(buffer.playhead, trace, arrived)
     invariant if frames.last() is some(last) { last.rate == rate }
     invariant output == (frames.last()?.output else :filling)
     invariant every at in 0..arrived { trace.packets[at].arrival_ms <= now }
@@ -104,6 +106,9 @@ fn receive_until(
 ) -> Drops {
   proved require has_received(buffer, trace, arrived)
   proved require every at in 0..arrived { trace.packets[at].arrival_ms <= now }
+  proved require follows_arrivals(buffer.playhead, trace, arrived)
+  claim follows_arrivals(buffer.playhead, trace, arrived)
+  claim were_overtaken(result.late_packets, trace)
   claim has_received(buffer, trace, arrived) and arrived >= old arrived
   claim every at, packet in trace.packets { (at < arrived) == (packet.arrival_ms <= now) }
   claim arrived == arrived_by(now, trace)
@@ -156,6 +161,8 @@ fn play_frame(settings: Settings, edit buffer: Buffer, edit output: Output) -> S
   claim (result is not none)
     == (buffer.playhead > old buffer.playhead and buffer.has_arrived[buffer.playhead - 1])
   claim if result is some(position) { position == buffer.playhead - 1 }
+  claim buffer.playhead == old buffer.playhead
+    or buffer.has_arrived[buffer.playhead - 1..].has(true)
 
   is_waiting = output is :filling | :underrun
   if buffer.depth == 0 {

@@ -135,6 +135,13 @@ pub spec fn has_reasons(drops: Drops, trace: Trace, from: Int, to: Int, turn: In
     }
 }
 
+// Whatever the rules about turns say, a packet that no later one overtook is never called late.
+pub spec fn were_overtaken(packets: [Int], trace: Trace) -> Bool {
+  every packet in packets {
+    any earlier in 0..packet { position_of(earlier, trace) > position_of(packet, trace) }
+  }
+}
+
 // The position whose turn is next, going by the timeline.
 pub spec fn turn_after(frames: [Frame], trace: Trace) -> Int {
   last = frames.last() else return 0

@@ -10,6 +10,12 @@ spec fn has_received(buffer: Buffer, trace: Trace, count: Int) -> Bool {
     }
 }
 
+// The playhead never gets ahead of the packets that have come.
+spec fn follows_arrivals(playhead: Int, trace: Trace, count: Int) -> Bool {
+  playhead == 0
+    or any at in 0..min(count, trace.packets.size) { trace.packets[at].position >= playhead - 1 }
+}
+
 // 1 if a packet has arrived and isn't in the buffer, once `arrived` of them have come, or else 0.
 spec fn times_gone(packet: Int, trace: Trace, arrived: Int, playhead: Int) -> Int {
   has_come = 0 <= packet < min(arrived, trace.packets.size)
