@@ -28,6 +28,27 @@ test "a run is replayed, and reports its totals" {
   })
 }
 
+// The rule on summaries can't tell these apart, as the traces are the same size and the runs have
+// the same limits.
+test "runs that are pending together are each replayed from their own trace and settings" {
+  scenarios.run(main.main, () => {
+    ann = sign_up("ann")
+    traces = "{new_team(ann)}/traces"
+    paths = [("steady", "0,0\n1,20\n2,40"), ("stalled", "0,0\n1,20\n2,100")].map(((name, rows)) => {
+      scenes.path_of(traces, ann.post("{traces}?name={name}", "sequence,arrival_ms\n{rows}", :text))
+    })
+
+    set_disk_fault(:slow(200ms))
+    runs = tasks.map_index(4, n => {
+      settings = json.object().put("target_depth", 1 + n % 2).put("capacity", 3).put("max_rate", 1)
+      new_run(ann, paths[n / 2], settings.finish())
+    })
+
+    expect runs.map(run => finished(ann, run).int_at("summary.frames")) == [3, 4, 6, 6]
+    expect runs.map(run => ann.get(run).int_at("summary.underrun_frames")) == [0, 0, 3, 2]
+  })
+}
+
 test "one team's backlog doesn't hold up another's run, however many members add to it" {
   scenarios.run(main.main, () => {
     (ann, bo) = (sign_up("ann"), sign_up("bo"))
