@@ -16,12 +16,15 @@
 
 1. From one frame to the next, the rate changes by no more than the step that I set.
 2. Playback is never slower than normal, or faster than the largest rate that I set.
-3. Each packet of my trace is counted exactly once: played, late, duplicate or overflow.
-4. The buffer never holds more than its capacity.
+3. Each packet of my trace is counted exactly once: played, late, duplicate or overflow. It's only
+   dropped if that reason is true of it.
+4. The buffer never holds more than its capacity, and a frame's depth is what it really holds.
 5. No packet is played twice, out of order or before it has arrived.
-6. Only my team can see or change its traces and runs.
+6. Only my team can see its members, or see or change its traces and runs.
 7. A run that was accepted gets an outcome, even if the server restarts, and the outcome never
    changes. Another team's backlog doesn't keep it waiting.
+8. A run's counts add up to its own trace's packets, and its peaks keep within its own settings.
+9. Deleting a team, however full, is quick and takes little memory.
 
 ## Other rules
 

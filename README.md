@@ -72,23 +72,59 @@ Frames begin at the first arrival. Each one takes these steps, and is a row of t
 
 ## What's proved and what's tested
 
-**Proved,** for every trace and all settings, of the frames that a replay returns:
+**Proved of a replay,** for every trace and all settings:
 
 - The rate changes by no more than the step from one frame to the next, and stays from 1 to
   `max_rate`.
-- The buffer never holds more than its capacity.
-- Played, late, duplicate and overflow packets add up to the trace's packets, in the timeline and in
-  the summary.
-- Packets are played in order, and none twice.
+- Each packet is counted exactly once, and a frame's counts are of just those packets.
+- A packet is a duplicate exactly if its number has come before. It's only late if its turn had
+  passed by the frame that took it in, and never unless a later packet overtook it. It's only
+  overflow if its turn hadn't passed before that frame, and the buffer is full.
+- A number that's played is in the trace and has arrived. Packets are played in order, and none twice.
+- A frame's depth is the packets that have arrived, less those that were dropped or played earlier,
+  and is never more than the capacity.
+- Frames are timed, and are played, concealed, underrun, filling or ended, as steps 3 and 4 above say.
+- The replay never goes on forever.
+- The summary's four counts, its `underruns` and its two peaks are those of the frames.
 
-It's also proved that a request can only read a team's name, traces and runs if its caller is in that
-team. That trusts sign-in and the store.
+These start from a trace that has been read, which is proved to be in order of arrival, and stop at
+the frames and the summary, before those are written as CSV or JSON. They don't rule out a panic,
+which would fail the run. They also leave open how far the rate rises for a deep buffer, and whether
+a packet is late or overflow when its turn passes by an overflow in the frame that takes it in.
 
-**Checked on every change to the data:** only a team's members add or delete its traces and runs, only
-its owner adds members or removes others, a run's outcome never changes, and the quotas of teams,
-members, traces and runs.
+**Proved of every route and background job:**
 
-**Only tested:** reading a trace; the replay's timing, its underruns and which count each packet goes
-in, against a plain model; that nothing is played before it arrives; that a replay ends; that draining
-a burst causes no underrun; the rest of the summary; saving a timeline and writing it as CSV; who may list a
-team's members; that teams take turns; and that accepted runs survive crashes and power failures.
+- A request can only read a team's name, members, traces and runs if its caller is in that team.
+- Only a team's members add or delete its traces and runs. Only its owner deletes it, adds members or
+  removes others.
+- A trace is never edited. A run is only edited by the server, to give it an outcome, which then never
+  changes.
+- Every run that's saved has its trace, and a deleted team or trace leaves no members, traces or runs.
+
+These trust sign-in and the store. The first doesn't follow what has been read, or cover the ids and
+numbers of rows. The others are also checked on every change. None says that a valid request is
+accepted, which is tested.
+
+**Checked on every change to the data:** a run's counts add up to its own trace's packets, and its
+peaks keep within its own settings; a team has one owner; and the quotas of teams, members, traces and
+runs. It's proved that a replay of the right trace and settings passes the first of these.
+
+**Only tested:**
+
+- Reading a trace, and the whole replay once more, against a plain model. That covers what the proofs
+  leave open, any `frame_ms`, times to the microsecond and numbers that wrap.
+- That draining a burst causes no underrun.
+- That a run is replayed from its own trace and settings, and that its timeline is saved and written
+  as CSV unchanged.
+- The comparison CSV and the rest of the summary. On generated traces, each row and each run's summary
+  has to equal what its downloaded timeline adds up to. One fixed comparison is also checked line by
+  line, with a pending run and another trace's run left out.
+- That no route shows or changes another team's data, timelines included, and that an outsider is
+  answered as if the team didn't exist.
+- That teams take turns, and that accepted runs survive crashes and power failures.
+- On the built server, the largest trace, and that a team with 1,000 traces and 10,000 runs is deleted
+  within 5 s and 200 MiB. The gate does that with 80 MB of files, and this with a full GiB:
+
+      stet build && stet build slow/full_quota.stet -o tmp/full_quota
+      top=$PWD; cd "$(mktemp -d)"
+      PROGRAM=$top/tmp/main PORT=8090 URL=http://127.0.0.1:8090 $top/tmp/full_quota
