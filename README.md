@@ -126,5 +126,5 @@ runs. It's proved that a replay of the right trace and settings passes the first
   within 5 s and 200 MiB. The gate does that with 80 MB of files, and this with a full GiB:
 
       stet build && stet build slow/full_quota.stet -o tmp/full_quota
-      top=$PWD; cd "$(mktemp -d)"
-      PROGRAM=$top/tmp/main PORT=8090 URL=http://127.0.0.1:8090 $top/tmp/full_quota
+      mkdir tmp/scratch && (cd tmp/scratch && PROGRAM=$PWD/../main URL=http://127.0.0.1:8080 ../full_quota)
+      rm -r tmp/scratch

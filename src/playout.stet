@@ -84,6 +84,10 @@ pub fn replay(trace: Trace, settings: Settings) -> List<Frame> {
     }
 
     drops = receive_until(now, trace, edit arrived, edit buffer)
+
+    // Once every packet has come, there's nothing to wait for.
+    prove if arrived == trace.packets.size { buffer.has_heard_end() }
+
     depth = buffer.depth
     rate = pace.next_rate(settings, rate, depth)
     spec turn = buffer.playhead
@@ -91,6 +95,10 @@ pub fn replay(trace: Trace, settings: Settings) -> List<Frame> {
     proof if buffer.playhead > turn { only_the_earliest_leaves(buffer, trace, arrived, turn) }
     sequence = position.map(it => trace.first_sequence + it)
     frames.push(Frame { time_ms: now, rate, depth, output, sequence, drops })
+
+    // Even the shortest frame at the highest rate takes some time.
+    prove trace.frame_ms.units * pace.normal_rate.units / rate.units >= 250
+
     now += Milliseconds.units(trace.frame_ms.units * pace.normal_rate.units / rate.units)
   }
 
@@ -128,6 +136,11 @@ fn receive_until(
   var drops = Drops {}
   while arrived < trace.packets.size and trace.packets[arrived].arrival_ms <= now {
     invariant buffer.playhead == turn_after_overflow(drops, old buffer.playhead, trace)
+
+    // A packet behind the playhead was overtaken by the one that let the playhead get there.
+    invariant has_received(buffer, trace, arrived)
+      and follows_arrivals(buffer.playhead, trace, arrived)
+      and were_overtaken(drops.late_packets, trace)
 
     spec turn = buffer.playhead
     match buffer.receive(trace.packets[arrived].position) {
