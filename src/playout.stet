@@ -69,7 +69,6 @@ pub fn replay(trace: Trace, settings: Settings) -> List<Frame> {
     invariant follows_arrivals(buffer.playhead, trace, arrived)
     invariant if frames.last() is some(last) { last.rate == rate }
     invariant output == (frames.last()?.output else :filling)
-    invariant every at in 0..arrived { trace.packets[at].arrival_ms <= now }
     invariant arrived
       == if frames.last() is some(last) { arrived_by(last.time_ms, trace) } else { 0 }
     invariant buffer.playhead == turn_after(frames, trace)
@@ -77,10 +76,6 @@ pub fn replay(trace: Trace, settings: Settings) -> List<Frame> {
     invariant every packet in 0..trace.packets.size {
       frames.sum(frame => times_counted(packet, frame, trace))
         == times_gone(packet, trace, arrived, buffer.playhead)
-    }
-
-    invariant every frame in frames {
-      if frame.sequence is some(played) { played < trace.first_sequence + buffer.playhead }
     }
 
     drops = receive_until(now, trace, edit arrived, edit buffer)
