@@ -97,6 +97,23 @@ test "a run whose report doesn't fit on the disk says so, and later runs work" {
   })
 }
 
+// A team's new files have to wait for its deleted ones to be freed, and give up after 20 s.
+test "a run is done even if a slow disk is still freeing its team's deleted reports" {
+  scenarios.run(main.main, () => {
+    ann = sign_up("ann")
+    team = new_team(ann)
+    unwanted = new_trace(ann, team)
+    for _ in 0..6 { _ = finished(ann, new_run(ann, unwanted)) }
+    kept = ann.post("{team}/traces?name=kept", scenes.bursty_call, :text)
+
+    set_disk_fault(:slow(5s))
+    expect ann.delete(unwanted).status() == 204
+    run = new_run(ann, scenes.path_of("{team}/traces", kept))
+    wait(5m)
+    expect ann.get(run).text_at("status") == "done"
+  })
+}
+
 test "whatever fails, an accepted run gets an outcome, and a retry doesn't add another" {
   scenarios.run(main.main, () => {
     ann = sign_up("ann")
