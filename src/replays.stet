@@ -52,6 +52,9 @@ pub fn run() {
 // Returns why the replay failed, or none if it didn't. After a shutdown the queue ignores the
 // answer, and the next start tries again.
 fn attempt(job: jobs.Job<Replay>) -> Failure? {
+  // Trouble that passes, whatever it is, doesn't fail a run.
+  claim if succeeds and result == some(:server_error) { job.earlier_tries >= 9 }
+
   limits = tasks.Limits { cpu: :total(1m), memory: 1 << 30 }  // The largest replay needs far less.
   tasks.isolated(limits, () => replay(job.value.key())) catch e {
     logging.warn("replay stopped", [("run", "{job.value.run}"), ("reason", "{e}")])

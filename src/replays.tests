@@ -130,9 +130,13 @@ test "whatever fails, an accepted run gets an outcome, and a retry doesn't add a
     if first.end is :status(202) { expect run.ends_with(first.text_at("id")) }
     expect ann.get("{trace}/runs").int_at("items.size") == 2
 
-    // A disk that fails as the report is saved fails the run, but never gives it wrong numbers.
+    // The faults have passed, so only a disk that was full may have failed the run.
     reply = finished(ann, run)
-    expect reply.text_at("status") == "failed" or reply.json_at("summary") == usual
+    if reply.text_at("status") == "failed" {
+      expect reply.text_at("failure") == "out_of_space"
+    } else {
+      expect reply.json_at("summary") == usual
+    }
   })
 }
 
