@@ -41,8 +41,9 @@
   `underruns` counts the times that the buffer ran empty, and `mean_depth` is a mean over frames.
 - Playback never slows below normal, so a buffer that's under its target only deepens by an underrun
   or a change in the network's delay.
-- A run fails with `out_of_space` if its report doesn't fit in the team's quota or on the disk, and
-  otherwise with `server_error`. It isn't retried, so start another. A restart doesn't fail a run.
+- A run fails at once with `out_of_space` if its report doesn't fit in the team's quota or on the
+  disk. After any other trouble it stays pending, and fails with `server_error` only once it has been
+  tried ten times, over about nine minutes. A restart doesn't fail a run.
 - A comparison leaves out runs that aren't done, and their timelines get 409.
 - Someone may create teams until they own 20. A team may have 200 members, 1,000 traces, 10,000 runs
   and 1 GiB of traces and reports.

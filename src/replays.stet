@@ -36,6 +36,9 @@ pub fn add(edit tx: Tx, team: Str, trace: Str, id: Str) {
   Replays {}.add(edit tx, team, Replay { team, trace, run: id })
 }
 
+// The queue's waits double from a second, so these take about nine minutes.
+const max_retries = 9
+
 // Goes on until the server stops.
 pub fn run() {
   options = jobs.Options {
@@ -49,8 +52,8 @@ pub fn run() {
   Replays {}.run(database, :exact, attempt, save_failure, options)
 }
 
-// Returns why the replay failed, or none if it didn't. After a shutdown the queue ignores the
-// answer, and the next start tries again.
+// Returns why the run has failed, or none if it hasn't, and fails to have the queue try again.
+// After a shutdown the queue ignores the answer, and the next start tries again.
 fn attempt(job: jobs.Job<Replay>) -> Failure? {
   // Trouble that passes, whatever it is, doesn't fail a run.
   claim if succeeds and result == some(:server_error) { job.earlier_tries >= 9 }
@@ -60,7 +63,9 @@ fn attempt(job: jobs.Job<Replay>) -> Failure? {
     logging.warn("replay stopped", [("run", "{job.value.run}"), ("reason", "{e}")])
     is_out_of_space =
       e is error.Error(cause) and (cause.status == 507 or cause.client_code() == "over_quota")
-    return if is_out_of_space { :out_of_space } else { :server_error }
+    if is_out_of_space { return :out_of_space }
+    if job.earlier_tries >= max_retries { return :server_error }
+    fail error.unavailable("the replay will be tried again")
   }
 
   none

@@ -99,18 +99,37 @@ test "a run whose report doesn't fit on the disk says so, and later runs work" {
 
 // A team's new files have to wait for its deleted ones to be freed, and give up after 20 s.
 test "a run is done even if a slow disk is still freeing its team's deleted reports" {
+  set_time_limit(120s)
+  (reports, delay) = each((410, 3s), (6, 5s))
   scenarios.run(main.main, () => {
     ann = sign_up("ann")
     team = new_team(ann)
     unwanted = new_trace(ann, team)
-    for _ in 0..6 { _ = finished(ann, new_run(ann, unwanted)) }
+    for _ in 0..reports { _ = finished(ann, new_run(ann, unwanted)) }
     kept = ann.post("{team}/traces?name=kept", scenes.bursty_call, :text)
 
-    set_disk_fault(:slow(5s))
+    set_disk_fault(:slow(delay))
     expect ann.delete(unwanted).status() == 204
     run = new_run(ann, scenes.path_of("{team}/traces", kept))
-    wait(5m)
+    wait(2m)
+
+    // A sync of 5 s times out, so no file can be saved until that disk recovers.
+    if delay == 5s { set_disk_fault(:ok) }
+    wait(3m)
     expect ann.get(run).text_at("status") == "done"
+  })
+}
+
+test "a run whose report can never be saved fails in the end" {
+  scenarios.run(main.main, () => {
+    ann = sign_up("ann")
+    trace = new_trace(ann, new_team(ann))
+    scenarios.main_host().edit_disk(disk => disk.denied.push("data/blobs"))
+    run = new_run(ann, trace)
+    wait(5m)
+    expect ann.get(run).text_at("status") == "pending"
+    wait(10m)
+    expect ann.get(run).text_at("failure") == "server_error"
   })
 }
 
