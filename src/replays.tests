@@ -66,6 +66,21 @@ test "one team's backlog doesn't hold up another's run, however many members add
   })
 }
 
+test "a backlog that has been deleted doesn't hold up the team's next run" {
+  scenarios.run(main.main, () => {
+    ann = sign_up("ann")
+    team = new_team(ann)
+    unwanted = new_trace(ann, team)
+    kept = ann.post("{team}/traces?name=kept", scenes.bursty_call, :text)
+    pile_up([ann], unwanted, 200)
+    expect ann.delete(unwanted).status() == 204
+
+    run = new_run(ann, scenes.path_of("{team}/traces", kept))
+    wait(10s)
+    expect ann.get(run).text_at("status") == "done"
+  })
+}
+
 test "a backlog is finished after a crash or a shutdown" {
   scenarios.run(main.main, () => {
     ann = sign_up("ann")
