@@ -36,6 +36,11 @@ pub fn add(edit tx: Tx, team: Str, trace: Str, id: Str) {
   Replays {}.add(edit tx, team, Replay { team, trace, run: id })
 }
 
+// Whether a team has at most two jobs for each of its runs, so that its quota bounds the queue too.
+pub fn is_queue_short(state: State, tx: Tx, team: Str) -> Bool {
+  Replays {}.count_for(tx, team) <= 2 * state.runs.count_under(team)
+}
+
 // The queue's waits double from a second, so these take about nine minutes.
 const max_retries = 9
 

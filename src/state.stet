@@ -5,6 +5,7 @@ import server/private_rows { Private, Reader }
 import server/saved_state { Tx }
 import server/store
 import ./pace { Settings }
+import ./replays
 import ./summary { Summary }
 import ./trace { Trace }
 
@@ -259,6 +260,12 @@ pub State is saved_state.Stored {
     })
 
     tx.guard_rule("a run's summary fits its own trace and settings", summary_fits)
+
+    leaves_few_jobs = runs.all_changes(before.runs, ((team, _, _), _, row) => {
+      row is not none or replays.is_queue_short(after, tx, team)
+    })
+
+    tx.guard_rule("deleted runs don't pile up in the queue", leaves_few_jobs)
 
     leaves_nothing = teams.all_changes(before.teams, (team, _, row) => {
       row is not none or (seats.count_under(team) == 0 and traces.count_under(team) == 0)
