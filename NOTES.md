@@ -25,6 +25,7 @@
    changes. Another team's backlog doesn't keep it waiting.
 8. A run's counts add up to its own trace's packets, and its peaks keep within its own settings.
 9. Deleting a team, however full, is quick and takes little memory.
+10. Runs that were deleted don't pile up in the queue. A team has at most two jobs for each run.
 
 ## Other rules
 

@@ -106,8 +106,9 @@ numbers of rows. The others are also checked on every change. None says that a v
 accepted, which is tested.
 
 **Checked on every change to the data:** a run's counts add up to its own trace's packets, and its
-peaks keep within its own settings; a team has one owner; and the quotas of teams, members, traces and
-runs. It's proved that a replay of the right trace and settings passes the first of these.
+peaks keep within its own settings; a team has one owner; a deletion leaves a team at most two queued
+jobs for each of its runs; and the quotas of teams, members, traces and runs. It's proved that a
+replay of the right trace and settings passes the first of these.
 
 **Only tested:**
 

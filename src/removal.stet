@@ -5,13 +5,14 @@ import server/jobs
 import server/members
 import server/verbs { Verbs }
 import ./access
+import ./replays
 import ./state { database, State }
 
 pub fn add_routes(edit router: http.Router<Text>) {
-  router.write("DELETE /teams/:team/traces/:trace/runs/:id", delete_run)
-
-  // Deleting a full quota of runs takes about half of the time that a change usually gets.
+  // Deleting a full quota of runs, or of their jobs, takes much of the time that a change usually
+  // gets.
   router.with(http.Options { cpu: 10s, time_limit: 1m }, group => {
+    group.write("DELETE /teams/:team/traces/:trace/runs/:id", delete_run)
     group.write("DELETE /teams/:team/traces/:trace", delete_trace)
     group.write("DELETE /teams/:team", delete_team)
   })
@@ -32,6 +33,7 @@ fn delete_run(
   database.write(request, caller, (state, tx) => {
     _ = access.writer_for(state, tx, team).read(state.runs.get((team, trace, id)))
     state.runs.remove((team, trace, id))
+    replays.drop_deleted(state, edit tx, team)
     http.empty(204)
   })
 }
@@ -40,6 +42,7 @@ fn delete_trace(caller: SignedIn<Text>, request: Request, team: Str, trace: Str)
   database.write(request, caller, (state, tx) => {
     _ = access.writer_for(state, tx, team).read(state.traces.get((team, trace)))
     state.remove_trace(team, trace, tx.now)
+    replays.drop_deleted(state, edit tx, team)
     http.empty(204)
   })
 }

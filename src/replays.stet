@@ -41,6 +41,16 @@ pub fn is_queue_short(state: State, tx: Tx, team: Str) -> Bool {
   Replays {}.count_for(tx, team) <= 2 * state.runs.count_under(team)
 }
 
+// Call this in a change that has removed runs. The queue can only remove all of a team's jobs, so
+// this waits until most of them are of no use, which spreads the cost over the deletions.
+pub fn drop_deleted(state: State, edit tx: Tx, team: Str) {
+  if is_queue_short(state, tx, team) { return }
+  Replays {}.remove_for(edit tx, team)
+  for key in state.runs.all().under(team).keys().sorted_by(key => key.2) {
+    if access.pending_run(state, key) is not none { add(edit tx, team, key.1, key.2) }
+  }
+}
+
 // The queue's waits double from a second, so these take about nine minutes.
 const max_retries = 9
 

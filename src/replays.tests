@@ -81,6 +81,24 @@ test "a backlog that has been deleted doesn't hold up the team's next run" {
   })
 }
 
+test "the runs that are left of a backlog are done, however the others were deleted" {
+  scenarios.run(main.main, () => {
+    ann = sign_up("ann")
+    (team, other_team) = (new_team(ann), new_team(ann))
+    (kept, other) = (new_trace(ann, team), new_trace(ann, other_team))
+    uploaded = ann.post("{team}/traces?name=unwanted", scenes.bursty_call, :text)
+    unwanted = scenes.path_of("{team}/traces", uploaded)
+    pile_up([ann], kept, 12)
+    pile_up([ann], other, 12)
+    runs = tasks.map_index(40, _ => new_run(ann, unwanted))
+    expect count_with_status(ann, kept, "pending") > 0
+
+    paths: List<Text> = if each(true, false) { runs } else { [unwanted] }
+    expect tasks.map(paths + [other_team], path => ann.delete(path).status()).all(it => it == 204)
+    expect becomes_true(1m, () => count_with_status(ann, kept, "done") == 12)
+  })
+}
+
 test "a backlog is finished after a crash or a shutdown" {
   scenarios.run(main.main, () => {
     ann = sign_up("ann")

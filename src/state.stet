@@ -157,6 +157,7 @@ pub fn State.remove_team(edit self, edit tx: Tx, team: Str) {
   _ = @traces.remove_range(:under(team))
   _ = @seats.remove_range(:under(team))
   @teams.remove(team)
+  replays.drop_deleted(self, edit tx, team)
 }
 
 // Takes a deleted account out of one team, or returns false if it's in none. The others keep the

@@ -163,6 +163,24 @@ test "a team may have 10,000 runs" {
     == (total == 10_000)
 }
 
+test "deleted runs don't pile up in the queue" {
+  var before = State {}, tx = saved_state.fake_tx("ann", Moment.epoch())
+  before.add_team("red", "ann")
+  before.put_trace("used")
+  for n in 0..6 {
+    before.put_run("{n}", new_run)
+    replays.add(edit tx, "red", "used", "{n}")
+  }
+
+  deleted = each(3, 4, 6)
+  is_dropped = each(false, true)
+  var after = copy before
+  for n in 0..deleted { after.runs.remove(("red", "used", "{n}")) }
+  if is_dropped { replays.drop_deleted(after, edit tx, "red") }
+  saved_state.run_rules(before, after, edit tx)
+  expect (tx.broken_rule is none) == (is_dropped or deleted == 3)
+}
+
 test "a deleted team leaves nothing behind" {
   left = each("nothing", "seats", "traces")
   expect (left == "nothing") == is_allowed("ann", state => {
