@@ -59,3 +59,10 @@ test "a burst is drained back to the target, without draining so far as to cause
   settled = frames[2900]
   expect settled.rate == 1 and target_depth - 1 <= settled.depth <= target_depth
 }
+
+test "the smallest speed-up drains no faster than it says, even with short frames" {
+  rows = List.filled_by(10_001, n => "{n},0\n")
+  burst = trace.parse("sequence,arrival_ms\n" + rows.join(""), trace.Format { frame_ms: 2.5 })
+  frames = replay(burst, Settings { target_depth: 1, capacity: 20_000, max_rate: 1.0001 })
+  expect frames[10_000].time_ms == 24_997.5  // 25 s ÷ 1.0001
+}
