@@ -43,6 +43,7 @@ pub fn replay(trace: Trace, settings: Settings) -> List<Frame> {
   claim terminates
   claim not result.is_empty()
   claim promises.is_within_limits(result, settings)
+  claim promises.really_plays_within_limits(result, trace, settings)
   claim promises.is_smooth(result, settings)
   claim result.sum(packets_in) == trace.packets.size
   claim promises.is_in_order(result)

@@ -20,6 +20,16 @@ pub spec fn is_within_limits(frames: [Frame], settings: Settings) -> Bool {
   }
 }
 
+// Whatever rates a timeline shows, the call really goes by at between normal speed and the largest,
+// to within a microsecond in all.
+pub spec fn really_plays_within_limits(frames: [Frame], trace: Trace, settings: Settings) -> Bool {
+  every at, frame in frames {
+    normal_time = at * trace.frame_ms.units
+    frame.time_ms.units <= normal_time
+      and (frame.time_ms.units + 1) * settings.max_rate.units > normal_time * 10_000
+  }
+}
+
 pub spec fn is_smooth(frames: [Frame], settings: Settings) -> Bool {
   every at in 1..frames.size {
     -settings.rate_step <= frames[at].rate - frames[at - 1].rate <= settings.rate_step
