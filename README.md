@@ -68,14 +68,16 @@ Frames begin at the first arrival. Each one takes these steps, and is a row of t
    buffer is empty, that's an *underrun*, which lasts until the buffer is back at its target or has
    the call's last packet. Playback then resumes from the earliest packet there. The same wait at
    the start is called *filling*, and frames after the last packet was played are *ended*.
-4. The frame lasts `frame_ms` ÷ rate, rounded down to a microsecond.
+4. The frame lasts `frame_ms` ÷ rate, rounded up to a picosecond. The timeline's times are rounded
+   down to a microsecond, and that doesn't add up from frame to frame.
 
 ## What's proved and what's tested
 
 **Proved of a replay,** for every trace and all settings:
 
 - The rate changes by no more than the step from one frame to the next, and stays from 1 to
-  `max_rate`.
+  `max_rate`. By the timeline's times too, the call so far has gone by at between those two speeds,
+  to within a microsecond.
 - Each packet is counted exactly once, and a frame's counts are of just those packets.
 - A packet is a duplicate exactly if its number has come before. It's only late if its turn had
   passed by the frame that took it in, and never unless a later packet overtook it. It's only

@@ -17,9 +17,10 @@ type Heard { sequence: Int, micros: Int }
 fn model(sent: [Heard], frame_micros: Int, settings: Settings) -> List<Text> {
   var coming = sent.sorted_by(packet => packet.micros), rows = List<Text>()
   var seen = Set<Int>(), held = List<Int>(), turn = Int.min_value(), wait: Text? = "filling"
-  var now = 0, rate = 10_000
+  var picoseconds = 0, rate = 10_000
   start = coming[0].micros
   while not coming.is_empty() or not held.is_empty() {
+    now = picoseconds / 1_000_000
     var late = 0, duplicates = 0, overflow = 0
     while not coming.is_empty() and coming[0].micros - start <= now {
       sequence = coming.remove(0).sequence
@@ -57,7 +58,7 @@ fn model(sent: [Heard], frame_micros: Int, settings: Settings) -> List<Text> {
     }
 
     rows.push("{now} {rate} {depth} {output} {late} {duplicates} {overflow}")
-    now += frame_micros * 10_000 / rate
+    picoseconds += (frame_micros * 10_000_000_000 + rate - 1) / rate
   }
 
   rows

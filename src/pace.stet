@@ -1,6 +1,6 @@
 // A run's settings, and how they decide the rate at which each frame is played.
 import json { Json }
-import ./trace
+import ./trace { FrameLength }
 
 // A multiple of normal speed, so 1.25 is a quarter faster.
 pub type Speed = Decimal(4)
@@ -29,6 +29,14 @@ pub fn next_rate(settings: Settings, previous: Rate, depth: Size) -> Rate {
 
   wanted = min(wanted_rate(settings, depth), settings.max_rate)
   wanted.clamp(previous - settings.rate_step, previous + settings.rate_step)
+}
+
+pub const picoseconds_per_microsecond = 1_000_000
+
+// How many picoseconds a frame lasts. A microsecond is too coarse, since the smallest speed-up
+// shortens a frame by less than that. Rounding up keeps playback from being faster than its rate.
+pub fn time_to_play(frame_ms: FrameLength, rate: Rate) -> Int {
+  (frame_ms.units * picoseconds_per_microsecond * normal_rate.units).ceil_div(rate.units)
 }
 
 // Slowing down takes time, and the buffer goes on draining meanwhile. From a rate of 1 + b, that

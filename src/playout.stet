@@ -59,6 +59,7 @@ pub fn replay(trace: Trace, settings: Settings) -> List<Frame> {
 
   var buffer = Buffer(settings.capacity, trace.span), frames = List<Frame>()
   var arrived: Size = 0, now: Milliseconds = 0, rate = pace.normal_rate, output = Output.filling
+  var picoseconds = 0  // `now`, before it's rounded
   while arrived < trace.packets.size or buffer.depth > 0 {
     // Time passes until the next packet comes, and after the last one each frame uses up a turn.
     decreases (
@@ -66,6 +67,11 @@ pub fn replay(trace: Trace, settings: Settings) -> List<Frame> {
       wait_for(trace, arrived, now),
       trace.span - buffer.playhead,
     )
+    invariant picoseconds == promises.length_of(frames, trace)
+    invariant now.units == picoseconds / 1_000_000
+    invariant picoseconds <= frames.size * trace.frame_ms.units * 1_000_000
+    invariant picoseconds * settings.max_rate.units
+      >= frames.size * trace.frame_ms.units * 10_000_000_000
     invariant has_received(buffer, trace, arrived)
     invariant follows_arrivals(buffer.playhead, trace, arrived)
     invariant if frames.last() is some(last) { last.rate == rate }
@@ -92,10 +98,14 @@ pub fn replay(trace: Trace, settings: Settings) -> List<Frame> {
     sequence = position.map(it => trace.first_sequence + it)
     frames.push(Frame { time_ms: now, rate, depth, output, sequence, drops })
 
-    // Even the shortest frame at the highest rate takes some time.
-    prove trace.frame_ms.units * pace.normal_rate.units / rate.units >= 250
+    length = pace.time_to_play(trace.frame_ms, rate)
 
-    now += Milliseconds.units(trace.frame_ms.units * pace.normal_rate.units / rate.units)
+    // Even the shortest frame at the highest rate takes some time.
+    prove 250_000_000 <= length <= trace.frame_ms.units * 1_000_000
+    prove length * settings.max_rate.units >= trace.frame_ms.units * 10_000_000_000
+
+    picoseconds += length
+    now = Milliseconds.units(picoseconds / pace.picoseconds_per_microsecond)
   }
 
   frames

@@ -41,7 +41,7 @@ test "a faster frame is shorter" {
   settings = Settings { target_depth: 1, capacity: 10, max_rate: 1.5, rate_step: 0.25 }
   frames = replay(trace_of(List.filled_by(5, n => (n, 0))), settings)
   expect frames.map(frame => "{frame.time_ms} x{frame.rate}")
-    == ["0.000 x1.2500", "16.000 x1.5000", "29.333 x1.5000", "42.666 x1.5000", "55.999 x1.2500"]
+    == ["0.000 x1.2500", "16.000 x1.5000", "29.333 x1.5000", "42.666 x1.5000", "56.000 x1.2500"]
 }
 
 test "a burst is drained back to the target, without draining so far as to cause an underrun" {

@@ -44,16 +44,17 @@ pub spec fn is_in_order(frames: [Frame]) -> Bool {
   }
 }
 
-// Frames begin at the first arrival. Each lasts `frame_ms` ÷ rate, rounded down to a microsecond.
+// Frames begin at the first arrival, and follow each other. A time is rounded down to a
+// microsecond.
 pub spec fn keeps_time(frames: [Frame], trace: Trace) -> Bool {
   every at, frame in frames {
-    frame.time_ms.units == if at == 0 { 0 } else { end_of(frames[at - 1], trace) }
+    frame.time_ms.units == length_of(frames[..at], trace) / 1_000_000
   }
 }
 
-// In microseconds.
-spec fn end_of(frame: Frame, trace: Trace) -> Int {
-  frame.time_ms.units + trace.frame_ms.units * 10_000 / frame.rate.units
+// In picoseconds. Each frame lasts `frame_ms` ÷ rate, rounded up.
+pub spec fn length_of(frames: [Frame], trace: Trace) -> Int {
+  frames.sum(frame => (trace.frame_ms.units * 10_000_000_000).ceil_div(frame.rate.units))
 }
 
 pub spec fn plays_only_what_arrived(frames: [Frame], trace: Trace) -> Bool {
