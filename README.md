@@ -78,6 +78,8 @@ Frames begin at the first arrival. Each one takes these steps, and is a row of t
 - The rate changes by no more than the step from one frame to the next, and stays from 1 to
   `max_rate`. By the timeline's times too, the call so far has gone by at between those two speeds,
   to within a microsecond.
+- A frame whose depth is over the target plays faster than normal, unless `max_rate` is 1. In any
+  other, the rate falls by a step, or to normal.
 - Each packet is counted exactly once, and a frame's counts are of just those packets.
 - A packet is a duplicate exactly if its number has come before. It's only late if its turn had
   passed by the frame that took it in, and never unless a later packet overtook it. It's only

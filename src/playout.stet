@@ -45,6 +45,7 @@ pub fn replay(trace: Trace, settings: Settings) -> List<Frame> {
   claim promises.is_within_limits(result, settings)
   claim promises.really_plays_within_limits(result, trace, settings)
   claim promises.is_smooth(result, settings)
+  claim promises.follows_depth(result, settings)
   claim result.sum(packets_in) == trace.packets.size
   claim promises.is_in_order(result)
   claim every frame in result { (frame.output is :played) == (frame.sequence is not none) }
