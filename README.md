@@ -101,13 +101,14 @@ a packet is late or overflow when its turn passes by an overflow in the frame th
 - A request can only read a team's name, members, traces and runs if its caller is in that team.
 - Only a team's members add or delete its traces and runs. Only its owner deletes it, adds members or
   removes others.
-- A trace is never edited. A run is only edited by the server, to give it an outcome, which then never
-  changes.
+- A trace is never edited, and its packets are only marked to be freed once it has been deleted.
+- A run is only edited by the server, to give it an outcome, which then never changes.
 - Every run that's saved has its trace, and a deleted team or trace leaves no members, traces or runs.
 
 These trust sign-in and the store. The first doesn't follow what has been read, or cover the ids and
-numbers of rows. The others are also checked on every change. None says that a valid request is
-accepted, which is tested.
+numbers of rows. The others are also checked on every change. They don't look at the copy of a trace's
+packets that replays read, so it's only tested that this is the trace's, and stays as it is. None says
+that a valid request is accepted, which is tested.
 
 **Checked on every change to the data:** a run's counts add up to its own trace's packets, and its
 peaks keep within its own settings; a team has one owner; a deletion leaves a team at most two queued

@@ -149,6 +149,9 @@ pub fn State.remove_team(edit self, edit tx: Tx, team: Str) {
   keys = @traces.all().under(team).keys()
   for done, key in keys {
     invariant every at in 0..done { @discarded.row(keys[at]) is not none }
+    invariant every other: (Text, Text) {
+      other.0 == team or identical(@discarded.row(other), (old @discarded).row(other))
+    }
 
     @discarded.insert(key, tx.now)
   }
@@ -225,6 +228,14 @@ pub State is saved_state.Stored {
 
     kept_has_packets = tx.keeps_rule("a trace's packets come and go with it", has_packets)
     proved require kept_has_packets
+
+    spares_live_traces = discarded.all_changes(
+      before.discarded,
+      (key, _, since) => since is none or not traces.has(key),
+    )
+    kept_spares_live_traces =
+      tx.keeps_rule("only a deleted trace's packets are discarded", spares_live_traces)
+    proved require kept_spares_live_traces
 
     runs_move_forward = runs.all_changes(before.runs, ((team, _, _), was, now) => {
       reader = private_rows.read_as(team)

@@ -198,6 +198,13 @@ test "a trace's packets come and go with it" {
   expect not is_allowed("bo", state => state.traces.remove(("red", "t")))
 }
 
+test "only a deleted trace's packets are discarded" {
+  expect not is_allowed(
+    each("ann", "cy", ""),
+    state => state.discarded.put(("red", "t"), Moment.epoch()),
+  )
+}
+
 test "a deleted trace's packets are due to be freed, and another trace's are kept" {
   var state = State {}, tx = saved_state.fake_tx("", Moment.epoch())
   for id in ["t", "u"] { state.put_trace(id) }
