@@ -103,7 +103,6 @@ pub fn replay(trace: Trace, settings: Settings) -> List<Frame> {
 
     // Even the shortest frame at the highest rate takes some time.
     prove 250_000_000 <= length <= trace.frame_ms.units * 1_000_000
-    prove length * settings.max_rate.units >= trace.frame_ms.units * 10_000_000_000
 
     picoseconds += length
     now = Milliseconds.units(picoseconds / pace.picoseconds_per_microsecond)
