@@ -2,15 +2,26 @@
 
 ## Open questions
 
+- **Should strangers be able to sign up?** Anyone who can reach the service may, and there's no limit
+  on all teams together. Fifty runs of a three-row trace fill a team's GiB in seconds, and an account
+  may own 20 teams, so a few accounts can fill the disk. One account's uploads, some 300 at once, also
+  make the server refuse uploads with 503. Closing sign-up, or a budget for each account, would stop
+  that. Until then, run it only where its callers are trusted.
 - **Is a packet one frame?** It's taken to be. A video frame that spans several packets has to be
   reduced to one row, with the time of its last packet, before the trace is uploaded.
 - **Which packet does a full buffer discard?** The one that's earliest in the call, so that an
-  overflow also cuts the delay. A receiver that discards the newest would report other numbers.
+  overflow also cuts the delay. A receiver that discards the newest would report other numbers. A
+  packet that comes behind a discarded one is late, even before playback has begun, though it could
+  be called overflow.
 - **What follows an underrun?** Playback waits until the buffer is back at its target, as it does at
   the start. A receiver that resumes at the first packet would report more underruns, but shorter.
 - **Who chooses the step?** The spec calls it configured, but doesn't list it among the settings.
   It's a setting of each run, with a default.
-- **Who is in a team?** Whoever its owner adds. Anyone may sign up and create one.
+- **Who is in a team?** Whoever its owner adds. They aren't asked, so a stranger can add me to 20
+  teams and delete their account. I then own those, and can't create a team until I delete some.
+  Invitations that have to be accepted would stop that.
+- **Should `mean_depth` count frames after the call has ended?** It does, so one stray copy 90 s after
+  a 10 s call takes a mean of 3 down to 0.3. It could leave out the `ended` frames.
 
 ## Rules that must always hold
 
@@ -32,11 +43,14 @@
 - A trace has at most 32 MiB, 100 columns and 500,000 packets. Its sequence numbers and its arrival
   times each span at most 500,000 frames, which is 2 h 46 min at 20 ms. `frame_ms` is 1 to 1,000.
 - A trace's rows may come in any order, and those with the same time arrive in the file's order.
-  Other columns are ignored. A file with a mistake is refused whole.
+  Other columns' values are ignored, but the whole file has to be UTF-8, and no two columns may have
+  the same name. A file with a mistake is refused whole.
 - A trace's `lost` is how many numbers between its lowest and its highest never arrived. They aren't
   packets of the trace, so no run counts them.
 - With `wraps`, a timeline's sequence numbers go on past 65,535, and are below 0 for packets that were
   sent before a wrap that the first arrival came after.
+- With `wraps`, a number means the nearest one to that of the packet before it. So a gap of 32,768
+  packets or more, or a packet about that late, is misread. Without it, a call that wraps is misread.
 - Uploading the same file with the same name and format returns the earlier trace, with 200.
 - A frame's depth includes the packet that it plays, and its drops are those since the frame before.
   `underruns` counts the times that the buffer ran empty, and `mean_depth` is a mean over frames.
@@ -47,7 +61,8 @@
   tried ten times, over about nine minutes. A restart doesn't fail a run.
 - A comparison leaves out runs that aren't done, and their timelines get 409.
 - Someone may create teams until they own 20. A team may have 200 members, 1,000 traces, 10,000 runs
-  and 1 GiB of traces and reports.
+  and 1 GiB of traces and reports. The copy of each trace that replays read isn't counted, and may
+  take more of the disk than the file does.
 - Any member may delete a trace, which deletes its runs. Only the owner may delete the team.
 - An owner adds an account by its name, without asking it. Anyone but the owner may leave.
 - If an owner deletes their account, the team goes to the member with the oldest account, or is

@@ -10,6 +10,7 @@ underruns and drops, and download each run's timeline.
     tmp/main
 
 It listens on `HOST` and `PORT` (127.0.0.1:8080), and keeps its data in the folder `DATA` (data/).
+Give it at least 512 MiB of memory, since two of the largest replays together take about 270 MB.
 
 ```sh
 url=http://127.0.0.1:8080
@@ -127,7 +128,8 @@ replay of the right trace and settings passes the first of these.
   line, with a pending run and another trace's run left out.
 - That no route shows or changes another team's data, timelines included, and that an outsider is
   answered as if the team didn't exist.
-- That teams take turns, and that accepted runs survive crashes and power failures.
+- That teams take turns, and that accepted runs survive crashes, power failures, and a disk that's slow
+  or fails for a while.
 - On the built server, the largest trace, and that a team with 1,000 traces and 10,000 runs is deleted
   within 5 s and 200 MiB. The gate does that with 80 MB of files, and this with a full GiB:
 

@@ -70,7 +70,7 @@ pub fn run() {
 // Returns why the run has failed, or none if it hasn't, and fails to have the queue try again.
 // After a shutdown the queue ignores the answer, and the next start tries again.
 fn attempt(job: jobs.Job<Replay>) -> Failure? {
-  // Trouble that passes, whatever it is, doesn't fail a run.
+  // Brief trouble doesn't fail a run, unless it's a lack of space.
   claim if succeeds and result == some(:server_error) { job.earlier_tries >= 9 }
 
   limits = tasks.Limits { cpu: :total(1m), memory: 1 << 30 }  // The largest replay needs far less.
