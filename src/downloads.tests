@@ -102,6 +102,23 @@ test "a comparison has a row for each run of that trace that's done" {
   })
 }
 
+test "a stray copy long after a call doesn't lower its mean depth, in its run or the comparison" {
+  rows = List.filled_by(500, n => "{n},{n * 20}\n")
+  file = "sequence,arrival_ms\n" + rows.join("") + "499,100000\n"
+  scenarios.run(main.main, () => {
+    ann = sign_up("ann")
+    traces = "{new_team(ann)}/traces"
+    trace = scenes.path_of(traces, ann.post("{traces}?name=call", file, :text))
+    run = finished(ann, new_run(ann, trace, `{"target_depth":3,"capacity":10,"max_rate":1.25}`))
+
+    totals = json.decode<Summary>(run.json_at("summary"))
+    expect (totals.played, totals.duplicates, totals.frames) == (500, 1, 5001)
+    expect totals.mean_depth == 2.99
+    expect ann.get("{trace}/comparison.csv").body.lines()[1..]
+      == ["{run.text_at("id")},3,10,1.2500,0.0100,500,0,1,0,0,0,0,0,5001,1.0000,3,2.99"]
+  })
+}
+
 type Few = Int where 1 <= it <= 4
 type Sequence = Int where 0 <= it <= 15
 type Time = Int where 0 <= it <= 300

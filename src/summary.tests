@@ -1,12 +1,16 @@
 import ./pace { Settings }
 import ./trace
 
+fn replay_of(rows: Str, settings: Settings) -> List<Frame> {
+  file = "sequence,arrival_ms\n" + rows.replace(" ", "\n")
+  playout.replay(trace.parse(file, trace.Format {}), settings)
+}
+
 test "a call with a bit of everything is summed up" {
   // 1 is late, 2 comes three times, and after each of two silences the rest come all at once.
   rows = "0,0 2,0 2,5 2,6 1,30 3,100 4,100 5,100 6,100 7,100 8,100 9,170"
-  file = "sequence,arrival_ms\n" + rows.replace(" ", "\n")
   settings = Settings { target_depth: 2, capacity: 3, max_rate: 2, rate_step: 0.25 }
-  frames = playout.replay(trace.parse(file, trace.Format {}), settings)
+  frames = replay_of(rows, settings)
 
   expect frames.map(frame => "{frame.output} {frame.depth}").join(", ")
     == "played 2, concealed 1, played 1, underrun 0, underrun 0, played 3, played 2, played 1, "
@@ -25,4 +29,35 @@ test "a call with a bit of everything is summed up" {
     peak_depth: 3,
     mean_depth: 1.1,
   }
+}
+
+test "a rate that's still easing back after the call isn't counted as speeding it up" {
+  settings = Settings { target_depth: 1, capacity: 10, max_rate: 1.5 }
+  frames = replay_of("0,0 1,0 2,0 3,0 4,0 4,1000", settings)
+  expect frames[..8].map(frame => "{frame.output} {frame.depth} x{frame.rate}") == [
+    "played 5 x1.0100",
+    "played 4 x1.0200",
+    "played 3 x1.0300",
+    "played 2 x1.0400",
+    "played 1 x1.0300",
+    "ended 0 x1.0200",
+    "ended 0 x1.0100",
+    "ended 0 x1.0000",
+  ]
+
+  totals = summarize(frames)
+  expect (totals.frames, totals.sped_up_frames, totals.mean_depth) == (52, 5, 3)
+}
+
+const never_faster = Settings { target_depth: 1, capacity: 10, max_rate: 1 }
+
+test "the mean depth counts a concealed frame, but not the wait for its packet after the call" {
+  totals = summarize(replay_of("0,0 2,0 1,200", never_faster))
+  expect (totals.played, totals.late, totals.concealed_frames) == (2, 1, 1)
+  expect (totals.frames, totals.mean_depth) == (11, 1.33)
+}
+
+test "the mean depth counts the frames of an underrun" {
+  totals = summarize(replay_of("0,0 1,100", never_faster))
+  expect (totals.underrun_frames, totals.frames, totals.mean_depth) == (4, 6, 0.33)
 }
