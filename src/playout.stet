@@ -46,6 +46,7 @@ pub fn replay(trace: Trace, settings: Settings) -> List<Frame> {
   claim promises.really_plays_within_limits(result, trace, settings)
   claim promises.is_smooth(result, settings)
   claim promises.follows_depth(result, settings)
+  claim promises.ends_quietly(result)
   claim result.sum(packets_in) == trace.packets.size
   claim promises.is_in_order(result)
   claim every frame in result { (frame.output is :played) == (frame.sequence is not none) }
@@ -80,6 +81,9 @@ pub fn replay(trace: Trace, settings: Settings) -> List<Frame> {
     invariant arrived
       == if frames.last() is some(last) { arrived_by(last.time_ms, trace) } else { 0 }
     invariant buffer.playhead == turn_after(frames, trace)
+    invariant promises.ends_quietly(frames)
+    invariant if output is :ended { buffer.playhead == trace.span }
+    invariant if frames.is_empty() { buffer.depth == 0 }
     invariant arrived <= trace.packets.size and frames.sum(packets_in) + buffer.depth == arrived
     invariant every packet in 0..trace.packets.size {
       frames.sum(frame => times_counted(packet, frame, trace))

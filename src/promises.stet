@@ -48,6 +48,18 @@ pub spec fn follows_depth(frames: [Frame], settings: Settings) -> Bool {
   }
 }
 
+// A timeline begins with the call. Once that has ended, it stays ended, the buffer is empty and
+// discards nothing, and the rate doesn't rise.
+pub spec fn ends_quietly(frames: [Frame]) -> Bool {
+  every at, frame in frames {
+    if frame.output is :ended {
+      at > 0 and frame.depth == 0 and frame.drops.overflow == 0 and frame.rate <= frames[at - 1].rate
+    } else {
+      frames.get(at - 1)?.output != :ended
+    }
+  }
+}
+
 pub spec fn is_in_order(frames: [Frame]) -> Bool {
   every later in 0..frames.size {
     every earlier in 0..later {

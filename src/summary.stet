@@ -66,6 +66,17 @@ pub fn summarize(frames: [Frame]) -> Summary {
   }
 }
 
+// Frames after the call's end change only three figures, whatever others a summary is given.
+pub proof fn ignores_the_end(frames: [Frame], call_size: Size) {
+  require 1 <= call_size <= frames.size and promises.ends_quietly(frames)
+  require every at in call_size..frames.size { frames[at].output is :ended }
+
+  spec whole = summarize(frames)
+  spec call = summarize(frames[..call_size])
+  claim whole
+    == Summary { ..call, late: whole.late, duplicates: whole.duplicates, frames: whole.frames }
+}
+
 spec fn begins_underrun(frames: [Frame], at: Int) -> Bool {
   frames.get(at)?.output == :underrun and frames.get(at - 1)?.output != :underrun
 }

@@ -61,3 +61,38 @@ test "the mean depth counts the frames of an underrun" {
   totals = summarize(replay_of("0,0 1,100", never_faster))
   expect (totals.underrun_frames, totals.frames, totals.mean_depth) == (4, 6, 0.33)
 }
+
+type Sequence = Int where 0 <= it <= 15
+type Time = Int where 0 <= it <= 300
+type Few = Int where 1 <= it <= 4
+type Microseconds = Int where 1 <= it <= 400_000
+
+test "packets that come after a call has ended change only late, duplicates and frames" (
+  first: (Sequence, Time),
+  others: List<(Sequence, Time)>,
+  strays: List<(Sequence, Microseconds)>,
+  tuning: (Few, Few, pace.Rate, pace.Step),
+) {
+  (target_depth, room, max_rate, rate_step) = tuning
+  settings = Settings { target_depth, capacity: target_depth + room - 1, max_rate, rate_step }
+  arrivals = ([first] + others).sorted_by(arrival => arrival.1)
+  var rows = arrivals.map(((sequence, time)) => "{sequence},{time - arrivals[0].1}")
+  call = replay_of(rows.join(" "), settings)
+
+  // A stray may be a copy, a missing packet or one from before the first. A number past the call's
+  // last would be more of the call.
+  end = call.last_where(frame => frame.output is :played) else panic("a call is played")
+  last = end.sequence else panic("it was played")
+  for (sequence, delay) in strays {
+    rows.push("{sequence % (last + 1)},{end.time_ms + Milliseconds.units(delay)}")
+  }
+
+  (without, totals) = (summarize(call), summarize(replay_of(rows.join(" "), settings)))
+  expect totals.late + totals.duplicates == without.late + without.duplicates + strays.size
+  expect totals == Summary {
+    ..without,
+    late: totals.late,
+    duplicates: totals.duplicates,
+    frames: totals.frames,
+  }
+}
