@@ -20,8 +20,6 @@
 - **Who is in a team?** Whoever its owner adds. They aren't asked, so a stranger can add me to 20
   teams and delete their account. I then own those, and can't create a team until I delete some.
   Invitations that have to be accepted would stop that.
-- **Should `mean_depth` count frames after the call has ended?** It does, so one stray copy 90 s after
-  a 10 s call takes a mean of 3 down to 0.3. It could leave out the `ended` frames.
 
 ## Rules that must always hold
 
@@ -37,6 +35,8 @@
 8. A run's counts add up to its own trace's packets, and its peaks keep within its own settings.
 9. Deleting a team, however full, is quick and takes little memory.
 10. Runs that were deleted don't pile up in the queue. A team has at most two jobs for each run.
+11. Packets that come after my call has ended change nothing in its summary but `late`, `duplicates`
+    and `frames`.
 
 ## Other rules
 
@@ -53,7 +53,12 @@
   packets or more, or a packet about that late, is misread. Without it, a call that wraps is misread.
 - Uploading the same file with the same name and format returns the earlier trace, with 200.
 - A frame's depth includes the packet that it plays, and its drops are those since the frame before.
-  `underruns` counts the times that the buffer ran empty, and `mean_depth` is a mean over frames.
+  `underruns` counts the times that the buffer ran empty.
+- `mean_depth` and `sped_up_frames` leave out the `ended` frames, and count all others. The mean is
+  rounded to two places, with a tie going to the even one. A run that's done is never summed up again,
+  so an older one's figures may still count its `ended` frames.
+- A call ends when its highest number has been played. So a stray packet with a higher number is more
+  of the call, and the wait for it is an underrun.
 - Playback never slows below normal, so a buffer that's under its target only deepens by an underrun
   or a change in the network's delay.
 - A run fails at once with `out_of_space` if its report doesn't fit in the team's quota or on the

@@ -91,6 +91,8 @@ Frames begin at the first arrival. Each one takes these steps, and is a row of t
 - Frames are timed, and are played, concealed, underrun, filling or ended, as steps 3 and 4 above say.
 - The replay never goes on forever.
 - The summary's four counts, its `underruns` and its two peaks are those of the frames.
+- Only `ended` frames follow an `ended` frame, and a summary is the same with them as without, but
+  for `late`, `duplicates` and `frames`.
 
 These start from a trace that has been read, which is proved to be in order of arrival, and stop at
 the frames and the summary, before those are written as CSV or JSON. They don't rule out a panic,
@@ -121,6 +123,8 @@ replay of the right trace and settings passes the first of these.
 - Reading a trace, and the whole replay once more, against a plain model. That covers what the proofs
   leave open, any `frame_ms`, times to the microsecond and numbers that wrap.
 - That draining a burst causes no underrun.
+- That adding stray packets after a call leaves the rest of its summary alone. The proof above
+  compares two summaries of one timeline, and this compares the replays of two traces.
 - That a run is replayed from its own trace and settings, and that its timeline is saved and written
   as CSV unchanged.
 - The comparison CSV and the rest of the summary. On generated traces, each row and each run's summary

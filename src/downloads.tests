@@ -136,6 +136,7 @@ data TimelineRow is csv.Csv {
 fn add_up(timeline: Str) -> Summary {
   rows = csv.decode<TimelineRow>(timeline, ',')
   stretches = rows.chunks_by(row => row.output == "underrun")
+  heard = rows.filter(row => row.output != "ended")
   Summary {
     played: rows.count(row => row.output == "played"),
     late: rows.sum(row => row.late),
@@ -144,12 +145,12 @@ fn add_up(timeline: Str) -> Summary {
     underruns: stretches.count(stretch => stretch[0].output == "underrun"),
     underrun_frames: rows.count(row => row.output == "underrun"),
     concealed_frames: rows.count(row => row.output == "concealed"),
-    sped_up_frames: rows.count(row => row.rate != 1),
+    sped_up_frames: heard.count(row => row.rate != 1),
     frames: rows.size,
     peak_rate: rows.map(row => row.rate).sorted()[rows.size - 1],
     peak_depth: rows.map(row => row.depth).sorted()[rows.size - 1],
     mean_depth: summary.MeanDepth.units(
-      rows.sum(row => row.depth).mul_div(100, rows.size, :half_even) else panic("it's small")
+      heard.sum(row => row.depth).mul_div(100, heard.size, :half_even) else panic("it's small")
     ),
   }
 }

@@ -53,7 +53,10 @@ pub spec fn follows_depth(frames: [Frame], settings: Settings) -> Bool {
 pub spec fn ends_quietly(frames: [Frame]) -> Bool {
   every at, frame in frames {
     if frame.output is :ended {
-      at > 0 and frame.depth == 0 and frame.drops.overflow == 0 and frame.rate <= frames[at - 1].rate
+      at > 0
+        and frame.depth == 0
+        and frame.drops.overflow == 0
+        and frame.rate <= frames[at - 1].rate
     } else {
       frames.get(at - 1)?.output != :ended
     }

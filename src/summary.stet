@@ -8,6 +8,7 @@ import ./trace { Milliseconds }
 pub type MeanDepth = Decimal(2)
 
 // `underruns` is how many times the buffer ran empty, and `underrun_frames` how long for in all.
+// `sped_up_frames` and `mean_depth` leave out the frames after the call has ended.
 pub data Summary is Json {
   played: Int,
   late: Int,
@@ -33,6 +34,7 @@ pub fn Summary.fits(self, packets: Size, settings: Settings) -> Bool {
 
 pub fn summarize(frames: [Frame]) -> Summary {
   require not frames.is_empty()
+  proved require promises.ends_quietly(frames)
   claim result.played + result.late + result.duplicates + result.overflow
     == frames.sum(promises.packets_in)
   claim result.played == frames.count(frame => frame.output is :played)
@@ -49,6 +51,7 @@ pub fn summarize(frames: [Frame]) -> Summary {
     frame.rate <= result.peak_rate and frame.depth <= result.peak_depth
   }
 
+  call = frames[..frames.find_where(frame => frame.output is :ended) else frames.size]
   Summary {
     played: frames.count(frame => frame.output is :played),
     late: frames.sum(frame => frame.drops.late),
@@ -57,11 +60,11 @@ pub fn summarize(frames: [Frame]) -> Summary {
     underruns: count_underruns(frames),
     underrun_frames: frames.count(frame => frame.output is :underrun),
     concealed_frames: frames.count(frame => frame.output is :concealed),
-    sped_up_frames: frames.count(frame => frame.rate > pace.normal_rate),
+    sped_up_frames: call.count(frame => frame.rate > pace.normal_rate),
     frames: frames.size,
     peak_rate: frames.max_by(frame => frame.rate)?.rate else panic("there's a frame"),
     peak_depth: frames.max_by(frame => frame.depth)?.depth else panic("there's a frame"),
-    mean_depth: MeanDepth.from_ratio(frames.sum(frame => frame.depth), frames.size, :half_even)
+    mean_depth: MeanDepth.from_ratio(call.sum(frame => frame.depth), call.size, :half_even)
       else panic("a mean is no more than the capacity"),
   }
 }
@@ -70,11 +73,42 @@ pub fn summarize(frames: [Frame]) -> Summary {
 pub proof fn ignores_the_end(frames: [Frame], call_size: Size) {
   require 1 <= call_size <= frames.size and promises.ends_quietly(frames)
   require every at in call_size..frames.size { frames[at].output is :ended }
+  claim if summarize(frames) returns whole and summarize(frames[..call_size]) returns call {
+    whole
+      == Summary { ..call, late: whole.late, duplicates: whole.duplicates, frames: whole.frames }
+  }
 
-  spec whole = summarize(frames)
-  spec call = summarize(frames[..call_size])
-  claim whole
-    == Summary { ..call, late: whole.late, duplicates: whole.duplicates, frames: whole.frames }
+  spec head = frames[..call_size]
+  spec tail = frames[call_size..]
+  prove frames == head + tail
+  prove every frame in tail {
+    frame.output is :ended and frame.drops.overflow == 0 and frame.depth == 0
+  }
+
+  prove frames.count(frame => frame.output is :played)
+    == head.count(frame => frame.output is :played)
+  prove frames.count(frame => frame.output is :underrun)
+    == head.count(frame => frame.output is :underrun)
+  prove frames.count(frame => frame.output is :concealed)
+    == head.count(frame => frame.output is :concealed)
+  prove frames.sum(frame => frame.drops.overflow) == head.sum(frame => frame.drops.overflow)
+  prove range_list(0, frames.size) == range_list(0, call_size) + range_list(call_size, frames.size)
+  prove range_list(call_size, frames.size).count(at => begins_underrun(frames, at)) == 0
+  proof count_join(
+    range_list(0, call_size),
+    range_list(call_size, frames.size),
+    at => begins_underrun(frames, at),
+  )
+  proof count_same(
+    range_list(0, call_size),
+    at => begins_underrun(frames, at),
+    at => begins_underrun(head, at),
+  )
+  prove range_list(0, frames.size).count(at => begins_underrun(frames, at))
+    == range_list(0, head.size).count(at => begins_underrun(head, at))
+  prove (frames.find_where(frame => frame.output is :ended) else frames.size)
+    == (head.find_where(frame => frame.output is :ended) else head.size)
+  prove every frame in tail { frame.rate <= frames[call_size - 1].rate }
 }
 
 spec fn begins_underrun(frames: [Frame], at: Int) -> Bool {
