@@ -2,24 +2,9 @@
 
 ## Open questions
 
-- **Should strangers be able to sign up?** Anyone who can reach the service may, and there's no limit
-  on all teams together. Fifty runs of a three-row trace fill a team's GiB in seconds, and an account
-  may own 20 teams, so a few accounts can fill the disk. One account's uploads, some 300 at once, also
-  make the server refuse uploads with 503. Closing sign-up, or a budget for each account, would stop
-  that. Until then, run it only where its callers are trusted.
-- **Is a packet one frame?** It's taken to be. A video frame that spans several packets has to be
-  reduced to one row, with the time of its last packet, before the trace is uploaded.
-- **Which packet does a full buffer discard?** The one that's earliest in the call, so that an
-  overflow also cuts the delay. A receiver that discards the newest would report other numbers. A
-  packet that comes behind a discarded one is late, even before playback has begun, though it could
-  be called overflow.
-- **What follows an underrun?** Playback waits until the buffer is back at its target, as it does at
-  the start. A receiver that resumes at the first packet would report more underruns, but shorter.
-- **Who chooses the step?** The spec calls it configured, but doesn't list it among the settings.
-  It's a setting of each run, with a default.
-- **Who is in a team?** Whoever its owner adds. They aren't asked, so a stranger can add me to 20
-  teams and delete their account. I then own those, and can't create a team until I delete some.
-  Invitations that have to be accepted would stop that.
+- **Should a very late copy in a trace with `wraps` still count as a stray?** One that's 32,768 or more
+  numbers behind the packet before it, which is 11 minutes at 20 ms, looks just like a later packet
+  after a gap. It's read as that, so it lengthens the call and changes its summary despite rule 11.
 
 ## Rules that must always hold
 
@@ -37,9 +22,15 @@
 10. Runs that were deleted don't pile up in the queue. A team has at most two jobs for each run.
 11. Packets that come after my call has ended change nothing in its summary but `late`, `duplicates`
     and `frames`.
+12. While a join code is set, nobody gets an account without it.
+13. The join code never appears in an answer, a log or the saved data.
 
 ## Other rules
 
+- A join that lacks the right code gets 403 `wrong_code` whatever else is wrong with its body, and
+  whether or not its name is taken. A form may carry the code, as it may the name and the password.
+- A packet is one frame. A video frame that spans several packets has to be reduced to one row, with
+  the time of its last packet, before the trace is uploaded.
 - A trace has at most 32 MiB, 100 columns and 500,000 packets. Its sequence numbers and its arrival
   times each span at most 500,000 frames, which is 2 h 46 min at 20 ms. `frame_ms` is 1 to 1,000.
 - A trace's rows may come in any order, and those with the same time arrive in the file's order.
@@ -59,16 +50,18 @@
   so an older one's figures may still count its `ended` frames.
 - A call ends when its highest number has been played. So a stray packet with a higher number is more
   of the call, and the wait for it is an underrun.
+- A packet that comes behind one that a full buffer discarded is late, even before playback begins.
 - Playback never slows below normal, so a buffer that's under its target only deepens by an underrun
   or a change in the network's delay.
 - A run fails at once with `out_of_space` if its report doesn't fit in the team's quota or on the
   disk. After any other trouble it stays pending, and fails with `server_error` only once it has been
   tried ten times, over about nine minutes. A restart doesn't fail a run.
 - A comparison leaves out runs that aren't done, and their timelines get 409.
-- Someone may create teams until they own 20. A team may have 200 members, 1,000 traces, 10,000 runs
-  and 1 GiB of traces and reports. The copy of each trace that replays read isn't counted, and may
-  take more of the disk than the file does.
+- Someone may create teams until they own 20, counting any that they've inherited. A team may have 200
+  members, 1,000 traces, 10,000 runs and 1 GiB of traces and reports. The copy of each trace that
+  replays read isn't counted, and may take more of the disk than the file does.
+- There's no budget for an account or for all teams together. Those who have the code are trusted.
 - Any member may delete a trace, which deletes its runs. Only the owner may delete the team.
-- An owner adds an account by its name, without asking it. Anyone but the owner may leave.
+- An owner adds an account by its name, without an invitation. Anyone but the owner may leave.
 - If an owner deletes their account, the team goes to the member with the oldest account, or is
   deleted if it has no other.
