@@ -12,6 +12,11 @@ underruns and drops, and download each run's timeline.
 It listens on `HOST` and `PORT` (127.0.0.1:8080), and keeps its data in the folder `DATA` (data/).
 Give it at least 512 MiB of memory, since two of the largest replays together take about 270 MB.
 
+**If strangers can reach the service, set `JOIN_CODE`,** or any of them can sign up and fill the disk.
+`POST /join` then needs that exact text as `code` in its body, and otherwise gets 403 `wrong_code`.
+Accounts that already exist don't need it. The server won't start if it's empty or has fewer than 16
+characters. Choose a random one, since guesses aren't slowed down.
+
 ```sh
 url=http://127.0.0.1:8080
 field() { sed "s/.*\"$1\":\"\([^\"]*\)\".*/\1/"; }
@@ -31,7 +36,7 @@ api $trace/comparison.csv
 
 | Route | Methods |
 |-|-|
-| `/join`, `/login` | POST a `name` and a `password`, and get a `token` |
+| `/join`, `/login` | POST a `name` and a `password`, and get a `token`. To join, add the `code` if one is set |
 | `/logout`, `/me` | POST to the first to sign out, and DELETE the second to delete your account |
 | `/teams` | POST a `name`, GET yours |
 | `/teams/:team` | DELETE |

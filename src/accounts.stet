@@ -3,6 +3,7 @@ import server/account
 import server/http { Anyone, NoLimit, Request, Response, SignedIn }
 import server/members
 import server/verbs { Verbs }
+import ./join_code
 import ./state { database }
 
 pub fn add_routes(edit router: http.Router<Text>) {
@@ -18,6 +19,8 @@ pub fn add_routes(edit router: http.Router<Text>) {
 
 // server/members limits these two itself.
 fn join(_: Anyone<NoLimit>, request: Request) -> Response {
+  // This comes first, so that a stranger can't learn which names are taken.
+  join_code.check(request)
   members.sign_up_by_name(request, database)
 }
 
