@@ -118,6 +118,10 @@ numbers of rows. The others are also checked on every change. They don't look at
 packets that replays read, so it's only tested that this is the trace's, and stays as it is. None says
 that a valid request is accepted, which is tested.
 
+**Proved of sign-up:** an account is only made by a request that has passed the check of the join code,
+and while there's a code, the only text that passes is that code. The other ways that server/members
+has to add an account are ruled out. Reading the code from `JOIN_CODE` and from the body is only tested.
+
 **Checked on every change to the data:** a run's counts add up to its own trace's packets, and its
 peaks keep within its own settings; a team has one owner; a deletion leaves a team at most two queued
 jobs for each of its runs; and the quotas of teams, members, traces and runs. It's proved that a
@@ -137,6 +141,8 @@ replay of the right trace and settings passes the first of these.
   line, with a pending run and another trace's run left out.
 - That no route shows or changes another team's data, timelines included, and that an outsider is
   answered as if the team didn't exist.
+- That the join code is in no answer, log or saved file, that a refusal doesn't say whether a name is
+  taken, and that a code that's too short stops the server before it opens its data.
 - That teams take turns, and that accepted runs survive crashes, power failures, and a disk that's slow
   or fails for a while.
 - On the built server, the largest trace, and that a team with 1,000 traces and 10,000 runs is deleted

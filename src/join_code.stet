@@ -29,9 +29,18 @@ pub fn from_settings() -> JoinCode {
 
 // Fails with 403 if a code is set, and the request's body doesn't have it.
 pub fn check(request: Request) {
-  given = settings.Given<JoinCode>.get()
-  code = given.secret else return
+  claim if succeeds { JoinCode.admits returned true }
+
   sent = account.text_if_sent(request, "code") catch _ { none }  // An unreadable body has no code.
-  if sent is some(text) and sha256.constant_time_eq(text, code.expose()) { return }
-  fail error.forbidden("the join code is missing or wrong", code: "wrong_code")
+  if not settings.Given<JoinCode>.get().admits(sent) {
+    fail error.forbidden("the join code is missing or wrong", code: "wrong_code")
+  }
+}
+
+fn JoinCode.admits(self, sent: Str?) -> Bool {
+  claim if @secret is none { result }
+  claim if @secret is some(code) { result == (sent?.bytes == code.expose().bytes) }
+
+  code = @secret else return true
+  sent is some(text) and sha256.constant_time_eq(text, code.expose())
 }

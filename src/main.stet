@@ -3,6 +3,7 @@
 import cores
 import settings
 import system
+import server/account
 import server/auth
 import server/config
 import server/http
@@ -34,6 +35,19 @@ claim never uses private_rows.read_as except [
 
 // Every other way to a team's seats takes a Reader for it, or gives the caller's own.
 claim never uses state.State.role_of except [access.viewer_for, access.writer_for]
+
+// An account is only made for a request that has passed the check of the join code.
+claim before members.sign_up_by_name(request, _) inside accounts.join {
+  join_code.check(request) returned _
+}
+
+// These are the library's other ways to make one.
+claim never uses account.sign_up_with_rules except [members.sign_up_by_name]
+claim never uses members.add_account
+claim never uses members.sign_up_with_identity
+claim never uses members.sign_up_as_guest
+claim never uses members.add_admin_from_env
+claim never uses members.add_admin_from_env_with
 
 fn add_routes(edit router: http.Router<Text>) {
   accounts.add_routes(edit router)
