@@ -75,6 +75,21 @@ test "a team outlasts its owner's account, and goes with its last member's" {
   })
 }
 
+test "a team that's inherited counts among its new owner's 20" {
+  scenarios.run(main.main, () => {
+    (ann, bo) = (sign_up("ann"), sign_up("bo"))
+    inherited = new_team(ann)
+    _ = add_seat(ann, inherited, "bo")
+    expect ann.delete("/me").status() == 204
+    expect becomes_true(1m, () => bo.get("/teams").text_at("items.0.role") == "owner")
+
+    for _ in 0..19 { _ = new_team(bo) }
+    expect bo.post("/teams", scenes.named("One more")).status() == 409
+    expect bo.delete(inherited).status() == 204
+    expect bo.post("/teams", scenes.named("One more")).status() == 201
+  })
+}
+
 test "a trace that's deleted while runs are added and replayed leaves none behind" {
   scenarios.run(main.main, () => {
     (ann, bo) = (sign_up("ann"), sign_up("bo"))
