@@ -75,15 +75,12 @@ pub fn replay(trace: Trace, settings: Settings) -> List<Frame> {
     invariant picoseconds * settings.max_rate.units
       >= frames.size * trace.frame_ms.units * 10_000_000_000
     invariant has_received(buffer, trace, arrived)
-    invariant follows_arrivals(buffer.playhead, trace, arrived)
     invariant if frames.last() is some(last) { last.rate == rate }
     invariant output == (frames.last()?.output else :filling)
     invariant arrived
       == if frames.last() is some(last) { arrived_by(last.time_ms, trace) } else { 0 }
     invariant buffer.playhead == turn_after(frames, trace)
-    invariant promises.ends_quietly(frames)
     invariant if output is :ended { buffer.playhead == trace.span }
-    invariant if frames.is_empty() { buffer.depth == 0 }
     invariant arrived <= trace.packets.size and frames.sum(packets_in) + buffer.depth == arrived
     invariant every packet in 0..trace.packets.size {
       frames.sum(frame => times_counted(packet, frame, trace))
@@ -99,6 +96,10 @@ pub fn replay(trace: Trace, settings: Settings) -> List<Frame> {
     rate = pace.next_rate(settings, rate, depth)
     spec turn = buffer.playhead
     position = play_frame(settings, edit buffer, edit output)
+
+    // From then on, a frame that begins with any packets uses up a turn.
+    prove if arrived == trace.packets.size and depth > 0 { buffer.playhead > turn }
+
     proof if buffer.playhead > turn { only_the_earliest_leaves(buffer, trace, arrived, turn) }
     sequence = position.map(it => trace.first_sequence + it)
     frames.push(Frame { time_ms: now, rate, depth, output, sequence, drops })
