@@ -1,4 +1,6 @@
 // The totals of a replay, by which runs are compared.
+part proofs/summary
+
 import json { Json }
 import ./pace { Settings, Speed }
 import ./playout { Frame }
@@ -69,7 +71,7 @@ pub fn summarize(frames: [Frame]) -> Summary {
   }
 }
 
-// Frames after the call's end change only three figures, whatever others a summary is given.
+// Frames after the call's end change only three figures. This covers any that's added later too.
 pub proof fn ignores_the_end(frames: [Frame], call_size: Size) {
   require 1 <= call_size <= frames.size and promises.ends_quietly(frames)
   require every at in call_size..frames.size { frames[at].output is :ended }
@@ -85,30 +87,14 @@ pub proof fn ignores_the_end(frames: [Frame], call_size: Size) {
     frame.output is :ended and frame.drops.overflow == 0 and frame.depth == 0
   }
 
-  prove frames.count(frame => frame.output is :played)
-    == head.count(frame => frame.output is :played)
-  prove frames.count(frame => frame.output is :underrun)
-    == head.count(frame => frame.output is :underrun)
-  prove frames.count(frame => frame.output is :concealed)
-    == head.count(frame => frame.output is :concealed)
-  prove frames.sum(frame => frame.drops.overflow) == head.sum(frame => frame.drops.overflow)
-  prove range_list(0, frames.size) == range_list(0, call_size) + range_list(call_size, frames.size)
-  prove range_list(call_size, frames.size).count(at => begins_underrun(frames, at)) == 0
-  proof count_join(
-    range_list(0, call_size),
-    range_list(call_size, frames.size),
-    at => begins_underrun(frames, at),
-  )
-  proof count_same(
-    range_list(0, call_size),
-    at => begins_underrun(frames, at),
-    at => begins_underrun(head, at),
-  )
-  prove range_list(0, frames.size).count(at => begins_underrun(frames, at))
-    == range_list(0, head.size).count(at => begins_underrun(head, at))
+  // The rate never rises in the tail, so its peak is in the head.
+  prove every frame in tail { frame.rate <= frames[call_size - 1].rate }
+  proof tail_counts_nothing(frames, call_size)
+  proof tail_begins_no_underrun(frames, call_size)
+
+  // Both summaries take the call to end at the same frame.
   prove (frames.find_where(frame => frame.output is :ended) else frames.size)
     == (head.find_where(frame => frame.output is :ended) else head.size)
-  prove every frame in tail { frame.rate <= frames[call_size - 1].rate }
 }
 
 spec fn begins_underrun(frames: [Frame], at: Int) -> Bool {
