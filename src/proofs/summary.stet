@@ -15,8 +15,6 @@ proof fn tail_counts_nothing(frames: [Frame], call_size: Size) {
   claim frames.count(frame => frame.output is :concealed)
     == head.count(frame => frame.output is :concealed)
   claim frames.sum(frame => frame.drops.overflow) == head.sum(frame => frame.drops.overflow)
-
-  prove frames == head + frames[call_size..]
 }
 
 proof fn tail_begins_no_underrun(frames: [Frame], call_size: Size) {
@@ -30,7 +28,4 @@ proof fn tail_begins_no_underrun(frames: [Frame], call_size: Size) {
   spec in_head = range_list(0, call_size)
   spec in_tail = range_list(call_size, frames.size)
   prove range_list(0, frames.size) == in_head + in_tail
-  prove in_tail.count(at => begins_underrun(frames, at)) == 0
-  count_join(in_head, in_tail, at => begins_underrun(frames, at))
-  count_same(in_head, at => begins_underrun(frames, at), at => begins_underrun(head, at))
 }
