@@ -27,8 +27,8 @@
 
 ## Other rules
 
-- A join that lacks the right code gets 403 `wrong_code` whatever else is wrong with its body, and
-  whether or not its name is taken. A form may carry the code, as it may the name and the password.
+- A join that lacks the right code gets 403 `wrong_code` even if its body is malformed, and whether
+  or not its name is taken. A form may carry the code, as it may the name and the password.
 - A packet is one frame. A video frame that spans several packets has to be reduced to one row, with
   the time of its last packet, before the trace is uploaded.
 - A trace has at most 32 MiB, 100 columns and 500,000 packets. Its sequence numbers and its arrival
