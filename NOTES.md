@@ -2,9 +2,7 @@
 
 ## Open questions
 
-- **Should a very late copy in a trace with `wraps` still count as a stray?** One that's 32,768 or more
-  numbers behind the packet before it, which is 11 minutes at 20 ms, looks just like a later packet
-  after a gap. It's read as that, so it lengthens the call and changes its summary despite rule 11.
+None.
 
 ## Rules that must always hold
 
@@ -24,6 +22,13 @@
     and `frames`.
 12. While a join code is set, nobody gets an account without it.
 13. The join code never appears in an answer, a log or the saved data.
+14. A pause that isn't skipped gets exactly its number of `silence` frames, and no other frame is
+    `silence`.
+15. With a `clock_rate`, if my packets are sent a whole number of frames apart, at least one, and all
+    arrive after the same delay, there's no underrun, concealed frame or drop, however the speaker
+    pauses and whatever my settings.
+
+Each of these holds of a trace with pauses too.
 
 ## Other rules
 
@@ -32,7 +37,8 @@
 - A packet is one frame. A video frame that spans several packets has to be reduced to one row, with
   the time of its last packet, before the trace is uploaded.
 - A trace has at most 32 MiB, 100 columns and 500,000 packets. Its sequence numbers and its arrival
-  times each span at most 500,000 frames, which is 2 h 46 min at 20 ms. `frame_ms` is 1 to 1,000.
+  times each span at most 500,000 frames, which is 2 h 46 min at 20 ms, and with a `clock_rate` so do
+  its timestamps, to the tick. `frame_ms` is 1 to 1,000.
 - A trace's rows may come in any order, and those with the same time arrive in the file's order.
   Other columns' values are ignored, but the whole file has to be UTF-8, and no two columns may have
   the same name. A file with a mistake is refused whole.
@@ -40,14 +46,24 @@
   packets of the trace, so no run counts them.
 - With `wraps`, a timeline's sequence numbers go on past 65,535, and are below 0 for packets that were
   sent before a wrap that the first arrival came after.
-- With `wraps`, a number means the nearest one to that of the packet before it. So a gap of 32,768
-  packets or more, or a packet about that late, is misread. Without it, a call that wraps is misread.
-- Uploading the same file with the same name and format returns the earlier trace, with 200.
+- Without `wraps`, a call whose numbers wrap is misread.
+- An empty `clock_rate` gets 400. Without the option, `timestamp` is just another column.
+- Pauses are found from the timestamps alone, so a clock that's too coarse to tell one frame from the
+  next gives pauses that the speaker didn't make.
+- In finding pauses, a packet with the same time as the first copy of the highest number arrives after
+  it if its row is later. The rise between two that remain is taken from their own timestamps, modulo
+  2³², so that a stray between them changes nothing.
+- A trace's `pauses` counts those that a run may skip. An overflow during a silence doesn't shorten it.
+- Uploading the same file with the same name, `frame_ms`, `wraps` and `clock_rate` returns the earlier
+  trace, with 200.
 - A frame's depth includes the packet that it plays, and its drops are those since the frame before.
-  `underruns` counts the times that the buffer ran empty.
-- `mean_depth` and `sped_up_frames` leave out the `ended` frames, and count all others. The mean is
-  rounded to two places, with a tie going to the even one. A run that's done is never summed up again,
-  so an older one's figures may still count its `ended` frames.
+  `underruns` counts the times that the buffer ran empty, other than in a silence or the filling
+  after it.
+- `mean_depth` and `sped_up_frames` leave out the `silence` and `ended` frames, and count all others.
+  The mean is rounded to two places, with a tie going to the even one.
+- A run that's done is never summed up again. So an older one's figures may still count its `ended`
+  frames, and one from before waits were measured has null waits, 0 `silence_frames` and no `wait_ms`
+  in its timeline.
 - A call ends when its highest number has been played. So a stray packet with a higher number is more
   of the call, and the wait for it is an underrun.
 - A packet that comes behind one that a full buffer discarded is late, even before playback begins.
