@@ -17,15 +17,15 @@ test "a timeline has a row for each frame, and outlasts a power failure" {
     reply = ann.get("{run}/timeline.csv")
     expect reply.header("content-type") == sheets.content_type
     expect reply.body.lines() == [
-      "frame,time_ms,rate,depth,output,sequence,late,duplicates,overflow",
-      "0,0.000,1.0000,1,played,0,0,0,0",
-      "1,20.000,1.0000,1,played,1,0,0,0",
-      "2,40.000,1.0000,0,underrun,,0,1,0",
-      "3,60.000,1.0000,0,underrun,,0,0,0",
-      "4,80.000,1.0000,0,underrun,,0,0,0",
-      "5,100.000,1.2500,3,played,3,0,0,1",
-      "6,116.000,1.5000,2,played,4,0,0,0",
-      "7,129.333,1.2500,1,played,5,0,0,0",
+      "frame,time_ms,rate,depth,output,sequence,late,duplicates,overflow,wait_ms",
+      "0,0.000,1.0000,1,played,0,0,0,0,0.000",
+      "1,20.000,1.0000,1,played,1,0,0,0,0.000",
+      "2,40.000,1.0000,0,underrun,,0,1,0,",
+      "3,60.000,1.0000,0,underrun,,0,0,0,",
+      "4,80.000,1.0000,0,underrun,,0,0,0,",
+      "5,100.000,1.2500,3,played,3,0,0,1,0.000",
+      "6,116.000,1.5000,2,played,4,0,0,0,16.000",
+      "7,129.333,1.2500,1,played,5,0,0,0,29.333",
     ]
   })
 }
@@ -41,11 +41,11 @@ test "a video trace is replayed with its own length of frame, and its numbers go
 
     // The second packet is just in time, and the third misses its frame by a microsecond.
     expect ann.get("{run}/timeline.csv").body.lines()[1..] == [
-      "0,0.000,1.0000,1,played,65534,0,0,0",
-      "1,33.333,1.0000,1,played,65535,0,0,0",
-      "2,66.666,1.0000,0,underrun,,0,0,0",
-      "3,99.999,1.2500,2,played,65536,0,0,0",
-      "4,126.665,1.0000,1,played,65537,0,0,0",
+      "0,0.000,1.0000,1,played,65534,0,0,0,0.000",
+      "1,33.333,1.0000,1,played,65535,0,0,0,0.000",
+      "2,66.666,1.0000,0,underrun,,0,0,0,",
+      "3,99.999,1.2500,2,played,65536,0,0,0,33.332",
+      "4,126.665,1.0000,1,played,65537,0,0,0,26.666",
     ]
   })
 }

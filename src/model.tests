@@ -53,7 +53,11 @@ fn model(sent: [Heard], frame_micros: Int, settings: Settings) -> List<Text> {
 
     var output: Text = wait else "concealed"
     if wait is none {
-      if held[0] == turn { output = "played {held.remove(0)}" }
+      if held[0] == turn {
+        copies = sent.filter(packet => packet.sequence == turn).map(packet => packet.micros - start)
+        output = "played {held.remove(0)} after {now - copies.sorted()[0]}"
+      }
+
       turn += 1
     }
 
@@ -74,7 +78,9 @@ fn model_rate(settings: Settings, previous: Int, depth: Int) -> Int {
 }
 
 fn row_of(frame: playout.Frame) -> Text {
-  output = if frame.sequence is some(n) { "{frame.output} {n}" } else { "{frame.output}" }
+  var output = "{frame.output}"
+  if frame.sequence is some(sequence) { output.add(" {sequence}") }
+  if frame.wait_ms is some(wait) { output.add(" after {wait.units}") }
   drops = "{frame.drops.late} {frame.drops.duplicates} {frame.drops.overflow}"
   "{frame.time_ms.units} {frame.rate.units} {frame.depth} {output} {drops}"
 }

@@ -29,13 +29,14 @@ pub data Drops {
 }
 
 // `depth` is taken as the frame begins, so it includes the packet that's played, whose number is
-// `sequence`.
+// `sequence`. `wait_ms` is how long ago that packet's first copy arrived.
 pub data Frame {
   time_ms: Milliseconds,
   rate: Rate,
   depth: Size,
   output: Output,
   sequence: Int?,
+  wait_ms: Milliseconds?,
   drops: Drops,
 }
 
@@ -59,6 +60,7 @@ pub fn replay(trace: Trace, settings: Settings) -> List<Frame> {
   claim promises.plays_only_what_arrived(result, trace)
   claim promises.shows_true_depths(result, trace)
 
+  first_arrivals = trace.first_arrivals()
   var buffer = Buffer(settings.capacity, trace.span), frames = List<Frame>()
   var arrived: Size = 0, now: Milliseconds = 0, rate = pace.normal_rate, output = Output.filling
   var picoseconds = 0  // `now`, before it's rounded
@@ -102,7 +104,8 @@ pub fn replay(trace: Trace, settings: Settings) -> List<Frame> {
 
     proof if buffer.playhead > turn { only_the_earliest_leaves(buffer, trace, arrived, turn) }
     sequence = position.map(it => trace.first_sequence + it)
-    frames.push(Frame { time_ms: now, rate, depth, output, sequence, drops })
+    wait_ms = position.map(it => now - first_arrivals[it])
+    frames.push(Frame { time_ms: now, rate, depth, output, sequence, wait_ms, drops })
 
     length = pace.time_to_play(trace.frame_ms, rate)
 

@@ -66,3 +66,9 @@ test "the smallest speed-up drains no faster than it says, even with short frame
   frames = replay(burst, Settings { target_depth: 1, capacity: 20_000, max_rate: 1.0001 })
   expect frames[10_000].time_ms == 24_997.5  // 25 s ÷ 1.0001
 }
+
+test "a wait is counted from the packet's first copy, and only a played frame has one" {
+  arrivals = [(0, 1000), (2, 1005), (2, 1030), (3, 1050)]
+  frames = replay(trace_of(arrivals), Settings { target_depth: 2, capacity: 10, max_rate: 1 })
+  expect frames.map(frame => frame.wait_ms) == [none, 20, none, 55, 30]
+}

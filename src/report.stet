@@ -2,7 +2,7 @@
 import csv
 import ./playout { Frame }
 
-const header = "frame time_ms rate depth output sequence late duplicates overflow"
+const header = "frame time_ms rate depth output sequence late duplicates overflow wait_ms"
 
 // No cell holds a user's text, so none can run as a formula in a spreadsheet.
 pub fn timeline_csv(frames: [Frame]) -> Text {
@@ -19,6 +19,7 @@ pub fn timeline_csv(frames: [Frame]) -> Text {
       "{frame.drops.late}",
       "{frame.drops.duplicates}",
       "{frame.drops.overflow}",
+      if frame.wait_ms is some(wait) { "{wait}" } else { "" },
     ])
   }
 

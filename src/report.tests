@@ -11,13 +11,14 @@ data Row is csv.Csv {
   late: Int,
   duplicates: Int,
   overflow: Int,
+  wait_ms: trace.Milliseconds?,
 }
 
 test "any frames read back as they were written" (frames: List<Frame>) {
   rows = csv.decode<Row>(timeline_csv(frames), ',')
   expect rows.size == frames.size
   for number, frame in frames {
-    Frame { time_ms, rate, depth, output, sequence, drops } = frame
+    Frame { time_ms, rate, depth, output, sequence, wait_ms, drops } = frame
     playout.Drops { late, duplicates, overflow, .. } = drops
     expect rows[number] == Row {
       frame: number,
@@ -29,6 +30,7 @@ test "any frames read back as they were written" (frames: List<Frame>) {
       late,
       duplicates,
       overflow,
+      wait_ms,
     }
   }
 }

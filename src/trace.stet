@@ -44,6 +44,13 @@ pub fn Trace.count_lost(self) -> Int {
   has_arrived.count(it => not it)
 }
 
+// When the first copy of each position arrived. It's 0 for one that was lost.
+pub fn Trace.first_arrivals(self) -> List<Milliseconds> {
+  var times = List.filled(@span, Milliseconds.units(0))
+  for _, packet in reverse @packets { times[packet.position] = packet.arrival_ms }
+  times
+}
+
 type Row { sequence: Int, arrival_ms: Milliseconds }
 
 const max_columns = 100
