@@ -3,6 +3,7 @@ import tasks
 import server/scenarios { power_loss, set_disk_fault, start }
 import ./main
 import ./scenes { finished, new_run, new_team, new_trace, sign_up }
+import ./trace { Milliseconds }
 
 with scenarios
 
@@ -95,9 +96,10 @@ test "a comparison has a row for each run of that trace that's done" {
 
     expect ann.get("{trace}/comparison.csv").body.lines() == [
       "run,target_depth,capacity,max_rate,rate_step,played,late,duplicates,overflow,underruns,"
-        + "underrun_frames,concealed_frames,sped_up_frames,frames,peak_rate,peak_depth,mean_depth",
-      "{tight},1,3,1.5000,0.2500,5,0,1,1,1,3,0,3,8,1.5000,3,1.00",
-      "{roomy},4,9,1.0000,0.0100,6,0,1,0,0,0,0,0,11,1.0000,6,2.73",
+        + "underrun_frames,concealed_frames,sped_up_frames,frames,peak_rate,peak_depth,mean_depth,"
+        + "mean_wait_ms,p95_wait_ms,peak_wait_ms",
+      "{tight},1,3,1.5000,0.2500,5,0,1,1,1,3,0,3,8,1.5000,3,1.00,9.067,29.333,29.333",
+      "{roomy},4,9,1.0000,0.0100,6,0,1,0,0,0,0,0,11,1.0000,6,2.73,80.000,100.000,100.000",
     ]
   })
 }
@@ -114,8 +116,22 @@ test "a stray copy long after a call doesn't lower its mean depth, in its run or
     totals = json.decode<Summary>(run.json_at("summary"))
     expect (totals.played, totals.duplicates, totals.frames) == (500, 1, 5001)
     expect totals.mean_depth == 2.99
-    expect ann.get("{trace}/comparison.csv").body.lines()[1..]
-      == ["{run.text_at("id")},3,10,1.2500,0.0100,500,0,1,0,0,0,0,0,5001,1.0000,3,2.99"]
+    expect ann.get("{trace}/comparison.csv").body.lines()[1..] == [
+      "{run.text_at("id")},3,10,1.2500,0.0100,500,0,1,0,0,0,0,0,5001,1.0000,3,2.99,40.000,40.000,40.000",
+    ]
+  })
+}
+
+test "a run and its row in the comparison give the mean, the 95th percentile and the peak wait" {
+  file = "sequence,arrival_ms\n" + List.filled_by(20, n => "{n},0\n").join("")
+  scenarios.run(main.main, () => {
+    ann = sign_up("ann")
+    traces = "{new_team(ann)}/traces"
+    trace = scenes.path_of(traces, ann.post("{traces}?name=burst", file, :text))
+    run = finished(ann, new_run(ann, trace, `{"target_depth":1,"capacity":20,"max_rate":1}`))
+
+    expect run.body.contains(`"mean_wait_ms":190.000,"p95_wait_ms":360.000,"peak_wait_ms":380.000}`)
+    expect ann.get("{trace}/comparison.csv").body.lines()[1].ends_with(",190.000,360.000,380.000")
   })
 }
 
@@ -130,6 +146,7 @@ data TimelineRow is csv.Csv {
   late: Int,
   duplicates: Int,
   overflow: Int,
+  wait_ms: Milliseconds?,
 }
 
 // Adds up a downloaded timeline as its user would, without the code that makes a summary.
@@ -137,6 +154,7 @@ fn add_up(timeline: Str) -> Summary {
   rows = csv.decode<TimelineRow>(timeline, ',')
   stretches = rows.chunks_by(row => row.output == "underrun")
   heard = rows.filter(row => row.output != "ended")
+  waits = rows.filter_map(row => row.wait_ms)
   Summary {
     played: rows.count(row => row.output == "played"),
     late: rows.sum(row => row.late),
@@ -152,6 +170,13 @@ fn add_up(timeline: Str) -> Summary {
     mean_depth: summary.MeanDepth.units(
       heard.sum(row => row.depth).mul_div(100, heard.size, :half_even) else panic("it's small")
     ),
+    mean_wait_ms: Milliseconds.from_ratio(
+      waits.sum(wait => wait.units),
+      waits.size * 1000,
+      :half_even,
+    ),
+    p95_wait_ms: waits.filter(wait => waits.count(it => it <= wait) * 100 >= waits.size * 95).min(),
+    peak_wait_ms: waits.sorted()[waits.size - 1],
   }
 }
 

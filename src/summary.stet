@@ -10,8 +10,9 @@ import ./trace { Milliseconds }
 pub type MeanDepth = Decimal(2)
 
 // `underruns` is how many times the buffer ran empty, and `underrun_frames` how long for in all.
-// `sped_up_frames` and `mean_depth` leave out the frames after the call has ended.
-pub data Summary is Json {
+// `sped_up_frames` and `mean_depth` leave out the frames after the call has ended. The waits are
+// those of the played packets, and are none for a run that was done before they were measured.
+pub data Summary {
   played: Int,
   late: Int,
   duplicates: Int,
@@ -24,7 +25,12 @@ pub data Summary is Json {
   peak_rate: Speed,
   peak_depth: Int,
   mean_depth: MeanDepth,
+  mean_wait_ms: Milliseconds? = none,
+  p95_wait_ms: Milliseconds? = none,
+  peak_wait_ms: Milliseconds? = none,
 }
+
+pub Summary is Json { writes_null = true }
 
 // Whether this could be the summary of a trace of that many packets, replayed with those settings.
 pub fn Summary.fits(self, packets: Size, settings: Settings) -> Bool {
@@ -54,6 +60,7 @@ pub fn summarize(frames: [Frame]) -> Summary {
   }
 
   call = frames[..frames.find_where(frame => frame.output is :ended) else frames.size]
+  waits = call.filter_map(frame => frame.wait_ms)
   Summary {
     played: frames.count(frame => frame.output is :played),
     late: frames.sum(frame => frame.drops.late),
@@ -68,7 +75,19 @@ pub fn summarize(frames: [Frame]) -> Summary {
     peak_depth: frames.max_by(frame => frame.depth)?.depth else panic("there's a frame"),
     mean_depth: MeanDepth.from_ratio(call.sum(frame => frame.depth), call.size, :half_even)
       else panic("a mean is no more than the capacity"),
+    mean_wait_ms: mean(waits),
+    p95_wait_ms: percentile_95(waits),
+    peak_wait_ms: waits.max(),
   }
+}
+
+fn mean(waits: [Milliseconds]) -> Milliseconds? {
+  if waits.is_empty() { none } else { waits.sum().div(waits.size, :half_even) }
+}
+
+// The least wait that at least 95% of them don't exceed.
+fn percentile_95(waits: [Milliseconds]) -> Milliseconds? {
+  if waits.is_empty() { none } else { waits.sorted()[(waits.size * 95).ceil_div(100) - 1] }
 }
 
 // Frames after the call's end change only three figures. This covers any that's added later too.

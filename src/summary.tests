@@ -28,6 +28,9 @@ test "a call with a bit of everything is summed up" {
     peak_rate: 1.25,
     peak_depth: 3,
     mean_depth: 1.1,
+    mean_wait_ms: 16.333,
+    p95_wait_ms: 40,
+    peak_wait_ms: 40,
   }
 }
 
@@ -60,6 +63,19 @@ test "the mean depth counts a concealed frame, but not the wait for its packet a
 test "the mean depth counts the frames of an underrun" {
   totals = summarize(replay_of("0,0 1,100", never_faster))
   expect (totals.underrun_frames, totals.frames, totals.mean_depth) == (4, 6, 0.33)
+}
+
+test "a mean wait that's a tie goes to the even microsecond" {
+  expect summarize(replay_of("0,0 1,19.999", never_faster)).mean_wait_ms == 0
+  expect summarize(replay_of("0,0 1,19.997", never_faster)).mean_wait_ms == 0.002
+}
+
+test "the 95th percentile leaves out one wait in each full 20" {
+  (packets, left_out) = each((1, 0), (19, 0), (20, 1), (21, 1), (39, 1), (40, 2))
+  burst = List.filled_by(packets, n => "{n},0").join(" ")
+  totals = summarize(replay_of(burst, Settings { ..never_faster, capacity: 40 }))
+  expect totals.peak_wait_ms == Milliseconds.units((packets - 1) * 20_000)
+  expect totals.p95_wait_ms == Milliseconds.units((packets - 1 - left_out) * 20_000)
 }
 
 type Sequence = Int where 0 <= it <= 15
