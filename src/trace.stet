@@ -8,24 +8,29 @@ pub type Milliseconds = Decimal(3)
 // How long one packet plays for at normal speed.
 pub type FrameLength = Milliseconds where 1 <= it <= 1000
 
-// The most rows that a trace may have, and the most frames that its sequence numbers or its arrival
-// times may span. Together they bound the time and the memory that a replay takes.
+// How many times a second a trace's timestamps tick.
+pub type ClockRate = Int where 1 <= it <= 1_000_000
+
+// The most rows that a trace may have, and the most frames that its sequence numbers, its arrival
+// times or its timestamps may span. Together they bound the time and memory that a replay takes.
 pub const max_size = 500_000
 
 // What a trace's file doesn't say about itself. With `wraps`, its sequence numbers have 16 bits, as
-// RTP's do.
-pub data Format { frame_ms: FrameLength = 20, wraps: Bool = false }
+// RTP's do. With a `clock_rate`, it has timestamps, which show where the speaker paused.
+pub data Format { frame_ms: FrameLength = 20, wraps: Bool = false, clock_rate: ClockRate? = none }
 
 // `position` counts from the trace's lowest sequence number, and `arrival_ms` from its first
 // arrival.
 pub data Packet { position: Size, arrival_ms: Milliseconds }
 
-// `span` is how many frames were sent, including any that were lost on the way.
+// `span` is how many frames were sent, including any that were lost on the way. `pauses` gives
+// the length of each pause in frames, by the position of the spurt's last packet, which it follows.
 pub type Trace {
   pub readonly frame_ms: FrameLength,
   pub readonly packets: List<Packet>,
   pub readonly first_sequence: Int,
   pub readonly span: Size,
+  pub readonly pauses: Map<Int, Int> = Map(),
 }
   // The packets are in the order that they arrived.
   claim every at in 1..@packets.size { @packets[at - 1].arrival_ms <= @packets[at].arrival_ms }
@@ -51,7 +56,8 @@ pub fn Trace.first_arrivals(self) -> List<Milliseconds> {
   times
 }
 
-type Row { sequence: Int, arrival_ms: Milliseconds }
+// Without a clock rate, `timestamp` is 0.
+type Row { line: Int, sequence: Int, arrival_ms: Milliseconds, timestamp: u32 }
 
 const max_columns = 100
 const max_sequence = 999_999_999_999_999  // JavaScript can still read this exactly.
@@ -84,9 +90,16 @@ pub fn parse(file: [u8], format: Format) -> Trace {
     fail invalid("the sequence numbers span more than {max_size} frames")
   }
 
+  var pauses = Map<Int, Int>()
+  if format.clock_rate is some(clock_rate) {
+    check_timestamps(rows, clock_rate, format.frame_ms)
+    end = rows.find_where(row => row.sequence == highest) else panic("a row has that number")
+    pauses = find_pauses(rows[..end + 1], lowest, clock_rate, format.frame_ms)
+  }
+
   packets =
     rows.map(row => Packet { position: row.sequence - lowest, arrival_ms: row.arrival_ms - start })
-  Trace { frame_ms: format.frame_ms, packets, first_sequence: lowest, span }
+  Trace { frame_ms: format.frame_ms, packets, first_sequence: lowest, span, pauses }
 }
 
 fn read_rows(text: Str, format: Format) -> List<Row> {
@@ -95,6 +108,12 @@ fn read_rows(text: Str, format: Format) -> List<Row> {
   sequence_column = reader.names.find("sequence") else fail invalid("no column is named sequence")
   arrival_column =
     reader.names.find("arrival_ms") else fail invalid("no column is named arrival_ms")
+  timestamp_column: Int? = if format.clock_rate is none {
+    none
+  } else {
+    reader.names.find("timestamp") else fail invalid("no column is named timestamp")
+  }
+
   highest = if format.wraps { wrap_period - 1 } else { max_sequence }
 
   while reader.next() {
@@ -104,7 +123,9 @@ fn read_rows(text: Str, format: Format) -> List<Row> {
       else fail invalid("line {line}: sequence must be a whole number from 0 to {highest}")
     arrival_ms = read_arrival(reader.row[arrival_column])
       else fail invalid("line {line}: arrival_ms must be 0 or more, with at most 3 decimal places")
-    rows.push(Row { sequence, arrival_ms })
+    timestamp = (if timestamp_column is some(at) { read_timestamp(reader.row[at]) } else { 0 })
+      else fail invalid("line {line}: timestamp must be a whole number from 0 to 4294967295")
+    rows.push(Row { line, sequence, arrival_ms, timestamp })
   }
 
   rows
@@ -120,6 +141,8 @@ fn read_arrival(cell: Str) -> Milliseconds? {
   if arrival_ms >= 0 { arrival_ms } else { none }
 }
 
+fn read_timestamp(cell: Str) -> u32? { u32.of(try cell.trim().to_int()) }
+
 // Takes each 16-bit number to mean the nearest one to that of the packet before it.
 fn unwrap(edit rows: [Row]) {
   half = wrap_period / 2
@@ -128,6 +151,66 @@ fn unwrap(edit rows: [Row]) {
     rows[at].sequence =
       previous + (rows[at].sequence - previous + half).floor_mod(wrap_period) - half
   }
+}
+
+fn by_sequence(rows: [Row]) -> List<Row> {
+  var sorted = copy rows
+  sorted.sort_by_int(row => row.sequence)
+  sorted
+}
+
+// In ticks. RTP's timestamps wrap, so a fall looks like a rise of 2³¹ or more.
+fn rise(lower: Row, higher: Row) -> u32 { higher.timestamp -% lower.timestamp }
+
+const microseconds_per_second = 1_000_000
+
+fn check_timestamps(rows: [Row], clock_rate: ClockRate, frame_ms: FrameLength) {
+  sent = by_sequence(rows)
+  var ticks = 0
+  for at in 1..sent.size {
+    (lower, higher) = (sent[at - 1], sent[at])
+    if lower.sequence == higher.sequence and lower.timestamp != higher.timestamp {
+      fail invalid("line {higher.line}: timestamp differs from its copy's on line {lower.line}")
+    }
+
+    if rise(lower, higher) >= 1 << 31 {
+      fail invalid(
+        "line {higher.line}: timestamp falls, or rises by 2^31 or more, from line {lower.line}"
+      )
+    }
+
+    ticks += rise(lower, higher)
+  }
+
+  if ticks > max_size * frame_ms.units * clock_rate / microseconds_per_second {
+    fail invalid("the timestamps span more than {max_size} frames")
+  }
+}
+
+// `call` stops at the first copy of the highest number. A packet that comes after that may come
+// after the call has ended, and so mustn't move a pause.
+fn find_pauses(
+  call: [Row],
+  lowest: Int,
+  clock_rate: ClockRate,
+  frame_ms: FrameLength,
+) -> Map<Int, Int> {
+  sent = by_sequence(call)
+  var pauses = Map<Int, Int>()
+  for at in 1..sent.size {
+    (lower, higher) = (sent[at - 1], sent[at])
+    numbers = higher.sequence - lower.sequence
+    frames = nearest_frames(rise(lower, higher), clock_rate, frame_ms)
+    if 0 < numbers < frames { pauses[lower.sequence - lowest] = frames - numbers }
+  }
+
+  pauses
+}
+
+// A half goes up.
+fn nearest_frames(ticks: u32, clock_rate: ClockRate, frame_ms: FrameLength) -> Int {
+  divisor = frame_ms.units * clock_rate
+  (2 * Int(ticks) * microseconds_per_second + divisor) / (2 * divisor)
 }
 
 fn invalid(take reason: error.Sentence) -> error.Error {

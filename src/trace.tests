@@ -68,3 +68,88 @@ test "any numbers are refused, or else give a packet for each row" (
   expect trace.packets.map(packet => packet.arrival_ms).is_sorted()
   expect trace.packets.all(packet => packet.position < trace.span)
 }
+
+const timed_header = "sequence,timestamp,arrival_ms\n"
+const voice = Format { clock_rate: 8000 }
+
+fn timed(rows: Str) -> Text { timed_header + rows.replace(" ", "\n") }
+
+// Returns each pause as the number that it follows, and its length.
+fn pauses_in(rows: Str, format: Format = voice) -> List<(Int, Int)> {
+  trace = parse(timed(rows), format)
+  trace.pauses.map((position, frames) => (trace.first_sequence + position, frames))
+}
+
+test "a pause is what a rise in the timestamps has beyond the rise in the numbers" {
+  expect pauses_in("7,0,0 8,160,20 9,1120,140 10,1280,160 11,1600,200") == [(8, 5), (10, 1)]
+  expect pauses_in("0,0,0 1,160,20 3,1280,160") == [(1, 5)]
+  expect pauses_in("0,0,0 3,480,60").is_empty()
+  expect pauses_in("0,0,0 1,0,20 2,1,40 9,160,60").is_empty()
+  expect pauses_in("0,0,0 0,0,1 1,480,60 1,480,61") == [(0, 2)]
+}
+
+test "a rise is rounded to the nearest frame, with a half going up, even across a wrap" {
+  expect pauses_in("0,4294967136,0 1,240,50") == [(0, 2)]
+  expect pauses_in("0,4294967136,0 1,239,50") == [(0, 1)]
+  expect pauses_in("0,0,0 1,239,50").is_empty()
+
+  video = Format { frame_ms: 33.333, wraps: true, clock_rate: 90_000 }
+  expect pauses_in("65534,0,0 65535,3000,33 0,12000,133", video) == [(65_535, 2)]
+}
+
+test "a packet that comes after the first copy of the highest number doesn't move a pause" {
+  expect pauses_in("0,0,0 2,640,0 1,160,30 3,800,60") == [(1, 2)]
+  expect pauses_in("0,0,0 2,640,0 3,800,60 1,160,70 3,800,80") == [(0, 2)]
+  expect pauses_in("1,1600,0 2,1760,20 0,0,500").is_empty()
+
+  // A tie goes by the file's order.
+  expect pauses_in("0,0,0 1,160,60 2,640,60") == [(1, 2)]
+  expect pauses_in("0,0,0 2,640,60 1,160,60") == [(0, 2)]
+
+  // These two strays take the timestamps all the way around.
+  slow = Format { frame_ms: 1000, clock_rate: 1_000_000 }
+  expect pauses_in("0,0,0 3,5000000,1 1,2000000000,9000 2,4000000000,9000", slow) == [(0, 2)]
+}
+
+test "without a clock rate, timestamps aren't read" {
+  expect pauses_in("0,0,0 1,1600,200 2,soon,220", Format {}).is_empty()
+}
+
+test "bad timestamps are refused with the reason, even in a stray packet" {
+  expect refusal(header + "0,0\n", voice) == "no column is named timestamp"
+  expect refusal(timed("0,{each("", "x", "-1", "1.5", "4294967296")},0"), voice)
+    == "line 2: timestamp must be a whole number from 0 to 4294967295"
+  expect refusal(timed("0,160,0 1,0,20"), voice)
+    == "line 3: timestamp falls, or rises by 2^31 or more, from line 2"
+  expect refusal(timed("1,0,0 0,160,900"), voice)
+    == "line 2: timestamp falls, or rises by 2^31 or more, from line 3"
+  expect refusal(timed("0,0,0 0,160,20"), voice)
+    == "line 3: timestamp differs from its copy's on line 2"
+  expect refusal(timed("0,160,0 1,320,20 0,0,900"), voice)
+    == "line 4: timestamp differs from its copy's on line 2"
+}
+
+test "timestamps may rise by under 2^31 at once, and by 500,000 frames in all" {
+  too_long = "the timestamps span more than 500000 frames"
+  expect pauses_in("0,0,0 1,80000000,20") == [(0, 499_999)]
+  expect refusal(timed("0,0,0 1,80000001,20"), voice) == too_long
+  expect refusal(timed("0,0,0 2,80000001,20 1,40000000,40"), voice) == too_long
+
+  fast = Format { clock_rate: 1_000_000 }
+  expect refusal(timed("0,0,0 1,2147483647,0 2,4294967294,0 3,2147483645,0"), fast) == "accepted"
+  expect refusal(timed("0,0,0 1,2147483648,0"), fast).contains("2^31")
+}
+
+test "any timestamps are refused, or else give no more silence than the limit" (
+  rows: List<(u8, u32, u16)>,
+  frame_ms: FrameLength,
+  clock_rate: ClockRate,
+) {
+  lines = rows.map(((sequence, timestamp, arrival)) => "{sequence},{timestamp},{arrival}\n")
+  format = Format { frame_ms, clock_rate }
+  trace = parse(timed_header + lines.join(""), format) catch error.Error { status: 400, .. } {
+    return
+  }
+
+  expect trace.pauses.values().sum() <= max_size
+}
