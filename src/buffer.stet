@@ -6,11 +6,13 @@ pub type Arrival = kept | late | duplicate | overflow
 
 // `has_arrived` has an item for each position in the trace, and `playhead` is the position whose
 // turn is next. The playhead only moves forward, so a whole replay scans each position once.
+// `last_spurt_end` is the highest position to have arrived that a pause follows, or else -1.
 pub type Buffer {
   pub readonly capacity: Depth,
   pub readonly has_arrived: List<Bool>,
   pub readonly playhead: Size = 0,
   pub readonly depth: Size = 0,
+  pub readonly last_spurt_end: Int = -1,
 }
   claim @playhead <= @has_arrived.size
   claim @depth == @has_arrived[@playhead..].count(it => it)
@@ -27,7 +29,7 @@ pub fn Buffer.new(capacity: Depth, span: Size) -> Buffer {
   Buffer { capacity, has_arrived: List.filled(span, false) }
 }
 
-pub fn Buffer.receive(edit self, position: Size) -> Arrival {
+pub fn Buffer.receive(edit self, position: Size, ends_spurt: Bool = false) -> Arrival {
   require position < @has_arrived.size
   claim @capacity == old @capacity and @playhead >= old @playhead
   claim @has_arrived == (old @has_arrived).with_item_at(position, true)
@@ -43,6 +45,7 @@ pub fn Buffer.receive(edit self, position: Size) -> Arrival {
       and every passed in old @playhead..@playhead - 1 { not @has_arrived[passed] }
   }
 
+  if ends_spurt { @last_spurt_end = max(@last_spurt_end, position) }
   if @has_arrived[position] { return :duplicate }
   @has_arrived[position] = true
   if position < @playhead { return :late }
@@ -85,6 +88,9 @@ pub fn Buffer.skip_missing(edit self) {
 
 // Whether the call's last packet has arrived, after which there's nothing more to wait for.
 pub fn Buffer.has_heard_end(self) -> Bool { @has_arrived.last() == true }
+
+// Whether the buffer holds any spurt's last packet, after which nothing will come for a while.
+pub fn Buffer.holds_spurt_end(self) -> Bool { @last_spurt_end >= @playhead }
 
 fn first_held(has_arrived: [Bool], from: Size) -> Size {
   from + (has_arrived[from..].find(true) else panic("the buffer isn't empty"))

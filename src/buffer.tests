@@ -34,3 +34,13 @@ test "the packet that's discarded may be the one that has just arrived" {
   expect buffer.receive_all([1, 2, 0]) == [:kept, :kept, :overflow]
   expect buffer.play() == 1
 }
+
+test "a spurt's last packet is held until it's played or discarded, and not if it's late" {
+  var buffer = Buffer(1, 5)
+  expect buffer.receive(1, ends_spurt: true) == :kept and buffer.holds_spurt_end()
+  expect buffer.receive(2) == :overflow and not buffer.holds_spurt_end()
+  expect buffer.receive(0, ends_spurt: true) == :late and not buffer.holds_spurt_end()
+  expect buffer.receive(3, ends_spurt: true) == :overflow and buffer.holds_spurt_end()
+  expect buffer.play() == 3
+  expect not buffer.holds_spurt_end()
+}

@@ -12,12 +12,29 @@ type Small = Int where 1 <= it <= 5
 type Sent { sequence: Sequence, tick: Tick }
 
 // A packet as the model sees it, with the number that the timeline should give it.
-type Heard { sequence: Int, micros: Int }
+type Heard { sequence: Int, micros: Int, timestamp: Int = 0 }
 
-fn model(sent: [Heard], frame_micros: Int, settings: Settings) -> List<Text> {
+// The frames of the pause that follows a number, or 0.
+fn model_pause(sent: [Heard], format: Format, sequence: Int) -> Int {
+  clock_rate = format.clock_rate else return 0
+  var kept = List<Heard>()
+  for packet in sent.sorted_by(it => it.micros) {
+    kept.push(packet)
+    if sent.all(other => other.sequence <= packet.sequence) { break }
+  }
+
+  lower = kept.first_where(it => it.sequence == sequence) else return 0
+  higher = kept.sorted_by(it => it.sequence).first_where(it => it.sequence > sequence) else return 0
+  rise = (higher.timestamp - lower.timestamp).floor_mod(1 << 32)
+  (elapsed, frame) = (rise * 1_000_000, format.frame_ms.units * clock_rate)
+  frames = elapsed / frame + if elapsed % frame * 2 >= frame { 1 } else { 0 }
+  max(frames - (higher.sequence - sequence), 0)
+}
+
+fn model(sent: [Heard], format: Format, settings: Settings) -> List<Text> {
   var coming = sent.sorted_by(packet => packet.micros), rows = List<Text>()
   var seen = Set<Int>(), held = List<Int>(), turn = Int.min_value(), wait: Text? = "filling"
-  var picoseconds = 0, rate = 10_000
+  var picoseconds = 0, rate = 10_000, silences = 0
   start = coming[0].micros
   while not coming.is_empty() or not held.is_empty() {
     now = picoseconds / 1_000_000
@@ -46,23 +63,30 @@ fn model(sent: [Heard], frame_micros: Int, settings: Settings) -> List<Text> {
       wait = if has_heard_end { "ended" } else { wait else "underrun" }
     }
 
-    if depth > 0 and wait is not none and (depth >= settings.target_depth or has_heard_end) {
+    has_spurt_end = held.any(sequence => model_pause(sent, format, sequence) > 0)
+    is_ready = depth >= settings.target_depth or has_heard_end or has_spurt_end
+    if silences == 0 and depth > 0 and wait is not none and is_ready {
       wait = none
       turn = held[0]
     }
 
     var output: Text = wait else "concealed"
-    if wait is none {
+    if silences > 0 {
+      output = "silence"
+      silences -= 1
+      wait = "filling"
+    } else if wait is none {
       if held[0] == turn {
         copies = sent.filter(packet => packet.sequence == turn).map(packet => packet.micros - start)
         output = "played {held.remove(0)} after {now - copies.sorted()[0]}"
       }
 
+      silences = model_pause(sent, format, turn)
       turn += 1
     }
 
     rows.push("{now} {rate} {depth} {output} {late} {duplicates} {overflow}")
-    picoseconds += (frame_micros * 10_000_000_000 + rate - 1) / rate
+    picoseconds += (format.frame_ms.units * 10_000_000_000 + rate - 1) / rate
   }
 
   rows
@@ -88,11 +112,13 @@ fn row_of(frame: playout.Frame) -> Text {
 // `write` gives the number that the file has for a packet.
 fn expect_agreement(sent: [Heard], format: Format, settings: Settings, write: fn(Int) -> Int) {
   rows = sent.map(packet => {
-    "{write(packet.sequence)},{packet.micros / 1000}.{(packet.micros % 1000).zero_pad(3)}\n"
+    arrival_ms = "{packet.micros / 1000}.{(packet.micros % 1000).zero_pad(3)}"
+    "{write(packet.sequence)},{packet.timestamp},{arrival_ms}\n"
   })
 
-  frames = playout.replay(trace.parse("sequence,arrival_ms\n" + rows.join(""), format), settings)
-  expect frames.map(row_of) == model(sent, format.frame_ms.units, settings)
+  file = "sequence,timestamp,arrival_ms\n" + rows.join("")
+  frames = playout.replay(trace.parse(file, format), settings)
+  expect frames.map(row_of) == model(sent, format, settings)
 
   start = sent.map(packet => packet.micros).min() else panic("there's a packet")
   for frame in frames {
@@ -157,4 +183,32 @@ test "a replay agrees with the model when the numbers wrap" (
 
   format = Format { frame_ms, wraps: true }
   expect_agreement(sent, format, tuning.settings(), sequence => sequence.floor_mod(65_536))
+}
+
+// A rise in the timestamps, in quarters of a frame, so that many are a tie to round.
+type Quarters = Int where 0 <= it <= 14
+
+test "a replay agrees with the model when the speaker pauses" (
+  first: Sent,
+  others: List<(Sent, Lag)>,
+  rises: [Quarters; 16],
+  first_timestamp: u32,
+  any_format: (FrameLength, trace.ClockRate),
+  tuning: Tuning,
+) {
+  (frame_ms, clock_rate) = each((20, 8000), any_format)
+  is_mostly_in_order = each(false, true)
+  var sent = ([(first, Lag(0))] + others).map(((packet, lag)) => heard_at(packet, lag, frame_ms))
+  for edit packet in sent {
+    quarters = rises[..packet.sequence].sum(rise => Int(rise))
+    ticks = quarters * frame_ms.units * clock_rate / 4_000_000
+    packet.timestamp = (first_timestamp + ticks) % (1 << 32)
+
+    // Otherwise the highest number often comes early, which leaves few packets to find pauses by.
+    if is_mostly_in_order {
+      packet.micros = packet.micros / 4 + quarters * frame_ms.units / 4
+    }
+  }
+
+  expect_agreement(sent, Format { frame_ms, clock_rate }, tuning.settings(), sequence => sequence)
 }

@@ -11,10 +11,11 @@ import ./trace { Milliseconds, Trace }
 
 // What the listener gets during a frame.
 pub type Output =
-  | filling  // Playback hasn't begun.
+  | filling  // Playback hasn't begun, or hasn't resumed after a pause.
   | played
   | concealed  // This frame's packet is missing, but later ones are in the buffer.
   | underrun   // The buffer ran empty, and isn't yet back at its target.
+  | silence    // The speaker paused.
   | ended      // The call is over, but the trace still has stray packets.
 
 // The packets that were dropped since the frame before. The lists say which packets each count
@@ -63,7 +64,8 @@ pub fn replay(trace: Trace, settings: Settings) -> List<Frame> {
   first_arrivals = trace.first_arrivals()
   var buffer = Buffer(settings.capacity, trace.span), frames = List<Frame>()
   var arrived: Size = 0, now: Milliseconds = 0, rate = pace.normal_rate, output = Output.filling
-  var picoseconds = 0  // `now`, before it's rounded
+  var picoseconds = 0   // `now`, before it's rounded
+  var silence_left = 0  // in frames
   while arrived < trace.packets.size or buffer.depth > 0 {
     // Time passes until the next packet comes, and after the last one each frame uses up a turn.
     decreases (
@@ -97,7 +99,14 @@ pub fn replay(trace: Trace, settings: Settings) -> List<Frame> {
     depth = buffer.depth
     rate = pace.next_rate(settings, rate, depth)
     spec turn = buffer.playhead
-    position = play_frame(settings, edit buffer, edit output)
+    var position: Size? = none
+    if silence_left > 0 {
+      silence_left -= 1
+      output = :silence
+    } else {
+      position = play_frame(settings, edit buffer, edit output)
+      if output is :played | :concealed { silence_left = trace.pause_after(buffer.playhead - 1) }
+    }
 
     // From then on, a frame that begins with any packets uses up a turn.
     prove if arrived == trace.packets.size and depth > 0 { buffer.playhead > turn }
@@ -157,7 +166,8 @@ fn receive_until(
       and were_overtaken(drops.late_packets, trace)
 
     spec turn = buffer.playhead
-    match buffer.receive(trace.packets[arrived].position) {
+    position = trace.packets[arrived].position
+    match buffer.receive(position, ends_spurt: trace.pause_after(position) > 0) {
       :kept => {}
       :late => {
         drops.late += 1
@@ -191,6 +201,7 @@ fn play_frame(settings: Settings, edit buffer: Buffer, edit output: Output) -> S
   claim buffer.playhead == old buffer.playhead
     or buffer.has_arrived[buffer.playhead - 1..].has(true)
 
+  if output is :silence { output = :filling }
   is_waiting = output is :filling | :underrun
   if buffer.depth == 0 {
     if buffer.has_heard_end() { output = :ended } else if not is_waiting { output = :underrun }
@@ -198,7 +209,9 @@ fn play_frame(settings: Settings, edit buffer: Buffer, edit output: Output) -> S
   }
 
   if is_waiting {
-    if buffer.depth < settings.target_depth and not buffer.has_heard_end() { return none }
+    is_ready =
+      buffer.depth >= settings.target_depth or buffer.has_heard_end() or buffer.holds_spurt_end()
+    if not is_ready { return none }
     buffer.skip_missing()  // The listener has already sat through their silence.
   }
 

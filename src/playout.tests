@@ -6,7 +6,10 @@ fn trace_of(arrivals: [(Int, Int)]) -> Trace {
 
 // Returns the number that each frame plays, or else what it does.
 fn heard(arrivals: [(Int, Int)], target_depth: pace.Depth) -> Text {
-  frames = replay(trace_of(arrivals), Settings { target_depth, capacity: 10, max_rate: 1 })
+  outputs(replay(trace_of(arrivals), Settings { target_depth, capacity: 10, max_rate: 1 }))
+}
+
+fn outputs(frames: [Frame]) -> Text {
   frames.map(frame => if frame.sequence is some(n) { "{n}" } else { "{frame.output}" }).join(" ")
 }
 
@@ -71,4 +74,91 @@ test "a wait is counted from the packet's first copy, and only a played frame ha
   arrivals = [(0, 1000), (2, 1005), (2, 1030), (3, 1050)]
   frames = replay(trace_of(arrivals), Settings { target_depth: 2, capacity: 10, max_rate: 1 })
   expect frames.map(frame => frame.wait_ms) == [none, 20, none, 55, 30]
+}
+
+// Each row is a sequence number, a timestamp and a time in milliseconds. A frame is 160 ticks.
+fn voice_call(rows: Str) -> Trace {
+  file = "sequence,timestamp,arrival_ms\n" + rows.replace(" ", "\n")
+  trace.parse(file, trace.Format { clock_rate: 8000 })
+}
+
+fn spoken(rows: Str, target_depth: pace.Depth, capacity: pace.Depth = 10) -> Text {
+  outputs(replay(voice_call(rows), Settings { target_depth, capacity, max_rate: 1 }))
+}
+
+test "a pause is silence, and then playback waits as it does at the start" {
+  pause = "silence silence silence silence silence"
+  expect spoken("0,0,0 1,160,20 2,320,40 3,1280,160 4,1440,180 5,1600,200", 2)
+    == "filling 0 1 2 {pause} 3 4 5"
+  expect spoken("0,0,0 1,160,20 2,320,40 3,1280,220 4,1440,240 5,1600,260", 2)
+    == "filling 0 1 2 {pause} filling filling filling 3 4 5"
+  expect spoken("0,0,0 1,160,20 3,1280,160 4,1440,180 5,1600,200", 2)
+    == "filling 0 1 {pause} filling 3 4 5"
+}
+
+test "a spurt's last packet ends any filling or underrun" {
+  expect spoken("0,4294967136,0 1,240,50 2,400,70 3,560,90", 3)
+    == "0 silence silence filling filling 1 2 3"
+  expect spoken("0,4294967136,0 1,239,50 2,399,70 3,559,90", 3)
+    == "0 silence filling filling filling 1 2 3"
+  expect spoken("0,0,0 1,160,0 2,320,80 3,640,140", 2)
+    == "0 1 underrun underrun 2 silence filling 3"
+}
+
+test "a pause follows a concealed packet too" {
+  expect spoken("0,0,0 2,640,0 1,160,30 3,800,60", 1) == "0 concealed silence silence 2 3"
+}
+
+const burst_with_pause = "0,0,0 1,160,0 2,640,0 3,800,0 4,960,0"
+
+test "the rate follows the depth in a silence, and sets the length of its frames" {
+  settings = Settings { target_depth: 1, capacity: 10, max_rate: 1.5 }
+  frames = replay(voice_call(burst_with_pause), settings)
+  expect outputs(frames) == "0 1 silence silence 2 3 4"
+  expect frames.map(frame => frame.rate) == [1.01, 1.02, 1.03, 1.04, 1.05, 1.06, 1.05]
+  expect frames.map(frame => frame.wait_ms) == [0, 19.801, none, none, 78.058, 97.105, 115.973]
+}
+
+test "a pause is skipped if its spurt's last packet overflows, or playback resumes beyond it" {
+  expect spoken(burst_with_pause, 1, capacity: 3) == "2 3 4"
+  expect spoken("0,0,0 2,640,40 1,160,50 3,800,60", 1) == "0 underrun 2 3"
+}
+
+test "an overflow during a silence doesn't shorten it, though it skips a later pause" {
+  expect spoken("0,0,0 1,640,20 2,1280,20 3,1440,20", 1, capacity: 2)
+    == "0 silence silence silence 2 3"
+}
+
+type Few = Int where 1 <= it <= 6
+
+test "on a perfect network nothing is missed or dropped, however the speaker pauses" (
+  spurts: List<(Few, Few)>,
+  first_timestamp: u32,
+  tuning: (Few, Few, Rate, pace.Step),
+) {
+  (frame_ms, clock_rate, ticks) = each<(trace.FrameLength, trace.ClockRate, F64)>(
+    (20, 8000, 160),
+    (2.5, 44_100, 110.25),
+    (33.333, 90_000, 2999.97),
+  )
+
+  // The frames in which a packet is sent.
+  var sent: List<Int> = [0]
+  for (packets, pause) in spurts {
+    first = sent[sent.size - 1] + pause
+    for frame in first..first + packets { sent.push(frame) }
+  }
+
+  var file = "sequence,timestamp,arrival_ms\n"
+  for sequence, frame in sent {
+    elapsed = (F64(frame) * ticks).to_int() else panic("it's small")
+    file.add("{sequence},{first_timestamp +% u32(elapsed)},{frame_ms * frame + 35}\n")
+  }
+
+  (target_depth, room, max_rate, rate_step) = tuning
+  settings = Settings { target_depth, capacity: target_depth + room - 1, max_rate, rate_step }
+  frames = replay(trace.parse(file, trace.Format { frame_ms, clock_rate }), settings)
+  expect frames.all(frame => frame.output is :filling | :played | :silence)
+  expect frames.count(frame => frame.output is :played) == sent.size
+  expect frames.count(frame => frame.output is :silence) == spurts.sum(spurt => spurt.1 - 1)
 }

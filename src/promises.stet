@@ -200,10 +200,12 @@ spec fn position_of(packet: Int, trace: Trace) -> Int {
 // is the frames before this one.
 pub spec fn plays_fairly(frame: Frame, earlier: [Frame], trace: Trace, settings: Settings) -> Bool {
   previous = earlier.last()?.output else :filling
-  was_waiting = previous is :filling | :underrun
+  was_waiting = previous is :filling | :underrun | :silence
   has_heard_end = has_come(trace.span - 1, frame.time_ms, trace)
-  is_ready = frame.depth >= settings.target_depth or has_heard_end
   turn = turn_after_overflow(frame.drops, turn_after(earlier, trace), trace)
+  is_ready = frame.depth >= settings.target_depth
+    or has_heard_end
+    or holds_spurt_end(turn, frame.time_ms, trace)
   match frame.output {
     :played => frame.sequence is some(played)
       and if was_waiting {
@@ -212,9 +214,28 @@ pub spec fn plays_fairly(frame: Frame, earlier: [Frame], trace: Trace, settings:
         played == trace.first_sequence + turn
       }
     :concealed => not was_waiting and frame.depth > 0 and not has_come(turn, frame.time_ms, trace)
-    :filling => previous is :filling and not is_ready
+    :filling => previous is :filling | :silence and not is_ready
     :underrun => not is_ready and (previous is :underrun or (not was_waiting and frame.depth == 0))
+    :silence => silence_owed(earlier, trace) > 0
     :ended => has_heard_end and frame.depth == 0
+  }
+}
+
+// Whether a spurt's last packet has come by that time, and its turn hasn't passed.
+pub spec fn holds_spurt_end(turn: Int, time: Milliseconds, trace: Trace) -> Bool {
+  any packet in trace.packets {
+    trace.pauses.has(packet.position) and packet.position >= turn and packet.arrival_ms <= time
+  }
+}
+
+// How many frames of a pause are still to come after these. A pause is only owed once its spurt's
+// last packet has been played or concealed.
+pub spec fn silence_owed(frames: [Frame], trace: Trace) -> Int {
+  last = frames.last() else return 0
+  match last.output {
+    :played | :concealed => trace.pauses.get(turn_after(frames, trace) - 1) else 0
+    :silence => silence_owed(frames[..frames.size - 1], trace) - 1
+    :filling | :underrun | :ended => 0
   }
 }
 

@@ -49,6 +49,9 @@ pub fn Trace.count_lost(self) -> Int {
   has_arrived.count(it => not it)
 }
 
+// How many frames of silence follow a position. It's 0 unless that's a spurt's last packet.
+pub fn Trace.pause_after(self, position: Int) -> Int { @pauses.get(position) else 0 }
+
 // When the first copy of each position arrived. It's 0 for one that was lost.
 pub fn Trace.first_arrivals(self) -> List<Milliseconds> {
   var times = List.filled(@span, Milliseconds.units(0))
