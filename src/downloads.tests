@@ -97,9 +97,9 @@ test "a comparison has a row for each run of that trace that's done" {
     expect ann.get("{trace}/comparison.csv").body.lines() == [
       "run,target_depth,capacity,max_rate,rate_step,played,late,duplicates,overflow,underruns,"
         + "underrun_frames,concealed_frames,sped_up_frames,frames,peak_rate,peak_depth,mean_depth,"
-        + "mean_wait_ms,p95_wait_ms,peak_wait_ms",
-      "{tight},1,3,1.5000,0.2500,5,0,1,1,1,3,0,3,8,1.5000,3,1.00,9.067,29.333,29.333",
-      "{roomy},4,9,1.0000,0.0100,6,0,1,0,0,0,0,0,11,1.0000,6,2.73,80.000,100.000,100.000",
+        + "silence_frames,mean_wait_ms,p95_wait_ms,peak_wait_ms",
+      "{tight},1,3,1.5000,0.2500,5,0,1,1,1,3,0,3,8,1.5000,3,1.00,0,9.067,29.333,29.333",
+      "{roomy},4,9,1.0000,0.0100,6,0,1,0,0,0,0,0,11,1.0000,6,2.73,0,80.000,100.000,100.000",
     ]
   })
 }
@@ -117,7 +117,7 @@ test "a stray copy long after a call doesn't lower its mean depth, in its run or
     expect (totals.played, totals.duplicates, totals.frames) == (500, 1, 5001)
     expect totals.mean_depth == 2.99
     expect ann.get("{trace}/comparison.csv").body.lines()[1..] == [
-      "{run.text_at("id")},3,10,1.2500,0.0100,500,0,1,0,0,0,0,0,5001,1.0000,3,2.99,40.000,40.000,40.000",
+      "{run.text_at("id")},3,10,1.2500,0.0100,500,0,1,0,0,0,0,0,5001,1.0000,3,2.99,0,40.000,40.000,40.000",
     ]
   })
 }
@@ -153,7 +153,7 @@ data TimelineRow is csv.Csv {
 fn add_up(timeline: Str) -> Summary {
   rows = csv.decode<TimelineRow>(timeline, ',')
   stretches = rows.chunks_by(row => row.output == "underrun")
-  heard = rows.filter(row => row.output != "ended")
+  heard = rows.filter(row => row.output != "ended" and row.output != "silence")
   waits = rows.filter_map(row => row.wait_ms)
   Summary {
     played: rows.count(row => row.output == "played"),
@@ -170,6 +170,7 @@ fn add_up(timeline: Str) -> Summary {
     mean_depth: summary.MeanDepth.units(
       heard.sum(row => row.depth).mul_div(100, heard.size, :half_even) else panic("it's small")
     ),
+    silence_frames: rows.count(row => row.output == "silence"),
     mean_wait_ms: Milliseconds.from_ratio(
       waits.sum(wait => wait.units),
       waits.size * 1000,

@@ -10,8 +10,8 @@ import ./trace { Milliseconds }
 pub type MeanDepth = Decimal(2)
 
 // `underruns` is how many times the buffer ran empty, and `underrun_frames` how long for in all.
-// `sped_up_frames` and `mean_depth` leave out the frames after the call has ended. The waits are
-// those of the played packets, and are none for a run that was done before they were measured.
+// `sped_up_frames` and `mean_depth` leave out the pauses, and the frames after the call has ended.
+// The waits are those of the played packets, and are none if the run was done before they existed.
 pub data Summary {
   played: Int,
   late: Int,
@@ -25,6 +25,7 @@ pub data Summary {
   peak_rate: Speed,
   peak_depth: Int,
   mean_depth: MeanDepth,
+  silence_frames: Int = 0,
   mean_wait_ms: Milliseconds? = none,
   p95_wait_ms: Milliseconds? = none,
   peak_wait_ms: Milliseconds? = none,
@@ -60,6 +61,8 @@ pub fn summarize(frames: [Frame]) -> Summary {
   }
 
   call = frames[..frames.find_where(frame => frame.output is :ended) else frames.size]
+  silence_frames = call.count(frame => frame.output is :silence)
+  total_depth = call.sum(frame => if frame.output is :silence { 0 } else { frame.depth })
   waits = call.filter_map(frame => frame.wait_ms)
   Summary {
     played: frames.count(frame => frame.output is :played),
@@ -69,12 +72,15 @@ pub fn summarize(frames: [Frame]) -> Summary {
     underruns: count_underruns(frames),
     underrun_frames: frames.count(frame => frame.output is :underrun),
     concealed_frames: frames.count(frame => frame.output is :concealed),
-    sped_up_frames: call.count(frame => frame.rate > pace.normal_rate),
+    sped_up_frames: call.count(
+      frame => frame.output is not :silence and frame.rate > pace.normal_rate
+    ),
     frames: frames.size,
     peak_rate: frames.max_by(frame => frame.rate)?.rate else panic("there's a frame"),
     peak_depth: frames.max_by(frame => frame.depth)?.depth else panic("there's a frame"),
-    mean_depth: MeanDepth.from_ratio(call.sum(frame => frame.depth), call.size, :half_even)
-      else panic("a mean is no more than the capacity"),
+    mean_depth: MeanDepth.from_ratio(total_depth, call.size - silence_frames, :half_even)
+      else panic("a call has a played frame, and a mean is no more than the capacity"),
+    silence_frames,
     mean_wait_ms: mean(waits),
     p95_wait_ms: percentile_95(waits),
     peak_wait_ms: waits.max(),

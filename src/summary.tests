@@ -1,6 +1,16 @@
 import ./pace { Settings }
 import ./trace
 
+fn voice_totals(rows: Str, settings: Settings) -> Summary {
+  summarize(voice_replay(rows, settings))
+}
+
+// Each row is a sequence number, a timestamp and a time in milliseconds. A frame is 160 ticks.
+fn voice_replay(rows: Str, settings: Settings) -> List<Frame> {
+  file = "sequence,timestamp,arrival_ms\n" + rows.replace(" ", "\n")
+  playout.replay(trace.parse(file, trace.Format { clock_rate: 8000 }), settings)
+}
+
 fn replay_of(rows: Str, settings: Settings) -> List<Frame> {
   file = "sequence,arrival_ms\n" + rows.replace(" ", "\n")
   playout.replay(trace.parse(file, trace.Format {}), settings)
@@ -78,8 +88,47 @@ test "the 95th percentile leaves out one wait in each full 20" {
   expect totals.p95_wait_ms == Milliseconds.units((packets - 1 - left_out) * 20_000)
 }
 
+const two_deep = Settings { ..never_faster, target_depth: 2 }
+
+test "the filling after a pause isn't an underrun, and counts toward the mean depth" {
+  totals = voice_totals("0,0,0 1,160,20 2,320,40 3,1280,220 4,1440,240 5,1600,260", two_deep)
+  expect (totals.frames, totals.underruns, totals.silence_frames) == (15, 0, 5)
+  expect totals.mean_depth == 1.2
+}
+
+test "a packet that's lost just before a pause isn't missed, even if it comes after the call" {
+  rows = "0,0,0 1,160,20 3,1280,160 4,1440,180 5,1600,200"
+  totals = voice_totals(rows, two_deep)
+  expect (totals.frames, totals.played, totals.underruns, totals.concealed_frames) == (12, 5, 0, 0)
+  expect totals.mean_depth == 1.43
+  expect voice_totals(rows + " 2,320,1000", two_deep) == Summary { ..totals, late: 1, frames: 51 }
+}
+
+test "the waits include the time that a packet is held by a pause or the filling after it" {
+  three_deep = Settings { ..never_faster, target_depth: 3 }
+  filled = voice_totals("0,4294967136,0 1,240,50 2,400,70 3,560,90", three_deep)
+  expect (filled.mean_wait_ms, filled.p95_wait_ms) == (37.5, 50)
+
+  held = voice_totals("0,0,0 2,640,0 1,160,30 3,800,60", never_faster)
+  expect (held.late, held.peak_wait_ms, held.mean_wait_ms) == (1, 80, 40)
+}
+
+test "a silence counts toward neither the sped up frames nor the mean depth" {
+  rows = "0,0,0 1,160,0 2,640,0 3,800,0 4,960,0"
+  totals = voice_totals(rows, Settings { ..never_faster, max_rate: 1.5 })
+  expect (totals.sped_up_frames, totals.mean_depth, totals.mean_wait_ms) == (5, 3, 62.187)
+
+  skipped = voice_totals(rows, Settings { ..never_faster, capacity: 3 })
+  expect (skipped.overflow, skipped.frames, skipped.silence_frames) == (2, 3, 0)
+}
+
+test "the longest pause is replayed in full" {
+  expect voice_totals("0,0,0 1,80000000,20", never_faster).silence_frames == 499_999
+}
+
 type Sequence = Int where 0 <= it <= 15
 type Time = Int where 0 <= it <= 300
+type Rise = Int where 0 <= it <= 500
 type Few = Int where 1 <= it <= 4
 type Microseconds = Int where 1 <= it <= 400_000
 
@@ -87,23 +136,29 @@ test "packets that come after a call has ended change only late, duplicates and 
   first: (Sequence, Time),
   others: List<(Sequence, Time)>,
   strays: List<(Sequence, Microseconds)>,
+  rises: [Rise; 16],
   tuning: (Few, Few, pace.Rate, pace.Step),
 ) {
+  has_pauses = each(false, true)
+  timestamps =
+    List.filled_by(16, n => if has_pauses { rises[..n].sum(rise => Int(rise)) } else { 0 })
   (target_depth, room, max_rate, rate_step) = tuning
   settings = Settings { target_depth, capacity: target_depth + room - 1, max_rate, rate_step }
   arrivals = ([first] + others).sorted_by(arrival => arrival.1)
-  var rows = arrivals.map(((sequence, time)) => "{sequence},{time - arrivals[0].1}")
-  call = replay_of(rows.join(" "), settings)
+  var rows =
+    arrivals.map(((sequence, time)) => "{sequence},{timestamps[sequence]},{time - arrivals[0].1}")
+  call = voice_replay(rows.join(" "), settings)
 
   // A stray may be a copy, a missing packet or one from before the first. A number past the call's
   // last would be more of the call.
   end = call.last_where(frame => frame.output is :played) else panic("a call is played")
   last = end.sequence else panic("it was played")
   for (sequence, delay) in strays {
-    rows.push("{sequence % (last + 1)},{end.time_ms + Milliseconds.units(delay)}")
+    stray = sequence % (last + 1)
+    rows.push("{stray},{timestamps[stray]},{end.time_ms + Milliseconds.units(delay)}")
   }
 
-  (without, totals) = (summarize(call), summarize(replay_of(rows.join(" "), settings)))
+  (without, totals) = (summarize(call), voice_totals(rows.join(" "), settings))
   expect totals.late + totals.duplicates == without.late + without.duplicates + strays.size
   expect totals == Summary {
     ..without,
