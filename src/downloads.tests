@@ -51,6 +51,39 @@ test "a video trace is replayed with its own length of frame, and its numbers go
   })
 }
 
+test "a pause is silence with a clock rate, even after a power failure, and else an underrun" {
+  scenarios.run(main.main, () => {
+    ann = sign_up("ann")
+    traces = "{new_team(ann)}/traces"
+    paths = ["&clock_rate=8000", ""].map(query => {
+      scenes.path_of(traces, ann.post("{traces}?name=call{query}", scenes.paused_call, :text))
+    })
+
+    power_loss()
+    start([])
+    runs = paths.map(trace => new_run(ann, trace, `{"target_depth":2,"capacity":10,"max_rate":1}`))
+    totals = runs.map(run => json.decode<Summary>(finished(ann, run).json_at("summary")))
+    expect totals.map(it => (it.underruns, it.underrun_frames, it.silence_frames, it.mean_depth))
+      == [(0, 0, 5, 1.57), (1, 5, 0, 1)]
+    expect totals.all(it => (it.mean_wait_ms, it.p95_wait_ms, it.peak_wait_ms) == (20, 20, 20))
+
+    expect ann.get("{runs[0]}/timeline.csv").body.lines()[1..] == [
+      "0,0.000,1.0000,1,filling,,0,0,0,",
+      "1,20.000,1.0000,2,played,0,0,0,0,20.000",
+      "2,40.000,1.0000,2,played,1,0,0,0,20.000",
+      "3,60.000,1.0000,1,played,2,0,0,0,20.000",
+      "4,80.000,1.0000,0,silence,,0,0,0,",
+      "5,100.000,1.0000,0,silence,,0,0,0,",
+      "6,120.000,1.0000,0,silence,,0,0,0,",
+      "7,140.000,1.0000,0,silence,,0,0,0,",
+      "8,160.000,1.0000,1,silence,,0,0,0,",
+      "9,180.000,1.0000,2,played,3,0,0,0,20.000",
+      "10,200.000,1.0000,2,played,4,0,0,0,20.000",
+      "11,220.000,1.0000,1,played,5,0,0,0,20.000",
+    ]
+  })
+}
+
 test "a run has no timeline until it's done" {
   scenarios.run(main.main, () => {
     ann = sign_up("ann")
@@ -183,14 +216,17 @@ fn add_up(timeline: Str) -> Summary {
 
 test "each row of a comparison has its run's settings, and the totals of its timeline" (
   arrivals: List<(Sequence, Time)>,
+  has_clock_rate: Bool,
   tunings: [(Few, Few, pace.Rate, pace.Step); 3],
 ) {
-  rows = arrivals.map(((sequence, time)) => "{sequence},{time}\n")
-  file = "sequence,arrival_ms\n0,0\n" + rows.join("")
+  // With a clock rate, a pause of two frames follows every fourth packet.
+  rows = arrivals.map(((sequence, time)) => "{sequence},{time},{sequence + sequence / 4 * 2}\n")
+  file = "sequence,arrival_ms,timestamp\n0,0,0\n" + rows.join("")
+  query = if has_clock_rate { "name=call&clock_rate=50" } else { "name=call" }
   scenarios.run(main.main, () => {
     ann = sign_up("ann")
     traces = "{new_team(ann)}/traces"
-    trace = scenes.path_of(traces, ann.post("{traces}?name=call", file, :text))
+    trace = scenes.path_of(traces, ann.post("{traces}?{query}", file, :text))
 
     var expected = List<ComparedRun>()
     for (target_depth, room, max_rate, rate_step) in tunings {

@@ -34,8 +34,9 @@ fn set_up_customer(name: Str) -> Customer {
 
   // A timeline has only numbers, so each customer's has one of its own, by which a leak is known.
   sequence = 50_000 + name.bytes.sum(byte => Int(byte))
-  file = "sequence,arrival_ms,caller\n{sequence},0,{name}\n"
-  trace = path_of("{team}/traces", owner.post("{team}/traces?name={name}", file, :text))
+  file = "sequence,arrival_ms,timestamp,caller\n{sequence},0,0,{name}\n"
+  uploaded = owner.post("{team}/traces?name={name}&clock_rate=8000", file, :text)
+  trace = path_of("{team}/traces", uploaded)
   _ = finished(owner, new_run(owner, trace))
   Customer {
     people: [owner, engineer],

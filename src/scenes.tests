@@ -22,6 +22,10 @@ pub fn add_seat(owner: TestClient, team: Str, name: Str) -> Text {
 // Packets 2 to 5 are held up and come together, and 1 comes twice.
 pub const bursty_call = "sequence,arrival_ms\n0,0\n1,20\n1,21\n2,100\n3,100\n4,100\n5,100\n"
 
+// At a clock rate of 8000, the speaker pauses for five frames after packet 2.
+pub const paused_call =
+  "sequence,timestamp,arrival_ms\n0,0,0\n1,160,20\n2,320,40\n3,1280,160\n4,1440,180\n5,1600,200\n"
+
 pub fn send_trace(member: TestClient, team: Str) -> Reply {
   member.post("{team}/traces?name={member.name}-call", bursty_call, :text)
 }

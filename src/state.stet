@@ -31,6 +31,7 @@ pub data Upload {
   format: trace.Format,
   packets: Size,
   lost: Size,
+  pauses: Size = 0,
   uploaded_at: Moment,
   file: attachments.File,
 }

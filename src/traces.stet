@@ -6,7 +6,7 @@ import server/verbs { Verbs }
 import ./access { Viewer }
 import ./paging { Page, Wanted }
 import ./state { database, Name, State, Upload }
-import ./trace { Format, FrameLength, parse }
+import ./trace { ClockRate, Format, FrameLength, parse }
 
 const max_file_bytes = 32 << 20
 
@@ -20,22 +20,35 @@ pub fn add_routes(edit router: http.Router<Text>) {
   router.stream("GET /teams/:team/traces/:trace/packets.csv", download)
 }
 
-data TraceView is Json {
+data TraceView {
   id: Text,
   name: Text,
   frame_ms: FrameLength,
   wraps: Bool,
   packets: Int,
   lost: Int,
+  clock_rate: ClockRate?,
+  pauses: Int,
   uploaded_at: Moment,
 }
 
+TraceView is Json { writes_null = true }
+
 fn view(id: Str, row: Upload) -> TraceView {
-  Upload { name, format, packets, lost, uploaded_at, .. } = row
-  TraceView { id, name, frame_ms: format.frame_ms, wraps: format.wraps, packets, lost, uploaded_at }
+  Upload { name, format, packets, lost, pauses, uploaded_at, .. } = row
+  Format { frame_ms, wraps, clock_rate } = format
+  TraceView { id, name, frame_ms, wraps, packets, lost, clock_rate, pauses, uploaded_at }
 }
 
-data NewTrace is http.Query { name: Name, frame_ms: FrameLength = 20, wraps: Bool = false }
+data NewTrace {
+  name: Name,
+  frame_ms: FrameLength = 20,
+  wraps: Bool = false,
+  clock_rate: ClockRate?,
+}
+
+// An empty clock rate is refused, since ignoring it would quietly turn the pauses into underruns.
+NewTrace is http.Query { null_is_none = false }
 
 // The whole file is checked before it's stored, so that a mistake is reported at once, and no run
 // can meet one.
@@ -47,14 +60,22 @@ fn upload(
   body: http.Body,
 ) -> Response {
   _ = access.viewer_for(database.state(), caller, team)
-  format = Format { frame_ms: new.frame_ms, wraps: new.wraps }
+  format = Format { frame_ms: new.frame_ms, wraps: new.wraps, clock_rate: new.clock_rate }
   parsed = request.compute(() => parse(body.bytes, format))
-  (packets, lost) = (parsed.packets.size, parsed.count_lost())
+  (packets, lost, pauses) = (parsed.packets.size, parsed.count_lost(), parsed.pauses.size)
 
   folder = database.upload_folder()
   attachments.create_many(caller, team, folder, [body.bytes], database, (state, tx, files) => {
     viewer = access.writer_for(state, tx, team)
-    row = Upload { name: new.name, format, packets, lost, uploaded_at: tx.now, file: files[0] }
+    row = Upload {
+      name: new.name,
+      format,
+      packets,
+      lost,
+      pauses,
+      uploaded_at: tx.now,
+      file: files[0],
+    }
 
     // Storing a file ignores idempotency keys, so this is what makes a retry safe.
     if find_same(state, viewer, team, row) is some(same) { return http.json_of(200, same) }

@@ -1,7 +1,7 @@
 import tasks
 import server/scenarios { power_loss, start }
 import ./main
-import ./scenes { bursty_call, new_team, new_trace, sign_up }
+import ./scenes { bursty_call, new_team, new_trace, paused_call, sign_up }
 
 with scenarios
 
@@ -35,6 +35,50 @@ test "a bad upload is refused with the reason, and isn't stored" {
     }
 
     expect ann.get("{team}/traces").int_at("items.size") == 0
+  })
+}
+
+test "a trace shows its clock rate and its pauses, and at another clock rate is another trace" {
+  scenarios.run(main.main, () => {
+    ann = sign_up("ann")
+    upload = "{new_team(ann)}/traces?name=call"
+    for (query, shown) in [
+      ("&clock_rate=8000", `"clock_rate":8000,"pauses":1,`),
+      ("", `"clock_rate":null,"pauses":0,`),
+      ("&clock_rate=4000", `"clock_rate":4000,"pauses":5,`),
+      ("&clock_rate=1000000", `"clock_rate":1000000,"pauses":0,`),
+    ] {
+      reply = ann.post(upload + query, paused_call, :text)
+      expect reply.status() == 201 and reply.body.contains(shown)
+      repeat = ann.post(upload + query, paused_call, :text)
+      expect repeat.status() == 200 and repeat.body == reply.body
+    }
+  })
+}
+
+test "bad timestamps or a bad clock rate are refused, and nothing is stored" {
+  header = "sequence,timestamp,arrival_ms\n"
+  scenarios.run(main.main, () => {
+    ann = sign_up("ann")
+    traces = "{new_team(ann)}/traces"
+    files: List<(Text, Str)> = [
+      (bursty_call, "no column is named timestamp"),
+      (header + "0,4294967296,0\n", "timestamp must be a whole number"),
+      (header + "0,160,0\n1,0,20\n", "timestamp falls"),
+      (header + "0,0,0\n0,160,20\n", "timestamp differs"),
+      (header + "0,0,0\n1,80000001,20\n", "the timestamps span more than 500000 frames"),
+    ]
+    for (file, reason) in files {
+      reply = ann.post("{traces}?name=a&clock_rate=8000", file, :text)
+      expect reply.status() == 400 and reply.text_at("error") == "invalid_trace"
+      expect reply.text_at("message").contains(reason)
+    }
+
+    for rate in ["0", "-1", "1000001", "8000.5", "fast", ""] {
+      expect ann.post("{traces}?name=a&clock_rate={rate}", paused_call, :text).status() == 400
+    }
+
+    expect ann.get(traces).int_at("items.size") == 0
   })
 }
 
