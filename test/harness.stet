@@ -43,10 +43,13 @@ pub fn stop_and_measure(server: exec.Child) -> Int {
   peak else own_peak
 }
 
-pub fn sign_up() -> web.Client {
+pub fn sign_up() -> web.Client { as_ann("/join") }
+pub fn log_in() -> web.Client { as_ann("/login") }
+
+fn as_ann(route: Url) -> web.Client {
   url = settings.url("URL") else panic("URL isn't set")
   var api = web.Client { site: web.site(url) }
-  token = api.post_json<Joined>("/join", `{"name":"ann","password":"a long password"}`).token
+  token = api.post_json<Joined>(route, `{"name":"ann","password":"ann password"}`).token
   api.auth = web.bearer_from_secret(copy token, url)
   api
 }

@@ -1,0 +1,2 @@
+
+3972004932 13460 18 2 10079

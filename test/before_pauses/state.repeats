@@ -1,0 +1,1 @@
+!©ä¬nÎºmÏÍx:;¯“Âä7ÆîRt”‚Ä«DÅRK“–-

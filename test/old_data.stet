@@ -1,0 +1,81 @@
+// Starts the built server on before_pauses/, which is what the server saved before traces had
+// pauses and runs had waits. It has one account, team and trace, and a run that's done. This isn't
+// a scene, since nobody could sign in to one with a real password's hash.
+import io
+import json { Json }
+import tasks
+import web
+import ./harness { Made, log_in, start, stop, verify }
+
+const old_data: [(Str, [u8])] = embed "before_pauses/"
+const old_file = "sequence,arrival_ms\n0,0\n1,20\n1,21\n2,100\n3,100\n4,100\n5,100\n"
+const old_settings = `{"target_depth":1,"capacity":3,"max_rate":1.5,"rate_step":0.25}`
+
+const old_summary =
+  `"summary":{"played":5,"late":0,"duplicates":1,"overflow":1,"underruns":1,"underrun_frames":3,`
+    + `"concealed_frames":0,"sped_up_frames":3,"frames":8,"peak_rate":1.5000,"peak_depth":3,`
+    + `"mean_depth":1.00,"silence_frames":0,`
+    + `"mean_wait_ms":null,"p95_wait_ms":null,"peak_wait_ms":null}`
+
+const old_timeline = "frame,time_ms,rate,depth,output,sequence,late,duplicates,overflow\r\n"
+  + "0,0.000,1.0000,1,played,0,0,0,0\r\n"
+  + "1,20.000,1.0000,1,played,1,0,0,0\r\n"
+  + "2,40.000,1.0000,0,underrun,,0,1,0\r\n"
+  + "3,60.000,1.0000,0,underrun,,0,0,0\r\n"
+  + "4,80.000,1.0000,0,underrun,,0,0,0\r\n"
+  + "5,100.000,1.2500,3,played,3,0,0,1\r\n"
+  + "6,116.000,1.5000,2,played,4,0,0,0\r\n"
+  + "7,129.333,1.2500,1,played,5,0,0,0\r\n"
+
+data Listed is Json { items: List<Made> }
+
+fn first_id(api: web.Client, list: Url) -> Text { api.get_json<Listed>(list).items[0].id }
+
+fn text_at(api: web.Client, path: Url) -> Text { api.get(path).body.utf8_lossy() }
+
+// Returns the comparison's rows, once it has one for the new run too.
+fn wait_for_both(api: web.Client, comparison: Url) -> List<Text> {
+  for _ in 0..600 {
+    rows = text_at(api, comparison).lines()[1..].map(line => copy line)
+    if rows.size == 2 { return rows }
+    _ = tasks.sleep(100ms)
+  }
+
+  panic("the run took over a minute")
+}
+
+fn main() {
+  io.make_folders("data/blobs")
+  for (name, contents) in old_data {
+    path: Path = if name.strip_prefix("blobs/") is some(blob) {
+      "data/blobs/{blob}"
+    } else {
+      "data/{name}"
+    }
+
+    io.save(path, contents)
+  }
+
+  server = start()
+  api = log_in()
+  team = first_id(api, "/teams")
+  trace = first_id(api, "/teams/{team}/traces")
+  old_run = first_id(api, "/teams/{team}/traces/{trace}/runs")
+
+  shown = text_at(api, "/teams/{team}/traces/{trace}")
+  verify(shown.contains(`"clock_rate":null,"pauses":0,`), "an old trace has no pauses")
+  repeat = api.post("/teams/{team}/traces?name=ann-call", :bytes("text/csv", old_file))
+  verify(repeat.status == 200 and repeat.body.utf8() == shown, "its file is still a repeat")
+
+  run = text_at(api, "/teams/{team}/traces/{trace}/runs/{old_run}")
+  verify(run.contains(old_summary), "an old run keeps its figures, and has null waits")
+  timeline = text_at(api, "/teams/{team}/traces/{trace}/runs/{old_run}/timeline.csv")
+  verify(timeline == old_timeline, "its timeline is the same bytes")
+
+  new_run = api.post_json<Made>("/teams/{team}/traces/{trace}/runs", old_settings).id
+  rows = wait_for_both(api, "/teams/{team}/traces/{trace}/comparison.csv")
+  figures = "1,3,1.5000,0.2500,5,0,1,1,1,3,0,3,8,1.5000,3,1.00,0"
+  verify(rows[0] == "{old_run},{figures},,,", "an old run's waits are empty cells")
+  verify(rows[1] == "{new_run},{figures},9.067,29.333,29.333", "a new run has waits")
+  stop(server)
+}
