@@ -1,4 +1,4 @@
-// Runs the largest trace through the built server, for what a simulation can't show: real sockets
+// Runs the largest traces through the built server, for what a simulation can't show: real sockets
 // and files, speed and memory.
 import csv
 import exec
@@ -11,7 +11,15 @@ import ./harness { Made, sign_up, start, stop, verify }
 
 type Speed = Decimal(4)
 
-data Totals { played: Int, late: Int, duplicates: Int, overflow: Int, frames: Int }
+data Totals {
+  played: Int,
+  late: Int,
+  duplicates: Int,
+  overflow: Int,
+  frames: Int,
+  silence_frames: Int,
+}
+
 data Run is Json { status: Text, summary: Totals? }
 
 data Row is csv.Csv {
@@ -78,6 +86,25 @@ fn verify_timeline(timeline: Str, totals: Totals) {
   verify(counts.all(count => count > 0), "the trace has packets of each kind")
 }
 
+// The longest replay waits 500,000 frames for its packets, plays as many, and has as many of
+// silence. That's one pause if the timestamps rise all at once, and the most if they rise by a
+// frame and a half.
+fn verify_longest(api: web.Client, team: Str, rise: Int, frames: Int, silence_frames: Int) {
+  var file = "sequence,timestamp,arrival_ms\n0,0,0\n"
+  for n in 1..packet_count {
+    file.add("{n},{min(n - 1, 80_000_000 / rise) * rise},10000000\n")
+  }
+
+  uploaded = api.post("/teams/{team}/traces?name=paused&clock_rate=8000", :bytes("text/csv", file))
+  trace = json.decode<Made>(uploaded.body).id
+
+  roomy = `{"target_depth":1,"capacity":500000,"max_rate":1}`
+  run = api.post_json<Made>("/teams/{team}/traces/{trace}/runs", roomy).id
+  totals = wait_for_totals(api, "/teams/{team}/traces/{trace}/runs/{run}")
+  verify(totals.played == packet_count and totals.frames == frames, "the whole call is played")
+  verify(totals.silence_frames == silence_frames, "each pause is there in full")
+}
+
 fn main() {
   var server = start()
   api = sign_up()
@@ -95,5 +122,8 @@ fn main() {
 
   api.download("/teams/{team}/traces/{trace}/runs/{run}/timeline.csv", "timeline.csv")
   verify_timeline(io.read_text("timeline.csv"), totals)
+
+  verify_longest(api, team, 80_000_000, 1_499_998, 499_999)
+  verify_longest(api, team, 240, 1_333_332, 333_333)
   stop(server)
 }
