@@ -17,6 +17,7 @@ pub type Buffer {
   claim @playhead <= @has_arrived.size
   claim @depth == @has_arrived[@playhead..].count(it => it)
   claim @depth <= @capacity
+  claim @last_spurt_end == -1 or @has_arrived.get(@last_spurt_end) == true
 
 pub spec fn Buffer.holds(self, position: Int) -> Bool {
   @playhead <= position < @has_arrived.size and @has_arrived[position]
@@ -25,6 +26,7 @@ pub spec fn Buffer.holds(self, position: Int) -> Bool {
 pub fn Buffer.new(capacity: Depth, span: Size) -> Buffer {
   claim result.capacity == capacity and result.depth == 0 and result.playhead == 0
   claim result.has_arrived.size == span and not result.has_arrived.has(true)
+  claim result.last_spurt_end == -1
 
   Buffer { capacity, has_arrived: List.filled(span, false) }
 }
@@ -33,6 +35,8 @@ pub fn Buffer.receive(edit self, position: Size, ends_spurt: Bool = false) -> Ar
   require position < @has_arrived.size
   claim @capacity == old @capacity and @playhead >= old @playhead
   claim @has_arrived == (old @has_arrived).with_item_at(position, true)
+  claim @last_spurt_end
+    == if ends_spurt { max(old @last_spurt_end, position) } else { old @last_spurt_end }
   claim @depth == old @depth + if result is :kept { 1 } else { 0 }
   claim (result is :duplicate) == (old @has_arrived)[position]
   claim (result is :late) == (not (old @has_arrived)[position] and position < old @playhead)
@@ -64,7 +68,7 @@ pub fn Buffer.receive(edit self, position: Size, ends_spurt: Bool = false) -> Ar
 pub fn Buffer.play(edit self) -> Size? {
   require @depth > 0
   claim @capacity == old @capacity and @playhead == old @playhead + 1
-  claim @has_arrived == old @has_arrived
+  claim @has_arrived == old @has_arrived and @last_spurt_end == old @last_spurt_end
   claim @depth == old @depth - if result is none { 0 } else { 1 }
   claim if result is some(position) { position == old @playhead and @has_arrived[position] }
   claim (result is none) == not @has_arrived[old @playhead]
@@ -81,6 +85,7 @@ pub fn Buffer.skip_missing(edit self) {
   require @depth > 0
   claim @capacity == old @capacity and @depth == old @depth and @playhead >= old @playhead
   claim @has_arrived == old @has_arrived and @holds(@playhead)
+  claim @last_spurt_end == old @last_spurt_end
   claim every passed in old @playhead..@playhead { not @has_arrived[passed] }
 
   @playhead = first_held(@has_arrived, @playhead)

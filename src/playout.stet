@@ -60,6 +60,8 @@ pub fn replay(trace: Trace, settings: Settings) -> List<Frame> {
   claim promises.keeps_time(result, trace)
   claim promises.plays_only_what_arrived(result, trace)
   claim promises.shows_true_depths(result, trace)
+  claim promises.keeps_pauses(result, trace)
+  claim every frame in result { promises.shows_true_wait(frame, trace) }
 
   first_arrivals = trace.first_arrivals()
   var buffer = Buffer(settings.capacity, trace.span), frames = List<Frame>()
@@ -67,11 +69,13 @@ pub fn replay(trace: Trace, settings: Settings) -> List<Frame> {
   var picoseconds = 0   // `now`, before it's rounded
   var silence_left = 0  // in frames
   while arrived < trace.packets.size or buffer.depth > 0 {
-    // Time passes until the next packet comes, and after the last one each frame uses up a turn.
+    // Time passes until the next packet comes, and after the last one each frame uses up a turn
+    // or a frame of a pause.
     decreases (
       trace.packets.size - arrived,
       wait_for(trace, arrived, now),
       trace.span - buffer.playhead,
+      silence_left,
     )
     invariant picoseconds == promises.length_of(frames, trace)
     invariant now.units == picoseconds / 1_000_000
@@ -79,11 +83,29 @@ pub fn replay(trace: Trace, settings: Settings) -> List<Frame> {
     invariant picoseconds * settings.max_rate.units
       >= frames.size * trace.frame_ms.units * 10_000_000_000
     invariant has_received(buffer, trace, arrived)
+    invariant knows_spurt_ends(buffer, trace, arrived)
+    invariant follows_arrivals(buffer.playhead, trace, arrived)
+    invariant silence_left >= 0 and silence_left == promises.silence_owed(frames, trace)
+    invariant if silence_left > 0 or output is :silence { buffer.playhead < trace.span }
     invariant if frames.last() is some(last) { last.rate == rate }
     invariant output == (frames.last()?.output else :filling)
     invariant arrived
       == if frames.last() is some(last) { arrived_by(last.time_ms, trace) } else { 0 }
     invariant buffer.playhead == turn_after(frames, trace)
+    invariant every at, frame in frames {
+      (frame.output is :silence) == (promises.silence_owed(frames[..at], trace) > 0)
+    }
+
+    invariant every at, frame in frames {
+      promises.plays_fairly(frame, frames[..at], trace, settings)
+    }
+
+    invariant promises.really_plays_within_limits(frames, trace, settings)
+    invariant promises.is_in_order(frames)
+    invariant every frame in frames {
+      if frame.sequence is some(played) { played < trace.first_sequence + buffer.playhead }
+    }
+
     invariant if output is :ended { buffer.playhead == trace.span }
     invariant arrived <= trace.packets.size and frames.sum(packets_in) + buffer.depth == arrived
     invariant every packet in 0..trace.packets.size {
@@ -96,25 +118,33 @@ pub fn replay(trace: Trace, settings: Settings) -> List<Frame> {
     // Once every packet has come, there's nothing to wait for.
     prove if arrived == trace.packets.size { buffer.has_heard_end() }
 
+    prove if buffer.depth == 0 and buffer.has_heard_end() { buffer.playhead == trace.span }
+
     depth = buffer.depth
     rate = pace.next_rate(settings, rate, depth)
     spec turn = buffer.playhead
-    var position: Size? = none
-    if silence_left > 0 {
-      silence_left -= 1
-      output = :silence
-    } else {
-      position = play_frame(settings, edit buffer, edit output)
-      if output is :played | :concealed { silence_left = trace.pause_after(buffer.playhead - 1) }
+    spec before = buffer
+    spec owed = silence_left
+    position = play_frame(trace, settings, edit buffer, edit output, edit silence_left)
+
+    // From then on, a frame that begins with any packets uses up a turn, unless it's in a pause.
+    prove if arrived == trace.packets.size and depth > 0 and output is not :silence {
+      buffer.playhead > turn
     }
 
-    // From then on, a frame that begins with any packets uses up a turn.
-    prove if arrived == trace.packets.size and depth > 0 { buffer.playhead > turn }
+    // A silence uses up no turn, and a pause only begins before the call's last packet.
+    prove if output is :silence { buffer.playhead == turn and silence_left == owed - 1 }
+    prove if silence_left > 0 or output is :silence { buffer.playhead < trace.span }
 
     proof if buffer.playhead > turn { only_the_earliest_leaves(buffer, trace, arrived, turn) }
     sequence = position.map(it => trace.first_sequence + it)
     wait_ms = position.map(it => now - first_arrivals[it])
-    frames.push(Frame { time_ms: now, rate, depth, output, sequence, wait_ms, drops })
+    next = Frame { time_ms: now, rate, depth, output, sequence, wait_ms, drops }
+    prove promises.plays_fairly(next, frames, trace, settings) by {
+      buffer_is_fair_to_trace(next, frames, before, position, trace, arrived, settings)
+    }
+
+    frames.push(next)
 
     length = pace.time_to_play(trace.frame_ms, rate)
 
@@ -123,6 +153,11 @@ pub fn replay(trace: Trace, settings: Settings) -> List<Frame> {
 
     picoseconds += length
     now = Milliseconds.units(picoseconds / pace.picoseconds_per_microsecond)
+  }
+
+  prove buffer.playhead == trace.span
+  prove every packet in 0..trace.packets.size {
+    times_gone(packet, trace, arrived, buffer.playhead) == 1
   }
 
   frames
@@ -138,6 +173,9 @@ fn receive_until(
   proved require has_received(buffer, trace, arrived)
   proved require every at in 0..arrived { trace.packets[at].arrival_ms <= now }
   proved require follows_arrivals(buffer.playhead, trace, arrived)
+  proved require knows_spurt_ends(buffer, trace, arrived)
+  claim knows_spurt_ends(buffer, trace, arrived)
+  claim if old buffer.playhead < trace.span { buffer.playhead < trace.span }
   claim follows_arrivals(buffer.playhead, trace, arrived)
   claim were_overtaken(result.late_packets, trace)
   claim has_received(buffer, trace, arrived) and arrived >= old arrived
@@ -159,6 +197,7 @@ fn receive_until(
   var drops = Drops {}
   while arrived < trace.packets.size and trace.packets[arrived].arrival_ms <= now {
     invariant buffer.playhead == turn_after_overflow(drops, old buffer.playhead, trace)
+    invariant knows_spurt_ends(buffer, trace, arrived)
 
     // A packet behind the playhead was overtaken by the one that let the playhead get there.
     invariant has_received(buffer, trace, arrived)
@@ -192,14 +231,30 @@ fn receive_until(
 }
 
 // Moves `output` on from the last frame's to this one's, and returns the position that's played.
-fn play_frame(settings: Settings, edit buffer: Buffer, edit output: Output) -> Size? {
+// `silence_left` is how many frames of a pause are still to come.
+fn play_frame(
+  trace: Trace,
+  settings: Settings,
+  edit buffer: Buffer,
+  edit output: Output,
+  edit silence_left: Int,
+) -> Size? {
+  claim is_fair(old output, output, result, old buffer, settings)
+  claim (output is :silence) == (old silence_left > 0)
   claim buffer.has_arrived == old buffer.has_arrived and buffer.playhead >= old buffer.playhead
+  claim buffer.last_spurt_end == old buffer.last_spurt_end
   claim every passed in old buffer.playhead..buffer.playhead - 1 { not buffer.has_arrived[passed] }
   claim (result is not none)
     == (buffer.playhead > old buffer.playhead and buffer.has_arrived[buffer.playhead - 1])
   claim if result is some(position) { position == buffer.playhead - 1 }
   claim buffer.playhead == old buffer.playhead
     or buffer.has_arrived[buffer.playhead - 1..].has(true)
+
+  if silence_left > 0 {
+    silence_left -= 1
+    output = :silence
+    return none
+  }
 
   if output is :silence { output = :filling }
   is_waiting = output is :filling | :underrun
@@ -215,6 +270,7 @@ fn play_frame(settings: Settings, edit buffer: Buffer, edit output: Output) -> S
     buffer.skip_missing()  // The listener has already sat through their silence.
   }
 
+  silence_left = trace.pause_after(buffer.playhead)
   position = buffer.play()
   output = if position is none { :concealed } else { :played }
   position

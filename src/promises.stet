@@ -127,6 +127,14 @@ pub spec fn first_copy(position: Int, trace: Trace) -> Int {
   trace.packets.find_where(packet => packet.position == position) else trace.packets.size
 }
 
+// A frame has a wait exactly if it plays a packet, and that's the time since its first copy came.
+pub spec fn shows_true_wait(frame: Frame, trace: Trace) -> Bool {
+  played = frame.sequence else return frame.wait_ms is none
+  frame.wait_ms is some(wait)
+    and trace.packets.get(first_copy(played - trace.first_sequence, trace)) is some(packet)
+    and wait.units == frame.time_ms.units - packet.arrival_ms.units
+}
+
 pub spec fn times_dropped(packet: Int, drops: Drops) -> Int {
   drops.late_packets.count_of(packet)
     + drops.duplicate_packets.count_of(packet)
@@ -209,7 +217,11 @@ pub spec fn plays_fairly(frame: Frame, earlier: [Frame], trace: Trace, settings:
   match frame.output {
     :played => frame.sequence is some(played)
       and if was_waiting {
-        is_ready and played >= trace.first_sequence + turn
+        is_ready
+          and played >= trace.first_sequence + turn
+          and every passed in turn..played - trace.first_sequence {
+            not has_come(passed, frame.time_ms, trace)
+          }
       } else {
         played == trace.first_sequence + turn
       }
@@ -225,6 +237,13 @@ pub spec fn plays_fairly(frame: Frame, earlier: [Frame], trace: Trace, settings:
 pub spec fn holds_spurt_end(turn: Int, time: Milliseconds, trace: Trace) -> Bool {
   any packet in trace.packets {
     trace.pauses.has(packet.position) and packet.position >= turn and packet.arrival_ms <= time
+  }
+}
+
+// A frame is silence exactly if a pause is owed, and the timeline doesn't stop partway through one.
+pub spec fn keeps_pauses(frames: [Frame], trace: Trace) -> Bool {
+  silence_owed(frames, trace) == 0 and every at, frame in frames {
+    (frame.output is :silence) == (silence_owed(frames[..at], trace) > 0)
   }
 }
 

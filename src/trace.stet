@@ -40,6 +40,9 @@ pub type Trace {
   claim every packet in @packets { packet.position < @span }
   claim any packet in @packets { packet.position == @span - 1 }
 
+  // A call doesn't end with a pause.
+  claim every position, frames in @pauses { position < @span - 1 and frames > 0 }
+
 pub Trace is store.Row
 
 // How many of the frames that were sent have no packet in the trace.
@@ -54,6 +57,13 @@ pub fn Trace.pause_after(self, position: Int) -> Int { @pauses.get(position) els
 
 // When the first copy of each position arrived. It's 0 for one that was lost.
 pub fn Trace.first_arrivals(self) -> List<Milliseconds> {
+  claim result.size == @span
+  claim every at, packet in @packets {
+    if not any earlier in 0..at { @packets[earlier].position == packet.position } {
+      result[packet.position] == packet.arrival_ms
+    }
+  }
+
   var times = List.filled(@span, Milliseconds.units(0))
   for _, packet in reverse @packets { times[packet.position] = packet.arrival_ms }
   times
@@ -93,15 +103,16 @@ pub fn parse(file: [u8], format: Format) -> Trace {
     fail invalid("the sequence numbers span more than {max_size} frames")
   }
 
+  end = rows.find_where(row => row.sequence == highest) else panic("a row has that number")
   var pauses = Map<Int, Int>()
   if format.clock_rate is some(clock_rate) {
     check_timestamps(rows, clock_rate, format.frame_ms)
-    end = rows.find_where(row => row.sequence == highest) else panic("a row has that number")
     pauses = find_pauses(rows[..end + 1], lowest, clock_rate, format.frame_ms)
   }
 
   packets =
     rows.map(row => Packet { position: row.sequence - lowest, arrival_ms: row.arrival_ms - start })
+  prove packets[end].position == span - 1
   Trace { frame_ms: format.frame_ms, packets, first_sequence: lowest, span, pauses }
 }
 
@@ -198,6 +209,10 @@ fn find_pauses(
   clock_rate: ClockRate,
   frame_ms: FrameLength,
 ) -> Map<Int, Int> {
+  claim every position, frames in result {
+    frames > 0 and any row in call { row.sequence > lowest + position }
+  }
+
   sent = by_sequence(call)
   var pauses = Map<Int, Int>()
   for at in 1..sent.size {

@@ -10,6 +10,19 @@ spec fn has_received(buffer: Buffer, trace: Trace, count: Int) -> Bool {
     }
 }
 
+// Whether the buffer knows the highest spurt's last packet among the first `count`.
+spec fn knows_spurt_ends(buffer: Buffer, trace: Trace, count: Int) -> Bool {
+  0 <= count <= trace.packets.size
+    and every at in 0..count {
+      if trace.pauses.has(trace.packets[at].position) {
+        trace.packets[at].position <= buffer.last_spurt_end
+      }
+    }
+    and (buffer.last_spurt_end == -1
+      or (trace.pauses.has(buffer.last_spurt_end)
+        and any at in 0..count { trace.packets[at].position == buffer.last_spurt_end }))
+}
+
 // The playhead never gets ahead of the packets that have come.
 spec fn follows_arrivals(playhead: Int, trace: Trace, count: Int) -> Bool {
   playhead == 0
@@ -34,6 +47,63 @@ proof fn only_the_earliest_leaves(buffer: Buffer, trace: Trace, arrived: Int, fr
   }
 
   prove every at in 0..arrived { buffer.has_arrived[trace.packets[at].position] }
+}
+
+// What `promises.plays_fairly` says, in terms of the buffer as the frame begins.
+spec fn is_fair(
+  previous: Output,
+  output: Output,
+  position: Size?,
+  buffer: Buffer,
+  settings: Settings,
+) -> Bool {
+  was_waiting = previous is :filling | :underrun | :silence
+  has_heard_end = buffer.has_arrived.last() == true
+  is_ready = buffer.depth >= settings.target_depth
+    or has_heard_end
+    or buffer.last_spurt_end >= buffer.playhead
+  match output {
+    :played => position is some(played)
+      and played >= buffer.playhead
+      and if was_waiting { is_ready } else { played == buffer.playhead }
+      and every passed in buffer.playhead..played { not buffer.holds(passed) }
+    :concealed => not was_waiting and buffer.depth > 0 and not buffer.holds(buffer.playhead)
+    :filling => previous is :filling | :silence and not is_ready
+    :underrun => not is_ready and (previous is :underrun or (not was_waiting and buffer.depth == 0))
+    :silence => true
+    :ended => has_heard_end and buffer.depth == 0
+  }
+}
+
+proof fn buffer_is_fair_to_trace(
+  frame: Frame,
+  earlier: [Frame],
+  buffer: Buffer,
+  position: Size?,
+  trace: Trace,
+  arrived: Int,
+  settings: Settings,
+) {
+  require has_received(buffer, trace, arrived), knows_spurt_ends(buffer, trace, arrived)
+  require every at, packet in trace.packets {
+    (at < arrived) == (packet.arrival_ms <= frame.time_ms)
+  }
+
+  require buffer.playhead == turn_after_overflow(frame.drops, turn_after(earlier, trace), trace)
+  require frame.depth == buffer.depth
+  require if position is some(played) {
+    frame.sequence is some(sequence) and sequence == trace.first_sequence + played
+  }
+
+  require if frame.output is :silence { promises.silence_owed(earlier, trace) > 0 }
+  require is_fair(earlier.last()?.output else :filling, frame.output, position, buffer, settings)
+  claim promises.plays_fairly(frame, earlier, trace, settings) by { cases frame.output }
+
+  prove (buffer.last_spurt_end >= buffer.playhead)
+    == promises.holds_spurt_end(buffer.playhead, frame.time_ms, trace)
+  prove every at in 0..trace.span {
+    buffer.has_arrived[at] == promises.has_come(at, frame.time_ms, trace)
+  }
 }
 
 // How many microseconds remain until a packet comes, if there is such a packet.
