@@ -50,6 +50,7 @@ pub fn summarize(frames: [Frame]) -> Summary {
   claim result.late == frames.sum(frame => frame.drops.late)
   claim result.duplicates == frames.sum(frame => frame.drops.duplicates)
   claim result.overflow == frames.sum(frame => frame.drops.overflow)
+  claim result.silence_frames == frames.count(frame => frame.output is :silence)
   claim result.late >= 0 and result.duplicates >= 0 and result.overflow >= 0
   claim result.underruns == range_list(0, frames.size).count(at => begins_underrun(frames, at))
 
@@ -61,6 +62,7 @@ pub fn summarize(frames: [Frame]) -> Summary {
   }
 
   call = frames[..frames.find_where(frame => frame.output is :ended) else frames.size]
+  prove every at in call.size..frames.size { frames[at].output is :ended }
   silence_frames = call.count(frame => frame.output is :silence)
   total_depth = call.sum(frame => if frame.output is :silence { 0 } else { frame.depth })
   waits = call.filter_map(frame => frame.wait_ms)
@@ -93,7 +95,17 @@ fn mean(waits: [Milliseconds]) -> Milliseconds? {
 
 // The least wait that at least 95% of them don't exceed.
 fn percentile_95(waits: [Milliseconds]) -> Milliseconds? {
-  if waits.is_empty() { none } else { waits.sorted()[(waits.size * 95).ceil_div(100) - 1] }
+  claim (result is none) == waits.is_empty()
+  claim if result is some(p95) {
+    waits.count(wait => wait <= p95) * 100 >= waits.size * 95
+      and waits.count(wait => wait < p95) * 100 < waits.size * 95
+  }
+
+  if waits.is_empty() { return none }
+  sorted = waits.sorted()
+  rank = (waits.size * 95).ceil_div(100)
+  proof sorted_splits_at(sorted, rank - 1)
+  sorted[rank - 1]
 }
 
 // Frames after the call's end change only three figures. This covers any that's added later too.
