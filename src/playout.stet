@@ -1,5 +1,5 @@
 // Replays a trace through the buffer, frame by frame.
-part proofs/playout
+part proofs/playout, proofs/perfect_network
 
 import ./buffer { Buffer }
 import ./pace { Rate, Settings }
@@ -161,6 +161,18 @@ pub fn replay(trace: Trace, settings: Settings) -> List<Frame> {
   }
 
   frames
+}
+
+// However the speaker pauses and whatever the settings, a perfect network gets no blame.
+pub proof fn misses_nothing_on_a_perfect_network(trace: Trace, settings: Settings) {
+  require promises.is_perfect_network(trace)
+  claim if replay(trace, settings) returns frames {
+    every frame in frames { promises.is_flawless(frame) }
+  }
+
+  if replay(trace, settings) returns frames {
+    stays_on_schedule(frames, frames.size, trace, settings)
+  }
 }
 
 // Gives the buffer the packets that have come by `now`. `arrived` is how many it has been given.

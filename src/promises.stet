@@ -261,3 +261,20 @@ pub spec fn silence_owed(frames: [Frame], trace: Trace) -> Int {
 pub spec fn has_come(position: Int, time: Milliseconds, trace: Trace) -> Bool {
   any packet in trace.packets { packet.position == position and packet.arrival_ms <= time }
 }
+
+// Each packet arrives once, and all of them as long after they were sent.
+pub spec fn is_perfect_network(trace: Trace) -> Bool {
+  trace.packets.size == trace.span and every at, packet in trace.packets {
+    packet.position == at and packet.arrival_ms.units == sent_in(at, trace) * trace.frame_ms.units
+  }
+}
+
+// The frame in which a position was sent, which is the one after the packet or pause before it.
+pub spec fn sent_in(position: Int, trace: Trace) -> Int {
+  if position <= 0 { return 0 }
+  sent_in(position - 1, trace) + 1 + (trace.pauses.get(position - 1) else 0)
+}
+
+pub spec fn is_flawless(frame: Frame) -> Bool {
+  frame.output is not :underrun and frame.output is not :concealed and drops_in(frame) == 0
+}
