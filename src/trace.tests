@@ -38,6 +38,16 @@ test "16-bit numbers are followed across a wrap, even out of order" {
     == "line 2: sequence must be a whole number from 0 to 65535"
 }
 
+test "a copy that's more than 32,768 numbers late is read as a later packet" {
+  file = header + "0,0\n20000,1\n"
+  expect parse(file + "32768,2\n0,3\n", Format { wraps: true }).span == 32_769
+  expect parse(file + "32769,2\n0,3\n", Format { wraps: true }).span == 65_537
+
+  // Its timestamp then seems to fall.
+  with_timestamps = timed("0,0,0 20000,3200000,1 32769,5243040,2 0,0,3")
+  expect refusal(with_timestamps, Format { ..voice, wraps: true }).contains("timestamp falls")
+}
+
 test "a bad cell is refused with its line" {
   expect refusal(header + "0,0\n{each("", "x", "-1", "1.5", "1000000000000000")},20\n")
     == "line 3: sequence must be a whole number from 0 to 999999999999999"
