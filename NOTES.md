@@ -62,8 +62,8 @@ Each of these holds of a trace with pauses too.
 - `mean_depth` and `sped_up_frames` leave out the `silence` and `ended` frames, and count all others.
   The mean is rounded to two places, with a tie going to the even one.
 - A run that's done is never summed up again. So an older one's figures may still count its `ended`
-  frames, and one from before waits were measured has null waits, 0 `silence_frames` and no `wait_ms`
-  in its timeline.
+  frames, and one from before waits were measured has 0 `silence_frames` and no `wait_ms` in its
+  timeline. One that was still pending at the upgrade gets waits.
 - A call ends when its highest number has been played. So a stray packet with a higher number is more
   of the call, and the wait for it is an underrun.
 - A packet that comes behind one that a full buffer discarded is late, even before playback begins.

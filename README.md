@@ -2,7 +2,7 @@
 
 An HTTP service that replays recorded packet arrivals through a playout buffer, which speeds up to
 drain itself when it runs deep. Upload a trace, run it under different settings, compare the
-underruns and drops, and download each run's timeline.
+underruns, drops and waits, and download each run's timeline.
 
 ## Running it
 
@@ -10,7 +10,7 @@ underruns and drops, and download each run's timeline.
     tmp/main
 
 It listens on `HOST` and `PORT` (127.0.0.1:8080), and keeps its data in the folder `DATA` (data/).
-Give it at least 512 MiB of memory, since two of the largest replays together take about 270 MB.
+Give it at least 768 MiB of memory, since two of the largest replays together take about 430 MB.
 
 **If strangers can reach the service, set `JOIN_CODE`,** or any of them can sign up and fill the disk.
 `POST /join` then needs that exact text as `code` in its body, and otherwise gets 403 `wrong_code`.
@@ -51,6 +51,21 @@ A list comes oldest first, as `items` and `next`. Pass `next` as `?from=` to get
 **A trace** has a row for each packet that arrived, with the columns `sequence` and `arrival_ms`,
 which may have three decimal places. Its query string gives its `name`, how long a packet plays for
 as `frame_ms` (20 by default), and `wraps=true` if its sequence numbers have 16 bits, as RTP's do.
+With `wraps`, a number means the nearest one to that of the packet that arrived before it. So a gap
+of 32,768 numbers or more is misread, and so is a copy that's over 32,768 numbers late (11 minutes at
+20 ms). That's read as a later packet, which lengthens the call. A copy that's exactly 32,768 behind
+is the last that's still read as a copy.
+
+**To tell the speaker's pauses from underruns,** add `clock_rate`, a whole number of ticks a second
+from 1 to 1,000,000, and a column `timestamp` with RTP's, from 0 to 4,294,967,295. A trace shows its
+`clock_rate`, or null, and how many `pauses` it has.
+
+- From each number to the next, the timestamp's *rise* is the difference modulo 2³². The file gets 400
+  `invalid_trace` if a rise is 2³¹ or more, if the rises total more than 500,000 frames, or if copies
+  of a number have different timestamps. So a very late copy that `wraps` misreads is refused.
+- Pauses are found without the packets that arrive after the first copy of the highest number. For two
+  neighbors that remain, the pause is their rise in frames, to the nearest with a half going up, less
+  the difference of their numbers. If that's above 0, the lower is a *spurt's last packet*.
 
 **A run** is `pending`, and then `done` with a `summary`, or `failed` with a `failure`. Its settings:
 
@@ -60,6 +75,12 @@ as `frame_ms` (20 by default), and `wraps=true` if its sequence numbers have 16 
 | `capacity` | The most that it can hold, which is at least the target |
 | `max_rate` | The largest speed-up, from 1 to 4. At 1.25, playback is a quarter faster |
 | `rate_step` | The most that the rate changes by between frames, from 0.0001 to 3, or by default 0.01 |
+
+A played packet's *wait* is its frame's `time_ms` less the time that its first copy arrived, and is the
+timeline's `wait_ms`. The summary and the comparison have `mean_wait_ms`, to three places with a tie
+going to the even one, `p95_wait_ms`, the least wait that at least 95% of the played packets don't
+exceed, and `peak_wait_ms`. These are null, or empty cells, for a run that was done before waits were
+measured. `silence_frames` counts the frames of the pauses.
 
 ## How a trace is replayed
 
@@ -71,15 +92,18 @@ Frames begin at the first arrival. Each one takes these steps, and is a row of t
 2. The rate moves by up to a step toward 1 + √(`rate_step` × packets over the target), or `max_rate`
    if that's less. So it eases back before the buffer is down to its target.
 3. The packet whose turn it is gets *played*. If it's missing, the frame is *concealed*. If the
-   buffer is empty, that's an *underrun*, which lasts until the buffer is back at its target or has
-   the call's last packet. Playback then resumes from the earliest packet there. The same wait at
-   the start is called *filling*, and frames after the last packet was played are *ended*.
+   buffer is empty, that's an *underrun*, which lasts until the buffer is back at its target, or
+   holds the call's or any spurt's last packet. Playback then resumes from the earliest packet there.
+   The same wait at the start is called *filling*, and frames after the last packet was played are
+   *ended*. Once a spurt's last packet is played or concealed, its pause's frames are *silence*, which
+   plays nothing and uses up no turn, and then playback is *filling* as at the start. If that packet's
+   turn passes by an overflow, or by resuming beyond it, its pause is skipped.
 4. The frame lasts `frame_ms` ÷ rate, rounded up to a picosecond. The timeline's times are rounded
    down to a microsecond, and that doesn't add up from frame to frame.
 
 ## What's proved and what's tested
 
-**Proved of a replay,** for every trace and all settings:
+**Proved of a replay,** for every trace, with pauses or without, and all settings:
 
 - The rate changes by no more than the step from one frame to the next, and stays from 1 to
   `max_rate`. By the timeline's times too, the call so far has gone by at between those two speeds,
@@ -94,8 +118,14 @@ Frames begin at the first arrival. Each one takes these steps, and is a row of t
 - A frame's depth is the packets that have arrived, less those that were dropped or played earlier,
   and is never more than the capacity.
 - Frames are timed, and are played, concealed, underrun, filling or ended, as steps 3 and 4 above say.
+- A pause whose spurt's last packet is played or concealed gets exactly its number of `silence` frames
+  straight after, and no other frame is `silence`.
+- If each packet arrives once, one frame after the packet or the pause before it, there's no underrun,
+  concealed frame or drop. Finding the pauses from the timestamps is only tested.
+- Just the played frames have a wait, which is the time since that packet's first copy arrived.
 - The replay never goes on forever.
-- The summary's four counts, its `underruns` and its two peaks are those of the frames.
+- The summary's four counts, its `underruns`, `silence_frames`, `peak_rate` and `peak_depth` are those
+  of the frames.
 - Only `ended` frames follow an `ended` frame, and a summary is the same with them as without, but
   for `late`, `duplicates` and `frames`.
 
@@ -129,23 +159,26 @@ replay of the right trace and settings passes the first of these.
 
 **Only tested:**
 
-- Reading a trace, and the whole replay once more, against a plain model. That covers what the proofs
-  leave open, any `frame_ms`, times to the microsecond and numbers that wrap.
+- Reading a trace and finding its pauses, and the whole replay once more, against a plain model. That
+  covers what the proofs leave open, any `frame_ms` and `clock_rate`, times to the microsecond, and
+  numbers and timestamps that wrap.
+- That a file from a perfect network has no underrun, concealed frame or drop, and all of its pauses.
 - That draining a burst causes no underrun.
 - That adding stray packets after a call leaves the rest of its summary alone. The proof above
   compares two summaries of one timeline, and this compares the replays of two traces.
 - That a run is replayed from its own trace and settings, and that its timeline is saved and written
   as CSV unchanged.
-- The comparison CSV and the rest of the summary. On generated traces, each row and each run's summary
-  has to equal what its downloaded timeline adds up to. One fixed comparison is also checked line by
-  line, with a pending run and another trace's run left out.
+- The comparison CSV and the rest of the summary, its three waits included. On generated traces, each
+  row and each run's summary has to equal what its downloaded timeline adds up to. One fixed comparison
+  is also checked line by line, with a pending run and another trace's run left out.
 - That no route shows or changes another team's data, timelines included, and that an outsider is
   answered as if the team didn't exist.
 - That the join code is in no answer, log or saved file, that a refusal doesn't say whether a name is
   taken, and that a code that's too short stops the server before it opens its data.
 - That teams take turns, and that accepted runs survive crashes, power failures, and a disk that's slow
   or fails for a while.
-- On the built server, the largest trace, and that a team with 1,000 traces and 10,000 runs is deleted
+- On the built server, that data from before pauses and waits opens, with its figures and timelines.
+- On the built server, the largest traces, and that a team with 1,000 traces and 10,000 runs is deleted
   within 5 s and 200 MiB. The gate does that with 80 MB of files, and this with a full GiB:
 
       stet build && stet build slow/full_quota.stet -o tmp/full_quota
