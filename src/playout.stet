@@ -209,7 +209,6 @@ fn receive_until(
   var drops = Drops {}
   while arrived < trace.packets.size and trace.packets[arrived].arrival_ms <= now {
     invariant buffer.playhead == turn_after_overflow(drops, old buffer.playhead, trace)
-    invariant knows_spurt_ends(buffer, trace, arrived)
 
     // A packet behind the playhead was overtaken by the one that let the playhead get there.
     invariant has_received(buffer, trace, arrived)

@@ -104,7 +104,6 @@ fn percentile_95(waits: [Milliseconds]) -> Milliseconds? {
   if waits.is_empty() { return none }
   sorted = waits.sorted()
   rank = (waits.size * 95).ceil_div(100)
-  proof sorted_splits_at(sorted, rank - 1)
   sorted[rank - 1]
 }
 

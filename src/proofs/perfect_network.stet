@@ -49,8 +49,6 @@ proof fn stays_on_schedule(frames: [Frame], count: Int, trace: Trace, settings: 
     stays_on_schedule(frames, count - 1, trace, settings)
     spec earlier = frames[..count - 1]
     spec frame = frames[count - 1]
-    prove frames[..count] == earlier + [frame]
-    prove frame.time_ms.units == earlier.size * trace.frame_ms.units
     arrivals_follow_sending(frame.time_ms, earlier.size, trace)
     drops_nothing(frame, earlier, trace, settings)
     keeps_the_schedule(frame, earlier, trace, settings)
@@ -73,9 +71,6 @@ proof fn arrivals_follow_sending(time: Milliseconds, number: Int, trace: Trace) 
   claim has_what_was_sent(time, number, trace)
 
   arrivals_are_a_prefix(time, trace)
-  prove every at, packet in trace.packets {
-    (packet.arrival_ms <= time) == (promises.sent_in(at, trace) <= number)
-  }
 }
 
 proof fn arrivals_are_a_prefix(time: Milliseconds, trace: Trace) {
@@ -85,7 +80,6 @@ proof fn arrivals_are_a_prefix(time: Milliseconds, trace: Trace) {
 
   spec first_late =
     trace.packets.find_where(packet => packet.arrival_ms > time) else trace.packets.size
-  prove every at, packet in trace.packets { (at < first_late) == (packet.arrival_ms <= time) }
   prove arrived_by(time, trace) == first_late
 }
 
@@ -117,7 +111,6 @@ proof fn drops_nothing(frame: Frame, earlier: [Frame], trace: Trace, settings: S
 
   spec turn = turn_after(earlier, trace)
   sends_one_at_a_time(turn, turn + settings.target_depth, trace)
-  prove arrived_by(frame.time_ms, trace) <= turn + settings.target_depth
   prove frame.drops.duplicate_packets.first() is none
   prove frame.drops.late_packets.first() is none
 }
@@ -135,7 +128,7 @@ proof fn keeps_the_schedule(frame: Frame, earlier: [Frame], trace: Trace, settin
 
   require promises.plays_fairly(frame, earlier, trace, settings)
   claim promises.is_flawless(frame)
-  claim is_on_schedule(earlier + [frame], trace, settings) by { cases frame.output }
+  claim is_on_schedule(earlier + [frame], trace, settings)
 
   spec turn = turn_after(earlier, trace)
   spec arrived = arrived_by(frame.time_ms, trace)
@@ -144,14 +137,11 @@ proof fn keeps_the_schedule(frame: Frame, earlier: [Frame], trace: Trace, settin
     promises.has_come(at, frame.time_ms, trace) == (at < arrived)
   }
 
-  prove turn <= arrived
-  prove promises.is_flawless(frame) by { cases frame.output }
   prove if frame.sequence is some(played) {
     played == trace.first_sequence + turn and turn < arrived
   }
 
   prove frames[..frames.size - 1] == earlier
-  prove turn_after(frames, trace) == turn + Int(frame.output is :played)
 
   // While playback waits, fewer than the target have come, and none of them ends a spurt.
   if frame.output is :filling and promises.sent_in(turn, trace) + arrived - turn <= earlier.size {

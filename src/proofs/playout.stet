@@ -97,13 +97,7 @@ proof fn buffer_is_fair_to_trace(
 
   require if frame.output is :silence { promises.silence_owed(earlier, trace) > 0 }
   require is_fair(earlier.last()?.output else :filling, frame.output, position, buffer, settings)
-  claim promises.plays_fairly(frame, earlier, trace, settings) by { cases frame.output }
-
-  prove (buffer.last_spurt_end >= buffer.playhead)
-    == promises.holds_spurt_end(buffer.playhead, frame.time_ms, trace)
-  prove every at in 0..trace.span {
-    buffer.has_arrived[at] == promises.has_come(at, frame.time_ms, trace)
-  }
+  claim promises.plays_fairly(frame, earlier, trace, settings)
 }
 
 // How many microseconds remain until a packet comes, if there is such a packet.

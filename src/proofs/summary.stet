@@ -1,5 +1,4 @@
-// Why the ended frames at the tail of a timeline add nothing to its counts, and why sorting finds a
-// percentile.
+// Why the ended frames at the tail of a timeline add nothing to its counts.
 part of summary
 
 proof fn tail_counts_nothing(frames: [Frame], call_size: Size) {
@@ -29,13 +28,4 @@ proof fn tail_begins_no_underrun(frames: [Frame], call_size: Size) {
   spec in_head = range_list(0, call_size)
   spec in_tail = range_list(call_size, frames.size)
   prove range_list(0, frames.size) == in_head + in_tail
-}
-
-proof fn sorted_splits_at(sorted: [Milliseconds], at: Size) {
-  require at < sorted.size and sorted.is_sorted()
-  claim sorted.count(wait => wait <= sorted[at]) >= at + 1
-  claim sorted.count(wait => wait < sorted[at]) <= at
-
-  prove sorted[..at + 1].count(wait => wait <= sorted[at]) == at + 1
-  prove sorted[at..].count(wait => wait < sorted[at]) == 0
 }
