@@ -62,7 +62,8 @@ from 1 to 1,000,000, and a column `timestamp` with RTP's, from 0 to 4,294,967,29
 
 - From each number to the next, the timestamp's *rise* is the difference modulo 2³². The file gets 400
   `invalid_trace` if a rise is 2³¹ or more, if the rises total more than 500,000 frames, or if copies
-  of a number have different timestamps. So a very late copy that `wraps` misreads is refused.
+  of a number have different timestamps. So a very late copy that `wraps` misreads usually gets the
+  file refused.
 - Pauses are found without the packets that arrive after the first copy of the highest number. For two
   neighbors that remain, the pause is their rise in frames, to the nearest with a half going up, less
   the difference of their numbers. If that's above 0, the lower is a *spurt's last packet*.
