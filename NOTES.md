@@ -19,7 +19,7 @@ None.
 9. Deleting a team, however full, is quick and takes little memory.
 10. Runs that were deleted don't pile up in the queue. A team has at most two jobs for each run.
 11. Packets that come after my call has ended change nothing in its summary but `late`, `duplicates`
-    and `frames`.
+    and `frames`. With `wraps`, that's within the limit on lateness that README.md gives.
 12. While a join code is set, nobody gets an account without it.
 13. The join code never appears in an answer, a log or the saved data.
 14. A pause that isn't skipped gets exactly its number of `silence` frames, and no other frame is
