@@ -10,7 +10,7 @@ underruns, drops and waits, and download each run's timeline.
     tmp/main
 
 It listens on `HOST` and `PORT` (127.0.0.1:8080), and keeps its data in the folder `DATA` (data/).
-Give it at least 768 MiB of memory, since two of the largest replays together take about 430 MB.
+Give it at least 768 MiB of memory, since two of the largest replays together take about 440 MB.
 
 **If strangers can reach the service, set `JOIN_CODE`,** or any of them can sign up and fill the disk.
 `POST /join` then needs that exact text as `code` in its body, and otherwise gets 403 `wrong_code`.
