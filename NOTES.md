@@ -2,7 +2,13 @@
 
 ## Open questions
 
-None.
+- **With `pauses_only`, is it right that a pause eases back before it ends?** The ticket gives a
+  `silence` frame today's rate, and the frame after the pause normal speed. Where the silence would
+  end more than a step above normal, as it often would at the default step, that's a jump, which
+  SPEC.md and rule 1 forbid. So a `silence` frame is held to 1 + `rate_step` × the frames left in its
+  pause, counting itself. Other pauses, and all of the ticket's cases, are as the ticket says. The cost
+  is that a short pause catches up little at a small step. To model a receiver that snaps back to
+  normal, use a large `rate_step`, or else rule 1 needs an exception.
 
 ## Rules that must always hold
 
@@ -27,6 +33,9 @@ None.
 15. With a `clock_rate`, if my packets are sent a whole number of frames apart, at least one, and all
     arrive after the same delay, there's no underrun, concealed frame or drop, however the speaker
     pauses and whatever my settings.
+16. With `pauses_only`, no packet is played faster than normal, and nor is any frame but `silence`.
+    Rule 1 still holds, at both ends of a pause.
+17. Without `pauses_only`, a run has the summary and the timeline that it had before that setting.
 
 Each of these holds of a trace with pauses too.
 
@@ -64,6 +73,7 @@ Each of these holds of a trace with pauses too.
 - A run that's done is never summed up again. So an older one's figures may still count its `ended`
   frames, and one from before waits were measured has 0 `silence_frames` and no `wait_ms` in its
   timeline. One that was still pending at the upgrade gets waits.
+- A run from before `pauses_only` shows it as false, and is replayed that way if it was still pending.
 - A call ends when its highest number has been played. So a stray packet with a higher number is more
   of the call, and the wait for it is an underrun.
 - A packet that comes behind one that a full buffer discarded is late, even before playback begins.
