@@ -128,11 +128,11 @@ test "a comparison has a row for each run of that trace that's done" {
     _ = new_run(ann, trace)
 
     expect ann.get("{trace}/comparison.csv").body.lines() == [
-      "run,target_depth,capacity,max_rate,rate_step,played,late,duplicates,overflow,underruns,"
-        + "underrun_frames,concealed_frames,sped_up_frames,frames,peak_rate,peak_depth,mean_depth,"
-        + "silence_frames,mean_wait_ms,p95_wait_ms,peak_wait_ms",
-      "{tight},1,3,1.5000,0.2500,5,0,1,1,1,3,0,3,8,1.5000,3,1.00,0,9.067,29.333,29.333",
-      "{roomy},4,9,1.0000,0.0100,6,0,1,0,0,0,0,0,11,1.0000,6,2.73,0,80.000,100.000,100.000",
+      "run,target_depth,capacity,max_rate,rate_step,pauses_only,played,late,duplicates,overflow,"
+        + "underruns,underrun_frames,concealed_frames,sped_up_frames,frames,peak_rate,peak_depth,"
+        + "mean_depth,silence_frames,mean_wait_ms,p95_wait_ms,peak_wait_ms",
+      "{tight},1,3,1.5000,0.2500,false,5,0,1,1,1,3,0,3,8,1.5000,3,1.00,0,9.067,29.333,29.333",
+      "{roomy},4,9,1.0000,0.0100,false,6,0,1,0,0,0,0,0,11,1.0000,6,2.73,0,80.000,100.000,100.000",
     ]
   })
 }
@@ -150,7 +150,7 @@ test "a stray copy long after a call doesn't lower its mean depth, in its run or
     expect (totals.played, totals.duplicates, totals.frames) == (500, 1, 5001)
     expect totals.mean_depth == 2.99
     expect ann.get("{trace}/comparison.csv").body.lines()[1..] == [
-      "{run.text_at("id")},3,10,1.2500,0.0100,500,0,1,0,0,0,0,0,5001,1.0000,3,2.99,0,40.000,40.000,40.000",
+      "{run.text_at("id")},3,10,1.2500,0.0100,false,500,0,1,0,0,0,0,0,5001,1.0000,3,2.99,0,40.000,40.000,40.000",
     ]
   })
 }
@@ -217,7 +217,7 @@ fn add_up(timeline: Str) -> Summary {
 test "each row of a comparison has its run's settings, and the totals of its timeline" (
   arrivals: List<(Sequence, Time)>,
   has_clock_rate: Bool,
-  tunings: [(Few, Few, pace.Rate, pace.Step); 3],
+  tunings: [(Few, Few, pace.Rate, pace.Step, Bool); 3],
 ) {
   // With a clock rate, a pause of two frames follows every fourth packet.
   rows = arrivals.map(((sequence, time)) => "{sequence},{time},{sequence + sequence / 4 * 2}\n")
@@ -229,8 +229,15 @@ test "each row of a comparison has its run's settings, and the totals of its tim
     trace = scenes.path_of(traces, ann.post("{traces}?{query}", file, :text))
 
     var expected = List<ComparedRun>()
-    for (target_depth, room, max_rate, rate_step) in tunings {
-      settings = Settings { target_depth, capacity: target_depth + room - 1, max_rate, rate_step }
+    for (target_depth, room, max_rate, rate_step, pauses_only) in tunings {
+      settings = Settings {
+        target_depth,
+        capacity: target_depth + room - 1,
+        max_rate,
+        rate_step,
+        pauses_only,
+      }
+
       run = new_run(ann, trace, json.encode(settings))
       reply = finished(ann, run)
       totals = add_up(ann.get("{run}/timeline.csv").body)

@@ -58,6 +58,7 @@ fn model(sent: [Heard], format: Format, settings: Settings) -> List<Text> {
 
     depth = held.size
     rate = model_rate(settings, rate, depth)
+    if settings.pauses_only { rate = model_quiet_rate(settings, rate, silences) }
     has_heard_end = sent.all(packet => seen.any(heard => heard >= packet.sequence))
     if depth == 0 {
       wait = if has_heard_end { "ended" } else { wait else "underrun" }
@@ -101,6 +102,15 @@ fn model_rate(settings: Settings, previous: Int, depth: Int) -> Int {
   if wanted > previous { min(wanted, previous + step) } else { max(wanted, previous - step) }
 }
 
+// With `pauses_only`, a silence keeps its usual rate if a step down after each of its frames would
+// get back to normal, and otherwise has the highest rate that would.
+fn model_quiet_rate(settings: Settings, usual: Int, silences: Int) -> Int {
+  if silences == 0 { return 10_000 }
+  var after_pause = usual
+  for _ in 0..silences { after_pause -= settings.rate_step.units }
+  if after_pause <= 10_000 { usual } else { usual - (after_pause - 10_000) }
+}
+
 fn row_of(frame: playout.Frame) -> Text {
   var output = "{frame.output}"
   if frame.sequence is some(sequence) { output.add(" {sequence}") }
@@ -129,11 +139,17 @@ fn expect_agreement(sent: [Heard], format: Format, settings: Settings, write: fn
   }
 }
 
-type Tuning { target_depth: Small, room: Small, max_rate: pace.Rate, rate_step: pace.Step }
+type Tuning {
+  target_depth: Small,
+  room: Small,
+  max_rate: pace.Rate,
+  rate_step: pace.Step,
+  pauses_only: Bool,
+}
 
 fn Tuning.settings(self) -> Settings {
-  Tuning { target_depth, room, max_rate, rate_step } = self
-  Settings { target_depth, capacity: target_depth + room - 1, max_rate, rate_step }
+  Tuning { target_depth, room, max_rate, rate_step, pauses_only } = self
+  Settings { target_depth, capacity: target_depth + room - 1, max_rate, rate_step, pauses_only }
 }
 
 test "a replay agrees with the model, and plays nothing before it has arrived" (
@@ -210,5 +226,8 @@ test "a replay agrees with the model when the speaker pauses" (
     }
   }
 
-  expect_agreement(sent, Format { frame_ms, clock_rate }, tuning.settings(), sequence => sequence)
+  // A small step is what makes a pause ease back.
+  rate_step = each<pace.Step>(tuning.rate_step, 0.01)
+  settings = Settings { ..tuning.settings(), rate_step, pauses_only: each(false, true) }
+  expect_agreement(sent, Format { frame_ms, clock_rate }, settings, sequence => sequence)
 }

@@ -10,25 +10,42 @@ pub type Step = Speed where 0 < it <= 3
 // A number of packets. No trace could fill a larger buffer.
 pub type Depth = Int where 1 <= it <= trace.max_size
 
-pub data Settings { target_depth: Depth, capacity: Depth, max_rate: Rate, rate_step: Step = 0.01 }
-  where target_depth <= capacity, "target_depth can't be more than capacity"
+// With `pauses_only`, playback only speeds up while the speaker is quiet.
+pub data Settings {
+  target_depth: Depth,
+  capacity: Depth,
+  max_rate: Rate,
+  rate_step: Step = 0.01,
+  pauses_only: Bool = false,
+} where target_depth <= capacity, "target_depth can't be more than capacity"
 
 pub Settings is Json
 
 pub const normal_rate: Rate = 1
 
-// Returns the rate for a frame that begins with `depth` packets in the buffer.
-pub fn next_rate(settings: Settings, previous: Rate, depth: Size) -> Rate {
+// Returns the rate for a frame that begins with `depth` packets in the buffer. `silence_left` is
+// how many frames of a pause remain, counting this one, so it's 0 for a frame that isn't silence.
+pub fn next_rate(settings: Settings, previous: Rate, depth: Size, silence_left: Int) -> Rate {
   proved require previous <= settings.max_rate
   claim previous - settings.rate_step <= result <= previous + settings.rate_step
   claim 1 <= result <= settings.max_rate
 
-  // A buffer that isn't too deep is never drained faster, and one that is too deep is drained.
+  // A buffer that isn't too deep is never drained faster, and one that is too deep is drained
+  // whenever the settings allow.
   claim if depth <= settings.target_depth { result == max(previous - settings.rate_step, 1) }
-  claim if depth > settings.target_depth and settings.max_rate > 1 { result > 1 }
+  claim if depth > settings.target_depth and settings.max_rate > 1 {
+    result > 1 or (settings.pauses_only and silence_left == 0)
+  }
 
-  wanted = min(wanted_rate(settings, depth), settings.max_rate)
+  wanted = min(wanted_rate(settings, depth), highest_rate(settings, silence_left))
   wanted.clamp(previous - settings.rate_step, previous + settings.rate_step)
+}
+
+// With `pauses_only`, the frame after a pause is at normal speed, and the rate can only get there
+// by a step at a time. So it has to ease back while the pause lasts.
+fn highest_rate(settings: Settings, silence_left: Int) -> Speed {
+  if not settings.pauses_only { return settings.max_rate }
+  min(normal_rate + settings.rate_step * silence_left, settings.max_rate)
 }
 
 pub const picoseconds_per_microsecond = 1_000_000

@@ -121,7 +121,7 @@ pub fn replay(trace: Trace, settings: Settings) -> List<Frame> {
     prove if buffer.depth == 0 and buffer.has_heard_end() { buffer.playhead == trace.span }
 
     depth = buffer.depth
-    rate = pace.next_rate(settings, rate, depth)
+    rate = pace.next_rate(settings, rate, depth, silence_left)
     spec turn = buffer.playhead
     spec before = buffer
     spec owed = silence_left

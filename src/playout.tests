@@ -129,12 +129,62 @@ test "an overflow during a silence doesn't shorten it, though it skips a later p
     == "0 silence silence silence 2 3"
 }
 
+const in_pauses = Settings {
+  target_depth: 1,
+  capacity: 10,
+  max_rate: 1.25,
+  rate_step: 0.25,
+  pauses_only: true,
+}
+
+fn rates(frames: [Frame]) -> List<Rate> { frames.map(frame => frame.rate) }
+
+test "with pauses_only, only the silence is sped up" {
+  frames = replay(voice_call(burst_with_pause), in_pauses)
+  expect outputs(frames) == "0 1 silence silence 2 3 4"
+  expect rates(frames) == [1, 1, 1.25, 1.25, 1, 1, 1]
+  expect frames.map(frame => frame.time_ms) == [0, 20, 40, 56, 72, 92, 112]
+
+  throughout = replay(voice_call(burst_with_pause), Settings { ..in_pauses, pauses_only: false })
+  expect rates(throughout) == [1.25, 1.25, 1.25, 1.25, 1.25, 1.25, 1]
+}
+
+test "with pauses_only, a silence gets its rate from the depth" {
+  bold = replay(voice_call(burst_with_pause), Settings { ..in_pauses, max_rate: 4, rate_step: 3 })
+  expect rates(bold) == [1, 1, 3.4494, 3.4494, 1, 1, 1]
+  expect (bold[4].sequence, bold[4].time_ms) == (2, 51.596)
+
+  settings = Settings { ..in_pauses, target_depth: 2, max_rate: 2, rate_step: 1 }
+  frames = replay(voice_call("0,0,0 1,160,20 2,1120,100 3,1280,100 4,1440,100"), settings)
+  expect outputs(frames) == "filling 0 1 silence silence silence silence silence 2 3 4"
+  expect rates(frames) == [1, 1, 1, 1, 1, 2, 2, 2, 1, 1, 1]
+  expect frames[8..].map(frame => frame.time_ms) == [130, 150, 170]
+}
+
+test "with pauses_only, a concealed frame is at normal speed" {
+  settings = Settings { ..in_pauses, max_rate: 2, rate_step: 1 }
+  frames = replay(voice_call("0,0,0 2,320,0 3,800,0 4,960,0"), settings)
+  expect outputs(frames) == "0 concealed 2 silence silence 3 4"
+  expect rates(frames) == [1, 1, 1, 2, 2, 1, 1]
+}
+
+test "with pauses_only, a pause eases back before it ends, so that the rate never jumps" {
+  settings = Settings { ..in_pauses, rate_step: 0.01 }
+  frames = replay(voice_call("0,0,0 1,1120,0 2,1280,0 3,1440,0 4,1600,0"), settings)
+  expect outputs(frames) == "0 silence silence silence silence silence silence 1 2 3 4"
+  expect rates(frames) == [1, 1.01, 1.02, 1.03, 1.03, 1.02, 1.01, 1, 1, 1, 1]
+
+  // A burst that comes for the pause's last frame can only raise that by a step.
+  late_burst = replay(voice_call("0,0,0 1,640,60 2,800,60 3,960,60"), settings)
+  expect rates(late_burst) == [1, 1, 1, 1.01, 1, 1, 1]
+}
+
 type Few = Int where 1 <= it <= 6
 
 test "on a perfect network nothing is missed or dropped, however the speaker pauses" (
   spurts: List<(Few, Few)>,
   first_timestamp: u32,
-  tuning: (Few, Few, Rate, pace.Step),
+  tuning: (Few, Few, Rate, pace.Step, Bool),
 ) {
   (frame_ms, clock_rate, ticks) = each<(trace.FrameLength, trace.ClockRate, F64)>(
     (20, 8000, 160),
@@ -155,8 +205,15 @@ test "on a perfect network nothing is missed or dropped, however the speaker pau
     file.add("{sequence},{first_timestamp +% u32(elapsed)},{frame_ms * frame + 35}\n")
   }
 
-  (target_depth, room, max_rate, rate_step) = tuning
-  settings = Settings { target_depth, capacity: target_depth + room - 1, max_rate, rate_step }
+  (target_depth, room, max_rate, rate_step, pauses_only) = tuning
+  settings = Settings {
+    target_depth,
+    capacity: target_depth + room - 1,
+    max_rate,
+    rate_step,
+    pauses_only,
+  }
+
   frames = replay(trace.parse(file, trace.Format { frame_ms, clock_rate }), settings)
   expect frames.all(frame => frame.output is :filling | :played | :silence)
   expect frames.count(frame => frame.output is :played) == sent.size

@@ -37,13 +37,16 @@ pub spec fn is_smooth(frames: [Frame], settings: Settings) -> Bool {
 }
 
 // A buffer that's over its target is played fast, and otherwise the rate eases back by a full step.
+// With `pauses_only`, it's only played fast in a silence.
 pub spec fn follows_depth(frames: [Frame], settings: Settings) -> Bool {
   every at, frame in frames {
     previous = frames.get(at - 1)?.rate else 1
     if frame.depth <= settings.target_depth {
       frame.rate == max(previous - settings.rate_step, 1)
     } else {
-      frame.rate > 1 or settings.max_rate == 1
+      frame.rate > 1
+        or settings.max_rate == 1
+        or (settings.pauses_only and frame.output is not :silence)
     }
   }
 }

@@ -13,7 +13,7 @@ test "a run is accepted with its settings, and is listed under its trace" {
     reply = ann.post("{trace}/runs", settings)
     expect reply.status() == 202 and reply.text_at("status") == "pending"
     expect reply.body.contains(
-      `{"target_depth":2,"capacity":2,"max_rate":1.2500,"rate_step":0.0100}`
+      `{"target_depth":2,"capacity":2,"max_rate":1.2500,"rate_step":0.0100,"pauses_only":false}`
     )
 
     id = reply.text_at("id")

@@ -122,6 +122,33 @@ test "a silence counts toward neither the sped up frames nor the mean depth" {
   expect (skipped.overflow, skipped.frames, skipped.silence_frames) == (2, 3, 0)
 }
 
+const in_pauses = Settings { ..never_faster, max_rate: 1.25, rate_step: 0.25, pauses_only: true }
+
+test "with pauses_only no frame counts as sped up, though the peak rate covers the silence" {
+  rows = "0,0,0 1,160,0 2,640,0 3,800,0 4,960,0"
+  totals = voice_totals(rows, in_pauses)
+  expect (totals.sped_up_frames, totals.peak_rate, totals.mean_wait_ms) == (0, 1.25, 59.2)
+
+  throughout = voice_totals(rows, Settings { ..in_pauses, pauses_only: false })
+  expect (throughout.sped_up_frames, throughout.mean_wait_ms) == (4, 51.2)
+}
+
+test "with pauses_only, the waits are shortened by the silence alone" {
+  bold = Settings { ..in_pauses, max_rate: 4, rate_step: 3 }
+  expect voice_totals("0,0,0 1,160,0 2,640,0 3,800,0 4,960,0", bold).mean_wait_ms == 46.958
+
+  double = Settings { ..in_pauses, max_rate: 2, rate_step: 1 }
+  rows = "0,0,0 1,160,20 2,1120,100 3,1280,100 4,1440,100"
+  expect voice_totals(rows, Settings { ..double, target_depth: 2 }).mean_wait_ms == 38
+  expect voice_totals("0,0,0 2,320,0 3,800,0 4,960,0", double).peak_wait_ms == 100
+}
+
+test "with pauses_only, a call whose pause is skipped is at normal speed throughout" {
+  rows = "0,0,0 1,160,0 2,640,0 3,800,0 4,960,0"
+  totals = voice_totals(rows, Settings { ..in_pauses, capacity: 3 })
+  expect (totals.overflow, totals.frames, totals.peak_rate) == (2, 3, 1)
+}
+
 test "the longest pause is replayed in full" {
   expect voice_totals("0,0,0 1,80000000,20", never_faster).silence_frames == 499_999
 }
@@ -137,13 +164,20 @@ test "packets that come after a call has ended change only late, duplicates and 
   others: List<(Sequence, Time)>,
   strays: List<(Sequence, Microseconds)>,
   rises: [Rise; 16],
-  tuning: (Few, Few, pace.Rate, pace.Step),
+  tuning: (Few, Few, pace.Rate, pace.Step, Bool),
 ) {
   has_pauses = each(false, true)
   timestamps =
     List.filled_by(16, n => if has_pauses { rises[..n].sum(rise => Int(rise)) } else { 0 })
-  (target_depth, room, max_rate, rate_step) = tuning
-  settings = Settings { target_depth, capacity: target_depth + room - 1, max_rate, rate_step }
+  (target_depth, room, max_rate, rate_step, pauses_only) = tuning
+  settings = Settings {
+    target_depth,
+    capacity: target_depth + room - 1,
+    max_rate,
+    rate_step,
+    pauses_only,
+  }
+
   arrivals = ([first] + others).sorted_by(arrival => arrival.1)
   var rows =
     arrivals.map(((sequence, time)) => "{sequence},{timestamps[sequence]},{time - arrivals[0].1}")

@@ -74,7 +74,7 @@ fn main() {
 
   new_run = api.post_json<Made>("/teams/{team}/traces/{trace}/runs", old_settings).id
   rows = wait_for_both(api, "/teams/{team}/traces/{trace}/comparison.csv")
-  figures = "1,3,1.5000,0.2500,5,0,1,1,1,3,0,3,8,1.5000,3,1.00,0"
+  figures = "1,3,1.5000,0.2500,false,5,0,1,1,1,3,0,3,8,1.5000,3,1.00,0"
   verify(rows[0] == "{old_run},{figures},,,", "an old run's waits are empty cells")
   verify(rows[1] == "{new_run},{figures},9.067,29.333,29.333", "a new run has waits")
   stop(server)
