@@ -84,6 +84,57 @@ test "a pause is silence with a clock rate, even after a power failure, and else
   })
 }
 
+// At a clock rate of 8000, the speaker pauses for two frames after packet 1.
+const burst_with_pause =
+  "sequence,timestamp,arrival_ms\n0,0,0\n1,160,0\n2,640,0\n3,800,0\n4,960,0\n"
+
+const throughout = `{"target_depth":1,"capacity":10,"max_rate":1.25,"rate_step":0.25}`
+const in_pauses = throughout.replace("}", `,"pauses_only":true}`)
+
+test "a run with pauses_only speeds up just its silence, and is compared with those without" {
+  scenarios.run(main.main, () => {
+    ann = sign_up("ann")
+    traces = "{new_team(ann)}/traces"
+    uploaded = ann.post("{traces}?name=call&clock_rate=8000", burst_with_pause, :text)
+    trace = scenes.path_of(traces, uploaded)
+    runs = [in_pauses, throughout, in_pauses.replace("true", "false")].map(
+      settings => new_run(ann, trace, settings)
+    )
+    power_loss()
+    start([])
+
+    replies = runs.map(run => finished(ann, run))
+    expect replies.map(it => it.json_at("settings.pauses_only")) == ["true", "false", "false"]
+    expect ann.get("{runs[0]}/timeline.csv").body.lines() == [
+      "frame,time_ms,rate,depth,output,sequence,late,duplicates,overflow,wait_ms",
+      "0,0.000,1.0000,5,played,0,0,0,0,0.000",
+      "1,20.000,1.0000,4,played,1,0,0,0,20.000",
+      "2,40.000,1.2500,3,silence,,0,0,0,",
+      "3,56.000,1.2500,3,silence,,0,0,0,",
+      "4,72.000,1.0000,3,played,2,0,0,0,72.000",
+      "5,92.000,1.0000,2,played,3,0,0,0,92.000",
+      "6,112.000,1.0000,1,played,4,0,0,0,112.000",
+    ]
+
+    ids = replies.map(it => it.text_at("id"))
+    expect ann.get("{trace}/comparison.csv").body.lines()[1..] == [
+      "{ids[0]},1,10,1.2500,0.2500,true,5,0,0,0,0,0,0,0,7,1.2500,5,3.00,2,59.200,112.000,112.000",
+      "{ids[1]},1,10,1.2500,0.2500,false,5,0,0,0,0,0,0,4,7,1.2500,5,3.00,2,51.200,96.000,96.000",
+      "{ids[2]},1,10,1.2500,0.2500,false,5,0,0,0,0,0,0,4,7,1.2500,5,3.00,2,51.200,96.000,96.000",
+    ]
+  })
+}
+
+test "with pauses_only, a trace that has no pauses is played at normal speed" {
+  scenarios.run(main.main, () => {
+    ann = sign_up("ann")
+    traces = "{new_team(ann)}/traces"
+    trace = scenes.path_of(traces, ann.post("{traces}?name=call", burst_with_pause, :text))
+    totals = json.decode<Summary>(finished(ann, new_run(ann, trace, in_pauses)).json_at("summary"))
+    expect (totals.played, totals.peak_rate, totals.mean_wait_ms) == (5, 1, 40)
+  })
+}
+
 test "a run has no timeline until it's done" {
   scenarios.run(main.main, () => {
     ann = sign_up("ann")

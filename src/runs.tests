@@ -36,6 +36,10 @@ test "settings that make no sense are refused" {
       `{"target_depth":1,"capacity":2,"max_rate":4.0001}`,
       `{"target_depth":1,"capacity":2,"max_rate":1.25,"rate_step":0}`,
       `{"target_depth":1,"capacity":2,"max_rate":1.25,"rate_step":0.00015}`,
+      `{"target_depth":1,"capacity":2,"max_rate":1.25,"pauses_only":"yes"}`,
+      `{"target_depth":1,"capacity":2,"max_rate":1.25,"pauses_only":"true"}`,
+      `{"target_depth":1,"capacity":2,"max_rate":1.25,"pauses_only":1}`,
+      `{"target_depth":1,"capacity":2,"max_rate":1.25,"pauses_only":null}`,
     ] {
       expect ann.post("{trace}/runs", settings).status() == 400
     }
