@@ -1,8 +1,10 @@
 // What the scripts share. Each starts in an empty folder, with the built program's path in PROGRAM
 // and its address in URL.
 import exec
+import io
 import json { Json }
 import settings
+import tasks
 import unix
 import web
 
@@ -52,4 +54,35 @@ fn as_ann(route: Url) -> web.Client {
   token = api.post_json<Joined>(route, `{"name":"ann","password":"ann password"}`).token
   api.auth = web.bearer_from_secret(copy token, url)
   api
+}
+
+pub data Listed is Json { items: List<Made> }
+
+pub fn first_id(api: web.Client, list: Url) -> Text { api.get_json<Listed>(list).items[0].id }
+
+pub fn text_at(api: web.Client, path: Url) -> Text { api.get(path).body.utf8_lossy() }
+
+// Returns the comparison's rows, once two runs are done.
+pub fn wait_for_both(api: web.Client, comparison: Url) -> List<Text> {
+  for _ in 0..600 {
+    rows = text_at(api, comparison).lines()[1..].map(line => copy line)
+    if rows.size == 2 { return rows }
+    _ = tasks.sleep(100ms)
+  }
+
+  panic("the run took over a minute")
+}
+
+// Makes the server's data folder from an embedded copy of one.
+pub fn restore(old_data: [(Str, [u8])]) {
+  io.make_folders("data/blobs")
+  for (name, contents) in old_data {
+    path: Path = if name.strip_prefix("blobs/") is some(blob) {
+      "data/blobs/{blob}"
+    } else {
+      "data/{name}"
+    }
+
+    io.save(path, contents)
+  }
 }

@@ -1,11 +1,7 @@
 // Starts the built server on before_pauses/, which is what the server saved before traces had
 // pauses and runs had waits. It has one account, team and trace, and a run that's done. This isn't
 // a scene, since nobody could sign in to one with a real password's hash.
-import io
-import json { Json }
-import tasks
-import web
-import ./harness { Made, log_in, start, stop, verify }
+import ./harness { Made, first_id, log_in, restore, start, stop, text_at, verify, wait_for_both }
 
 const old_data: [(Str, [u8])] = embed "before_pauses/"
 const old_file = "sequence,arrival_ms\n0,0\n1,20\n1,21\n2,100\n3,100\n4,100\n5,100\n"
@@ -27,35 +23,8 @@ const old_timeline = "frame,time_ms,rate,depth,output,sequence,late,duplicates,o
   + "6,116.000,1.5000,2,played,4,0,0,0\r\n"
   + "7,129.333,1.2500,1,played,5,0,0,0\r\n"
 
-data Listed is Json { items: List<Made> }
-
-fn first_id(api: web.Client, list: Url) -> Text { api.get_json<Listed>(list).items[0].id }
-
-fn text_at(api: web.Client, path: Url) -> Text { api.get(path).body.utf8_lossy() }
-
-// Returns the comparison's rows, once it has one for the new run too.
-fn wait_for_both(api: web.Client, comparison: Url) -> List<Text> {
-  for _ in 0..600 {
-    rows = text_at(api, comparison).lines()[1..].map(line => copy line)
-    if rows.size == 2 { return rows }
-    _ = tasks.sleep(100ms)
-  }
-
-  panic("the run took over a minute")
-}
-
 fn main() {
-  io.make_folders("data/blobs")
-  for (name, contents) in old_data {
-    path: Path = if name.strip_prefix("blobs/") is some(blob) {
-      "data/blobs/{blob}"
-    } else {
-      "data/{name}"
-    }
-
-    io.save(path, contents)
-  }
-
+  restore(old_data)
   server = start()
   api = log_in()
   team = first_id(api, "/teams")
