@@ -18,6 +18,8 @@ data Totals {
   overflow: Int,
   frames: Int,
   silence_frames: Int,
+  sped_up_frames: Int,
+  peak_rate: Speed,
 }
 
 data Run is Json { status: Text, summary: Totals? }
@@ -88,8 +90,15 @@ fn verify_timeline(timeline: Str, totals: Totals) {
 
 // The longest replay waits 500,000 frames for its packets, plays as many, and has as many of
 // silence. That's one pause if the timestamps rise all at once, and the most if they rise by a
-// frame and a half.
-fn verify_longest(api: web.Client, team: Str, rise: Int, frames: Int, silence_frames: Int) {
+// frame and a half. `quiet_peak` is the rate that its pauses have time to reach with `pauses_only`.
+fn verify_longest(
+  api: web.Client,
+  team: Str,
+  rise: Int,
+  frames: Int,
+  silence_frames: Int,
+  quiet_peak: Speed,
+) {
   var file = "sequence,timestamp,arrival_ms\n0,0,0\n"
   for n in 1..packet_count {
     file.add("{n},{min(n - 1, 80_000_000 / rise) * rise},10000000\n")
@@ -103,6 +112,14 @@ fn verify_longest(api: web.Client, team: Str, rise: Int, frames: Int, silence_fr
   totals = wait_for_totals(api, "/teams/{team}/traces/{trace}/runs/{run}")
   verify(totals.played == packet_count and totals.frames == frames, "the whole call is played")
   verify(totals.silence_frames == silence_frames, "each pause is there in full")
+
+  in_pauses = `{"target_depth":1,"capacity":500000,"max_rate":4,"pauses_only":true}`
+  quiet_run = api.post_json<Made>("/teams/{team}/traces/{trace}/runs", in_pauses).id
+  quiet = wait_for_totals(api, "/teams/{team}/traces/{trace}/runs/{quiet_run}")
+  verify(
+    quiet == Totals { ..totals, sped_up_frames: 0, peak_rate: quiet_peak },
+    "only the pauses are sped up",
+  )
 }
 
 fn main() {
@@ -123,7 +140,7 @@ fn main() {
   api.download("/teams/{team}/traces/{trace}/runs/{run}/timeline.csv", "timeline.csv")
   verify_timeline(io.read_text("timeline.csv"), totals)
 
-  verify_longest(api, team, 80_000_000, 1_499_998, 499_999)
-  verify_longest(api, team, 240, 1_333_332, 333_333)
+  verify_longest(api, team, 80_000_000, 1_499_998, 499_999, quiet_peak: 4)
+  verify_longest(api, team, 240, 1_333_332, 333_333, quiet_peak: 1.01)
   stop(server)
 }
