@@ -26,7 +26,9 @@ pub const normal_rate: Rate = 1
 // Returns the rate for a frame that begins with `depth` packets in the buffer. `silence_left` is
 // how many frames of a pause remain, counting this one, so it's 0 for a frame that isn't silence.
 pub fn next_rate(settings: Settings, previous: Rate, depth: Size, silence_left: Int) -> Rate {
-  proved require previous <= settings.max_rate
+  proved require previous <= settings.max_rate and silence_left >= 0
+  proved require can_ease_back(settings, previous, silence_left + 1)
+  claim can_ease_back(settings, result, silence_left)
   claim previous - settings.rate_step <= result <= previous + settings.rate_step
   claim 1 <= result <= settings.max_rate
 
@@ -39,6 +41,30 @@ pub fn next_rate(settings: Settings, previous: Rate, depth: Size, silence_left: 
 
   wanted = min(wanted_rate(settings, depth), highest_rate(settings, silence_left))
   wanted.clamp(previous - settings.rate_step, previous + settings.rate_step)
+}
+
+// Whether a rate can get back to normal within that many frames, if `pauses_only` needs it to.
+pub spec fn can_ease_back(settings: Settings, rate: Rate, frames: Int) -> Bool {
+  not settings.pauses_only or rate.units <= 10_000 + settings.rate_step.units * frames
+}
+
+// Without `pauses_only`, a pause makes no difference to the rate. With it, a frame has that same
+// rate, unless that's too high to ease back from, and then it has the highest that isn't.
+pub proof fn only_holds_back_to_ease(
+  settings: Settings,
+  previous: Rate,
+  depth: Size,
+  silence_left: Size,
+) {
+  require previous <= settings.max_rate and can_ease_back(settings, previous, silence_left + 1)
+  claim if next_rate(Settings { ..settings, pauses_only: false }, previous, depth, 0) returns usual
+      and next_rate(settings, previous, depth, silence_left) returns rate {
+    if can_ease_back(settings, usual, silence_left) {
+      rate == usual
+    } else {
+      rate.units == 10_000 + settings.rate_step.units * silence_left
+    }
+  }
 }
 
 // With `pauses_only`, the frame after a pause is at normal speed, and the rate can only get there

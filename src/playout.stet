@@ -48,6 +48,7 @@ pub fn replay(trace: Trace, settings: Settings) -> List<Frame> {
   claim promises.really_plays_within_limits(result, trace, settings)
   claim promises.is_smooth(result, settings)
   claim promises.follows_depth(result, settings)
+  claim promises.spares_speech(result, settings)
   claim promises.ends_quietly(result)
   claim result.sum(packets_in) == trace.packets.size
   claim promises.is_in_order(result)
@@ -88,6 +89,7 @@ pub fn replay(trace: Trace, settings: Settings) -> List<Frame> {
     invariant silence_left >= 0 and silence_left == promises.silence_owed(frames, trace)
     invariant if silence_left > 0 or output is :silence { buffer.playhead < trace.span }
     invariant if frames.last() is some(last) { last.rate == rate }
+    invariant pace.can_ease_back(settings, rate, silence_left + 1)
     invariant output == (frames.last()?.output else :filling)
     invariant arrived
       == if frames.last() is some(last) { arrived_by(last.time_ms, trace) } else { 0 }
@@ -144,6 +146,8 @@ pub fn replay(trace: Trace, settings: Settings) -> List<Frame> {
       buffer_is_fair_to_trace(next, frames, before, position, trace, arrived, settings)
     }
 
+    // This frame's time is rounded down by less than a microsecond.
+    prove (now.units + 1) * settings.max_rate.units > frames.size * trace.frame_ms.units * 10_000
     frames.push(next)
 
     length = pace.time_to_play(trace.frame_ms, rate)

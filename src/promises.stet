@@ -51,6 +51,13 @@ pub spec fn follows_depth(frames: [Frame], settings: Settings) -> Bool {
   }
 }
 
+// With `pauses_only`, only a silence is sped up, so no packet is.
+pub spec fn spares_speech(frames: [Frame], settings: Settings) -> Bool {
+  every frame in frames {
+    if settings.pauses_only and frame.output is not :silence { frame.rate == 1 }
+  }
+}
+
 // A timeline begins with the call. Once that has ended, it stays ended, the buffer is empty and
 // discards nothing, and the rate doesn't rise.
 pub spec fn ends_quietly(frames: [Frame]) -> Bool {
