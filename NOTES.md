@@ -22,6 +22,7 @@
 7. A run that was accepted gets an outcome, even if the server restarts, and the outcome never
    changes. Another team's backlog doesn't keep it waiting.
 8. A run's counts add up to its own trace's packets, and its peaks keep within its own settings.
+   With `pauses_only`, its `sped_up_frames` is 0.
 9. Deleting a team, however full, is quick and takes little memory.
 10. Runs that were deleted don't pile up in the queue. A team has at most two jobs for each run.
 11. Packets that come after my call has ended change nothing in its summary but `late`, `duplicates`

@@ -3,13 +3,13 @@
 
 // Returns whether the rules let `user_id` make this edit. Before it, Ann owns the team red, which
 // has Bo in it and two traces. The second has a pending run and a finished one.
-fn is_allowed(user_id: Str, make_edit: fn(edit State)) -> Bool {
+fn is_allowed(user_id: Str, make_edit: fn(edit State), pending: Run = new_run) -> Bool {
   var before = State {}
   before.add_team("red", "ann")
   before.seats.put(("red", "bo"), :engineer)
   before.put_trace("t")
   before.put_trace("used")
-  before.put_run("pending", new_run)
+  before.put_run("pending", pending)
   before.put_run("finished", finished_run)
   var after = copy before, tx = saved_state.fake_tx(user_id, Moment.epoch())
   make_edit(edit after)
@@ -112,7 +112,7 @@ test "a member adds or removes a run, and the server finishes it once" {
 }
 
 // The trace has one packet, and the run has a capacity of 4 and a largest rate of 1.5.
-fn may_finish_with(change: fn(edit Summary)) -> Bool {
+fn may_finish_with(change: fn(edit Summary), run: Run = new_run) -> Bool {
   var totals = Summary {
     played: 1,
     late: 0,
@@ -130,7 +130,11 @@ fn may_finish_with(change: fn(edit Summary)) -> Bool {
 
   change(edit totals)
   done = Done { summary: totals, report: attachments.fake_file() }
-  is_allowed("", state => state.put_run("pending", Run { ..new_run, outcome: :done(done) }))
+  is_allowed(
+    "",
+    state => state.put_run("pending", Run { ..run, outcome: :done(done) }),
+    pending: run,
+  )
 }
 
 test "a run's summary fits its own trace and settings" {
@@ -144,6 +148,13 @@ test "a run's summary fits its own trace and settings" {
   expect not may_finish_with(it => it = Summary { ..it, late: 1, overflow: -1 })
   expect not may_finish_with(it => it.peak_rate = each<pace.Speed>(0.9999, 1.5001))
   expect not may_finish_with(it => it.peak_depth = each(-1, 5))
+}
+
+test "a run with pauses_only has no sped up frames" {
+  in_pauses = Run { ..new_run, settings: Settings { ..new_run.settings, pauses_only: true } }
+  expect may_finish_with(_ => {}, in_pauses)
+  expect not may_finish_with(it => it.sped_up_frames = 1, in_pauses)
+  expect may_finish_with(it => it.sped_up_frames = 1)
 }
 
 test "a run's trace exists" {

@@ -39,6 +39,7 @@ pub fn Summary.fits(self, packets: Size, settings: Settings) -> Bool {
     and i128(@played) + @late + @duplicates + @overflow == packets
     and 1 <= @peak_rate <= settings.max_rate
     and 0 <= @peak_depth <= settings.capacity
+    and (not settings.pauses_only or @sped_up_frames == 0)
 }
 
 pub fn summarize(frames: [Frame]) -> Summary {
@@ -51,6 +52,10 @@ pub fn summarize(frames: [Frame]) -> Summary {
   claim result.duplicates == frames.sum(frame => frame.drops.duplicates)
   claim result.overflow == frames.sum(frame => frame.drops.overflow)
   claim result.silence_frames == frames.count(frame => frame.output is :silence)
+  claim if frames.all(frame => frame.output is :silence or frame.rate == 1) {
+    result.sped_up_frames == 0
+  }
+
   claim result.late >= 0 and result.duplicates >= 0 and result.overflow >= 0
   claim result.underruns == range_list(0, frames.size).count(at => begins_underrun(frames, at))
 
