@@ -76,6 +76,13 @@ from 1 to 1,000,000, and a column `timestamp` with RTP's, from 0 to 4,294,967,29
 | `capacity` | The most that it can hold, which is at least the target |
 | `max_rate` | The largest speed-up, from 1 to 4. At 1.25, playback is a quarter faster |
 | `rate_step` | The most that the rate changes by between frames, from 0.0001 to 3, or by default 0.01 |
+| `pauses_only` | `true` to speed up only while the speaker is quiet, or by default `false` |
+
+With `pauses_only`, only `silence` frames are sped up, however deep the buffer is. So `sped_up_frames`
+is 0, though `peak_rate` covers the silence, and a trace without pauses plays at normal speed. The rate
+still never jumps by more than `rate_step`, so a pause has to ease back before it ends, and a short one
+catches up little at a small step. A step of at least `max_rate` − 1 needs no easing back. Runs from
+before this setting show `false`.
 
 A played packet's *wait* is its frame's `time_ms` less the time that its first copy arrived, and is the
 timeline's `wait_ms`. The summary and the comparison have `mean_wait_ms`, to three places with a tie
@@ -91,7 +98,9 @@ Frames begin at the first arrival. Each one takes these steps, and is a row of t
    *duplicate*, and otherwise one whose turn has passed is *late*. If there's no room for one, the
    earliest in the call is discarded as *overflow*, and its turn has then passed.
 2. The rate moves by up to a step toward 1 + √(`rate_step` × packets over the target), or `max_rate`
-   if that's less. So it eases back before the buffer is down to its target.
+   if that's less. So it eases back before the buffer is down to its target. With `pauses_only`, a
+   `silence` frame's rate is also at most 1 + `rate_step` × the frames left in its pause, counting
+   itself, and any other frame's is 1.
 3. The packet whose turn it is gets *played*. If it's missing, the frame is *concealed*. If the
    buffer is empty, that's an *underrun*, which lasts until the buffer is back at its target, or
    holds the call's or any spurt's last packet. Playback then resumes from the earliest packet there.
@@ -109,8 +118,10 @@ Frames begin at the first arrival. Each one takes these steps, and is a row of t
 - The rate changes by no more than the step from one frame to the next, and stays from 1 to
   `max_rate`. By the timeline's times too, the call so far has gone by at between those two speeds,
   to within a microsecond.
-- A frame whose depth is over the target plays faster than normal, unless `max_rate` is 1. In any
-  other, the rate falls by a step, or to normal.
+- With `pauses_only`, every frame but `silence` is at normal speed, so no packet is played faster, and
+  `sped_up_frames` is 0.
+- Otherwise, a frame whose depth is over the target plays faster than normal, unless `max_rate` is 1.
+  In a frame whose depth isn't, the rate falls by a step, or to normal.
 - Each packet is counted exactly once, and a frame's counts are of just those packets.
 - A packet is a duplicate exactly if its number has come before. It's only late if its turn had
   passed by the frame that took it in, and never unless a later packet overtook it. It's only
@@ -135,6 +146,11 @@ the frames and the summary, before those are written as CSV or JSON. They don't 
 which would fail the run. They also leave open how far the rate rises for a deep buffer, and whether
 a packet is late or overflow when its turn passes by an overflow in the frame that takes it in.
 
+**Proved of choosing one frame's rate:** without `pauses_only`, a pause makes no difference to it. With
+it, the same depth and previous rate give the same rate, unless that's too high to ease back from in
+what's left of the pause, and then the highest that isn't. That a replay goes by the right number of
+frames left is only tested, against the model.
+
 **Proved of every route and background job:**
 
 - A request can only read a team's name, members, traces and runs if its caller is in that team.
@@ -154,15 +170,15 @@ and while there's a code, the only text that passes is that code. The other ways
 has to add an account are ruled out. Reading the code from `JOIN_CODE` and from the body is only tested.
 
 **Checked on every change to the data:** a run's counts add up to its own trace's packets, and its
-peaks keep within its own settings; a team has one owner; a deletion leaves a team at most two queued
-jobs for each of its runs; and the quotas of teams, members, traces and runs. It's proved that a
-replay of the right trace and settings passes the first of these.
+peaks keep within its own settings, with no `sped_up_frames` under `pauses_only`; a team has one owner;
+a deletion leaves a team at most two queued jobs for each of its runs; and the quotas of teams, members,
+traces and runs. It's proved that a replay of the right trace and settings passes the first of these.
 
 **Only tested:**
 
 - Reading a trace and finding its pauses, and the whole replay once more, against a plain model. That
   covers what the proofs leave open, any `frame_ms` and `clock_rate`, times to the microsecond, and
-  numbers and timestamps that wrap.
+  numbers and timestamps that wrap, with `pauses_only` and without.
 - That a file from a perfect network has no underrun, concealed frame or drop, and all of its pauses.
 - That draining a burst causes no underrun.
 - That adding stray packets after a call leaves the rest of its summary alone. The proof above
@@ -179,6 +195,7 @@ replay of the right trace and settings passes the first of these.
 - That teams take turns, and that accepted runs survive crashes, power failures, and a disk that's slow
   or fails for a while.
 - On the built server, that data from before pauses and waits opens, with its figures and timelines.
+  So does data from before `pauses_only`, whose pending run gets the old program's timeline.
 - On the built server, the largest traces, and that a team with 1,000 traces and 10,000 runs is deleted
   within 5 s and 200 MiB. The gate does that with 80 MB of files, and this with a full GiB:
 
