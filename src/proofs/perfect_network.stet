@@ -132,7 +132,6 @@ proof fn keeps_the_schedule(frame: Frame, earlier: [Frame], trace: Trace, settin
 
   spec turn = turn_after(earlier, trace)
   spec arrived = arrived_by(frame.time_ms, trace)
-  spec frames = earlier + [frame]
   prove every at in 0..trace.span {
     promises.has_come(at, frame.time_ms, trace) == (at < arrived)
   }
@@ -140,8 +139,6 @@ proof fn keeps_the_schedule(frame: Frame, earlier: [Frame], trace: Trace, settin
   prove if frame.sequence is some(played) {
     played == trace.first_sequence + turn and turn < arrived
   }
-
-  prove frames[..frames.size - 1] == earlier
 
   // While playback waits, fewer than the target have come, and none of them ends a spurt.
   if frame.output is :filling and promises.sent_in(turn, trace) + arrived - turn <= earlier.size {
