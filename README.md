@@ -120,8 +120,8 @@ Frames begin at the first arrival. Each one takes these steps, and is a row of t
   to within a microsecond.
 - With `pauses_only`, every frame but `silence` is at normal speed, so no packet is played faster, and
   `sped_up_frames` is 0.
-- Otherwise, a frame whose depth is over the target plays faster than normal, unless `max_rate` is 1.
-  In a frame whose depth isn't, the rate falls by a step, or to normal.
+- Apart from those frames, one whose depth is over the target plays faster than normal, unless
+  `max_rate` is 1. In any frame whose depth isn't over, the rate falls by a step, or to normal.
 - Each packet is counted exactly once, and a frame's counts are of just those packets.
 - A packet is a duplicate exactly if its number has come before. It's only late if its turn had
   passed by the frame that took it in, and never unless a later packet overtook it. It's only
