@@ -113,19 +113,23 @@ Frames begin at the first arrival. Each one takes these steps, and is a row of t
 
 ## What's proved and what's tested
 
-**Proved of a replay,** for every trace, with pauses or without, and all settings:
+**Proved of a replay,** for all settings and every trace *as it was read*. Reading the file's numbers
+and times, following `wraps` and finding the pauses are only tested. So if a number is misread, a packet
+that came on time can still be called late.
 
 - The rate changes by no more than the step from one frame to the next, and stays from 1 to
-  `max_rate`. By the timeline's times too, the call so far has gone by at between those two speeds,
+  `max_rate`. The timeline's times agree: up to any frame, the call's average speed is in that range,
   to within a microsecond.
 - With `pauses_only`, every frame but `silence` is at normal speed, so no packet is played faster, and
   `sped_up_frames` is 0.
-- Apart from those frames, one whose depth is over the target plays faster than normal, unless
-  `max_rate` is 1. In any frame whose depth isn't over, the rate falls by a step, or to normal.
-- Each packet is counted exactly once, and a frame's counts are of just those packets.
-- A packet is a duplicate exactly if its number has come before. It's only late if its turn had
-  passed by the frame that took it in, and never unless a later packet overtook it. It's only
-  overflow if its turn hadn't passed before that frame, and the buffer is full.
+- A frame whose depth is over the target plays faster than normal, unless `max_rate` is 1 or
+  `pauses_only` forbids it. How much faster is only tested. At or under the target, the rate falls by a
+  step, or to normal.
+- Each packet is counted exactly once, as played, late, duplicate or overflow.
+- A packet is a duplicate exactly if its number has come before. It's only late if its turn has passed
+  and a later packet overtook it. It's only overflow if the buffer is full, and its turn hadn't passed
+  before the frame that discards it. A packet that's taken in by the same frame as an overflow may fit
+  both reasons, and which one it gets is only tested.
 - A number that's played is in the trace and has arrived. Packets are played in order, and none twice.
 - A frame's depth is the packets that have arrived, less those that were dropped or played earlier,
   and is never more than the capacity.
@@ -133,37 +137,35 @@ Frames begin at the first arrival. Each one takes these steps, and is a row of t
 - A pause whose spurt's last packet is played or concealed gets exactly its number of `silence` frames
   straight after, and no other frame is `silence`.
 - If each packet arrives once, one frame after the packet or the pause before it, there's no underrun,
-  concealed frame or drop. Finding the pauses from the timestamps is only tested.
-- Just the played frames have a wait, which is the time since that packet's first copy arrived.
+  concealed frame or drop.
+- Each played frame has a wait, which is the time since its packet's first copy arrived. No other
+  frame has one.
 - The replay never goes on forever.
-- The summary's four counts, its `underruns`, `silence_frames`, `peak_rate` and `peak_depth` are those
-  of the frames.
+- The summary's `played`, `late`, `duplicates`, `overflow`, `underruns`, `silence_frames`, `peak_rate`
+  and `peak_depth` agree with the frames. Its other figures are only tested.
 - Only `ended` frames follow an `ended` frame, and a summary is the same with them as without, but
   for `late`, `duplicates` and `frames`.
 
-These start from a trace that has been read, which is proved to be in order of arrival, and stop at
-the frames and the summary, before those are written as CSV or JSON. They don't rule out a panic,
-which would fail the run. They also leave open how far the rate rises for a deep buffer, and whether
-a packet is late or overflow when its turn passes by an overflow in the frame that takes it in.
+These stop at the frames and the summary, before those are written as CSV or JSON. They don't rule out
+a panic, which would fail the run.
 
-**Proved of choosing one frame's rate:** without `pauses_only`, a pause makes no difference to it. With
-it, the same depth and previous rate give the same rate, unless that's too high to ease back from in
-what's left of the pause, and then the highest that isn't. That a replay goes by the right number of
-frames left is only tested, against the model.
+**Proved of choosing one frame's rate:** without `pauses_only`, a pause makes no difference to the rate.
+With it, a `silence` frame is only held below the usual rate as far as it must be to ease back to normal
+as its pause ends. That a replay tells this choice how much of the pause is left is only tested.
 
 **Proved of every route and background job:**
 
 - A request can only read a team's name, members, traces and runs if its caller is in that team.
 - Only a team's members add or delete its traces and runs. Only its owner deletes it, adds members or
   removes others.
-- A trace is never edited, and its packets are only marked to be freed once it has been deleted.
+- A trace's name, options and uploaded file are never changed.
 - A run is only edited by the server, to give it an outcome, which then never changes.
 - Every run that's saved has its trace, and a deleted team or trace leaves no members, traces or runs.
 
-These trust sign-in and the store. The first doesn't follow what has been read, or cover the ids and
-numbers of rows. The others are also checked on every change. They don't look at the copy of a trace's
-packets that replays read, so it's only tested that this is the trace's, and stays as it is. None says
-that a valid request is accepted, which is tested.
+These trust sign-in and the store. The first doesn't cover what the server does with data once it has
+read it, or the ids and numbers of rows. The others are also checked on every change. Replays read a
+separate copy of a trace's packets, and it's only tested that this copy matches the file and stays as it
+is. It's also only tested that deleting removes the files, and that a valid request is accepted.
 
 **Proved of sign-up:** an account is only made by a request that has passed the check of the join code,
 and while there's a code, the only text that passes is that code. The other ways that server/members
@@ -177,8 +179,8 @@ traces and runs. It's proved that a replay of the right trace and settings passe
 **Only tested:**
 
 - Reading a trace and finding its pauses, and the whole replay once more, against a plain model. That
-  covers what the proofs leave open, any `frame_ms` and `clock_rate`, times to the microsecond, and
-  numbers and timestamps that wrap, with `pauses_only` and without.
+  covers what a replay's proofs leave open, any `frame_ms` and `clock_rate`, times to the microsecond,
+  and numbers and timestamps that wrap, with `pauses_only` and without.
 - That a file from a perfect network has no underrun, concealed frame or drop, and all of its pauses.
 - That draining a burst causes no underrun.
 - That adding stray packets after a call leaves the rest of its summary alone. The proof above
