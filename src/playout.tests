@@ -96,6 +96,21 @@ test "a pause is silence, and then playback waits as it does at the start" {
     == "filling 0 1 {pause} filling 3 4 5"
 }
 
+test "after a pause whose neighbors are more than 1 apart, an empty buffer is an underrun" {
+  (rows, call) =
+    ("0,0,0 1,160,20 4,960,120 5,1120,140", "0 1 silence silence underrun underrun 4 5")
+  expect spoken(rows, 1) == call
+  expect spoken(rows + " 2,640,200", 1) == call + " ended ended ended"
+  expect replay(voice_call(rows + " 2,640,200"), Settings {
+    target_depth: 1,
+    capacity: 50,
+    max_rate: 1,
+  }).sum(frame => frame.drops.late) == 1
+
+  expect spoken("0,0,0 1,160,20 2,640,120 3,800,140", 1)
+    == "0 1 silence silence filling filling 2 3"
+}
+
 test "a spurt's last packet ends any filling or underrun" {
   expect spoken("0,4294967136,0 1,240,50 2,400,70 3,560,90", 3)
     == "0 silence silence filling filling 1 2 3"

@@ -104,6 +104,38 @@ test "a packet that's lost just before a pause isn't missed, even if it comes af
   expect voice_totals(rows + " 2,320,1000", two_deep) == Summary { ..totals, late: 1, frames: 51 }
 }
 
+// A perfect call of 3,000 packets, with a pause of ten frames after each 100, that has lost the
+// numbers from `first` to `last`.
+fn call_without(first: Int, last: Int) -> trace.Trace {
+  var file = "sequence,timestamp,arrival_ms\n"
+  for sequence in 0..3000 {
+    frame = sequence + sequence / 100 * 10
+    if not (first <= sequence <= last) { file.add("{sequence},{160 * frame},{20 * frame}\n") }
+  }
+
+  trace.parse(file, trace.Format { clock_rate: 8000 })
+}
+
+const usual = Settings { target_depth: 3, capacity: 50, max_rate: 1.25 }
+
+test "an outage that spans a pause is an underrun" {
+  call = call_without(1050, 1549)
+  expect (call.count_lost(), call.pauses.size) == (500, 25)
+  totals = summarize(playout.replay(call, usual))
+  expect (totals.played, totals.underruns, totals.underrun_frames) == (2500, 1, 500)
+  expect (totals.silence_frames, totals.frames, totals.mean_wait_ms) == (290, 3292, 40)
+
+  settings = Settings { ..usual, pauses_only: each(false, true) }
+  shorter = summarize(playout.replay(call_without(1075, 1124), settings))
+  expect (shorter.underruns, shorter.underrun_frames) == (1, 50)
+}
+
+test "a packet that's lost on either side of a pause is concealed" {
+  lost = each(1099, 1100)
+  totals = summarize(playout.replay(call_without(lost, lost), usual))
+  expect (totals.concealed_frames, totals.underruns) == (1, 0)
+}
+
 test "the waits include the time that a packet is held by a pause or the filling after it" {
   three_deep = Settings { ..never_faster, target_depth: 3 }
   filled = voice_totals("0,4294967136,0 1,240,50 2,400,70 3,560,90", three_deep)
