@@ -62,6 +62,7 @@ pub fn replay(trace: Trace, settings: Settings) -> List<Frame> {
   claim promises.plays_only_what_arrived(result, trace)
   claim promises.shows_true_depths(result, trace)
   claim promises.keeps_pauses(result, trace)
+  claim promises.hides_no_outage(result, trace)
   claim every frame in result { promises.shows_true_wait(frame, trace) }
 
   first_arrivals = trace.first_arrivals()

@@ -234,3 +234,23 @@ test "on a perfect network nothing is missed or dropped, however the speaker pau
   expect frames.count(frame => frame.output is :played) == sent.size
   expect frames.count(frame => frame.output is :silence) == spurts.sum(spurt => spurt.1 - 1)
 }
+
+test "an outage shows as an underrun or a concealed frame, wherever it falls among the pauses" (
+  packets: [(Few, Bool); 13],
+  outage: (Few, Few),
+  tuning: (Few, Rate, pace.Step, Bool),
+) {
+  (first_lost, lost_count) = outage
+  var file = "sequence,timestamp,arrival_ms\n", frame = 0
+  for sequence, (pause, ends_spurt) in packets {
+    is_lost = first_lost <= sequence < first_lost + lost_count
+    if not is_lost { file.add("{sequence},{160 * frame},{20 * frame}\n") }
+    frame += if ends_spurt { 1 + pause } else { 1 }
+  }
+
+  // There's room for the whole call, since an overflow may pass over an outage too.
+  (target_depth, max_rate, rate_step, pauses_only) = tuning
+  settings = Settings { target_depth, capacity: 13, max_rate, rate_step, pauses_only }
+  frames = replay(trace.parse(file, trace.Format { clock_rate: 8000 }), settings)
+  expect frames.any(it => it.output is :underrun | :concealed)
+}

@@ -268,6 +268,23 @@ pub spec fn silence_owed(frames: [Frame], trace: Trace) -> Int {
   }
 }
 
+// No figure counts a filling frame, so once playback has begun, one never stands in for a packet
+// that was lost: the number after the last that was played or concealed does arrive.
+pub spec fn hides_no_outage(frames: [Frame], trace: Trace) -> Bool {
+  every at, frame in frames {
+    if frame.output is :filling and left_off_at(frames[..at], trace) is some(next) {
+      any packet in trace.packets { packet.position == next }
+    }
+  }
+}
+
+// The position after the last one that was played or concealed, or none if there hasn't been one.
+pub spec fn left_off_at(frames: [Frame], trace: Trace) -> Int? {
+  last = try frames.last()
+  if last.output is :played | :concealed { return turn_after(frames, trace) }
+  left_off_at(frames[..frames.size - 1], trace)
+}
+
 pub spec fn has_come(position: Int, time: Milliseconds, trace: Trace) -> Bool {
   any packet in trace.packets { packet.position == position and packet.arrival_ms <= time }
 }
