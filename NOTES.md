@@ -36,7 +36,9 @@
     pauses and whatever my settings.
 16. With `pauses_only`, no packet is played faster than normal, and nor is any frame but `silence`.
     Rule 1 still holds, at both ends of a pause.
-17. Without `pauses_only`, a run has the summary and the timeline that it had before that setting.
+17. Without `pauses_only`, a run has the summary and the timeline that it had before that setting,
+    unless its trace has a pause whose neighbors are more than 1 apart.
+18. When the number after a spurt's last packet never arrives, no `filling` follows that pause.
 
 Each of these holds of a trace with pauses too.
 
@@ -63,7 +65,8 @@ Each of these holds of a trace with pauses too.
 - In finding pauses, a packet with the same time as the first copy of the highest number arrives after
   it if its row is later. The rise between two that remain is taken from their own timestamps, modulo
   2³², so that a stray between them changes nothing.
-- A trace's `pauses` counts those that a run may skip. An overflow during a silence doesn't shorten it.
+- A trace's `pauses` counts those that a run may skip. An overflow during a silence doesn't shorten it,
+  or change whether `filling` follows it.
 - Uploading the same file with the same name, `frame_ms`, `wraps` and `clock_rate` returns the earlier
   trace, with 200.
 - A frame's depth includes the packet that it plays, and its drops are those since the frame before.
@@ -73,7 +76,8 @@ Each of these holds of a trace with pauses too.
   The mean is rounded to two places, with a tie going to the even one.
 - A run that's done is never summed up again. So an older one's figures may still count its `ended`
   frames, and one from before waits were measured has 0 `silence_frames` and no `wait_ms` in its
-  timeline. One that was still pending at the upgrade gets waits.
+  timeline. One that was still pending at the upgrade gets waits. An older one may also have `filling`
+  after a pause whose neighbors are more than 1 apart, where a new run of the same trace doesn't.
 - A run from before `pauses_only` shows it as false, and is replayed that way if it was still pending.
 - A call ends when its highest number has been played. So a stray packet with a higher number is more
   of the call, and the wait for it is an underrun.

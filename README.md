@@ -106,8 +106,10 @@ Frames begin at the first arrival. Each one takes these steps, and is a row of t
    holds the call's or any spurt's last packet. Playback then resumes from the earliest packet there.
    The same wait at the start is called *filling*, and frames after the last packet was played are
    *ended*. Once a spurt's last packet is played or concealed, its pause's frames are *silence*, which
-   plays nothing and uses up no turn, and then playback is *filling* as at the start. If that packet's
-   turn passes by an overflow, or by resuming beyond it, its pause is skipped.
+   plays nothing and uses up no turn, and then playback is *filling* as at the start. But if the pause's
+   two neighbors have numbers more than 1 apart, playback goes straight on, so that what's missing is
+   concealed or an underrun. If a spurt's last packet's turn passes by an overflow, or by resuming beyond
+   it, its pause is skipped.
 4. The frame lasts `frame_ms` ÷ rate, rounded up to a picosecond. The timeline's times are rounded
    down to a microsecond, and that doesn't add up from frame to frame.
 
@@ -136,6 +138,8 @@ that came on time can still be called late.
 - Frames are timed, and are played, concealed, underrun, filling or ended, as steps 3 and 4 above say.
 - A pause whose spurt's last packet is played or concealed gets exactly its number of `silence` frames
   straight after, and no other frame is `silence`.
+- Once playback has begun, a frame is only `filling` if the number after the last one that was played or
+  concealed does arrive. So no `filling` follows a pause whose next number was lost.
 - If each packet arrives once, one frame after the packet or the pause before it, there's no underrun,
   concealed frame or drop.
 - Each played frame has a wait, which is the time since its packet's first copy arrived. No other
@@ -182,6 +186,8 @@ traces and runs. It's proved that a replay of the right trace and settings passe
   covers what a replay's proofs leave open, any `frame_ms` and `clock_rate`, times to the microsecond,
   and numbers and timestamps that wrap, with `pauses_only` and without.
 - That a file from a perfect network has no underrun, concealed frame or drop, and all of its pauses.
+- That an outage in an otherwise perfect call shows as an underrun or a concealed frame, wherever it
+  falls among the pauses, if nothing overflows.
 - That draining a burst causes no underrun.
 - That adding stray packets after a call leaves the rest of its summary alone. The proof above
   compares two summaries of one timeline, and this compares the replays of two traces.

@@ -14,27 +14,32 @@ type Sent { sequence: Sequence, tick: Tick }
 // A packet as the model sees it, with the number that the timeline should give it.
 type Heard { sequence: Int, micros: Int, timestamp: Int = 0 }
 
-// The frames of the pause that follows a number, or 0.
-fn model_pause(sent: [Heard], format: Format, sequence: Int) -> Int {
-  clock_rate = format.clock_rate else return 0
+// `apart` is the difference of its two neighbors' numbers.
+type Pause { frames: Int = 0, apart: Int = 0 }
+
+// The pause that follows a number. If there's none, it has no frames.
+fn model_pause(sent: [Heard], format: Format, sequence: Int) -> Pause {
+  clock_rate = format.clock_rate else return Pause {}
   var kept = List<Heard>()
   for packet in sent.sorted_by(it => it.micros) {
     kept.push(packet)
     if sent.all(other => other.sequence <= packet.sequence) { break }
   }
 
-  lower = kept.first_where(it => it.sequence == sequence) else return 0
-  higher = kept.sorted_by(it => it.sequence).first_where(it => it.sequence > sequence) else return 0
+  lower = kept.first_where(it => it.sequence == sequence) else return Pause {}
+  higher = kept.sorted_by(it => it.sequence).first_where(it => it.sequence > sequence)
+    else return Pause {}
   rise = (higher.timestamp - lower.timestamp).floor_mod(1 << 32)
   (elapsed, frame) = (rise * 1_000_000, format.frame_ms.units * clock_rate)
   frames = elapsed / frame + if elapsed % frame * 2 >= frame { 1 } else { 0 }
-  max(frames - (higher.sequence - sequence), 0)
+  apart = higher.sequence - sequence
+  Pause { frames: max(frames - apart, 0), apart }
 }
 
 fn model(sent: [Heard], format: Format, settings: Settings) -> List<Text> {
   var coming = sent.sorted_by(packet => packet.micros), rows = List<Text>()
   var seen = Set<Int>(), held = List<Int>(), turn = Int.min_value(), wait: Text? = "filling"
-  var picoseconds = 0, rate = 10_000, silences = 0
+  var picoseconds = 0, rate = 10_000, silences = 0, pause = Pause {}
   start = coming[0].micros
   while not coming.is_empty() or not held.is_empty() {
     now = picoseconds / 1_000_000
@@ -64,7 +69,7 @@ fn model(sent: [Heard], format: Format, settings: Settings) -> List<Text> {
       wait = if has_heard_end { "ended" } else { wait else "underrun" }
     }
 
-    has_spurt_end = held.any(sequence => model_pause(sent, format, sequence) > 0)
+    has_spurt_end = held.any(sequence => model_pause(sent, format, sequence).frames > 0)
     is_ready = depth >= settings.target_depth or has_heard_end or has_spurt_end
     if silences == 0 and depth > 0 and wait is not none and is_ready {
       wait = none
@@ -75,14 +80,15 @@ fn model(sent: [Heard], format: Format, settings: Settings) -> List<Text> {
     if silences > 0 {
       output = "silence"
       silences -= 1
-      wait = "filling"
+      wait = if pause.apart > 1 { none } else { "filling" }
     } else if wait is none {
       if held[0] == turn {
         copies = sent.filter(packet => packet.sequence == turn).map(packet => packet.micros - start)
         output = "played {held.remove(0)} after {now - copies.sorted()[0]}"
       }
 
-      silences = model_pause(sent, format, turn)
+      pause = model_pause(sent, format, turn)
+      silences = pause.frames
       turn += 1
     }
 

@@ -66,10 +66,12 @@ pub fn replay(trace: Trace, settings: Settings) -> List<Frame> {
   claim every frame in result { promises.shows_true_wait(frame, trace) }
 
   first_arrivals = trace.first_arrivals()
+  heard_in_call = trace.heard_in_call()
   var buffer = Buffer(settings.capacity, trace.span), frames = List<Frame>()
   var arrived: Size = 0, now: Milliseconds = 0, rate = pace.normal_rate, output = Output.filling
-  var picoseconds = 0   // `now`, before it's rounded
-  var silence_left = 0  // in frames
+  var picoseconds = 0    // `now`, before it's rounded
+  var silence_left = 0   // in frames
+  var is_at_gap = false  // whether packets are missing between the latest pause's neighbors
   while arrived < trace.packets.size or buffer.depth > 0 {
     // Time passes until the next packet comes, and after the last one each frame uses up a turn
     // or a frame of a pause.
@@ -89,6 +91,12 @@ pub fn replay(trace: Trace, settings: Settings) -> List<Frame> {
     invariant follows_arrivals(buffer.playhead, trace, arrived)
     invariant silence_left >= 0 and silence_left == promises.silence_owed(frames, trace)
     invariant if silence_left > 0 or output is :silence { buffer.playhead < trace.span }
+    invariant if silence_left > 0 or output is :silence {
+      is_at_gap == promises.left_off_at_gap(frames, trace)
+    }
+
+    invariant if output is :filling { not promises.left_off_at_gap(frames, trace) }
+    invariant promises.hides_no_outage(frames, trace)
     invariant if frames.last() is some(last) { last.rate == rate }
     invariant pace.can_ease_back(settings, rate, silence_left + 1)
     invariant output == (frames.last()?.output else :filling)
@@ -118,6 +126,8 @@ pub fn replay(trace: Trace, settings: Settings) -> List<Frame> {
 
     drops = receive_until(now, trace, edit arrived, edit buffer)
 
+    prove arrived == trace.packets.size or wait_for(trace, arrived, now) > 0
+
     // Once every packet has come, there's nothing to wait for.
     prove if arrived == trace.packets.size { buffer.has_heard_end() }
 
@@ -128,7 +138,7 @@ pub fn replay(trace: Trace, settings: Settings) -> List<Frame> {
     spec turn = buffer.playhead
     spec before = buffer
     spec owed = silence_left
-    position = play_frame(trace, settings, edit buffer, edit output, edit silence_left)
+    position = play_frame(trace, settings, is_at_gap, edit buffer, edit output, edit silence_left)
 
     // From then on, a frame that begins with any packets uses up a turn, unless it's in a pause.
     prove if arrived == trace.packets.size and depth > 0 and output is not :silence {
@@ -144,8 +154,11 @@ pub fn replay(trace: Trace, settings: Settings) -> List<Frame> {
     wait_ms = position.map(it => now - first_arrivals[it])
     next = Frame { time_ms: now, rate, depth, output, sequence, wait_ms, drops }
     prove promises.plays_fairly(next, frames, trace, settings) by {
-      buffer_is_fair_to_trace(next, frames, before, position, trace, arrived, settings)
+      buffer_is_fair_to_trace(next, frames, before, is_at_gap, position, trace, arrived, settings)
     }
+
+    begins_pause = silence_left > 0 and output is not :silence
+    if begins_pause { is_at_gap = not heard_in_call[buffer.playhead] }
 
     // This frame's time is rounded down by less than a microsecond.
     prove (now.units + 1) * settings.max_rate.units > frames.size * trace.frame_ms.units * 10_000
@@ -160,6 +173,7 @@ pub fn replay(trace: Trace, settings: Settings) -> List<Frame> {
     now = Milliseconds.units(picoseconds / pace.picoseconds_per_microsecond)
   }
 
+  prove buffer.has_heard_end()
   prove buffer.playhead == trace.span
   prove every packet in 0..trace.packets.size {
     times_gone(packet, trace, arrived, buffer.playhead) == 1
@@ -247,15 +261,17 @@ fn receive_until(
 }
 
 // Moves `output` on from the last frame's to this one's, and returns the position that's played.
-// `silence_left` is how many frames of a pause are still to come.
+// `silence_left` is how many frames of a pause are still to come, and `is_at_gap` whether packets
+// are missing between its neighbors.
 fn play_frame(
   trace: Trace,
   settings: Settings,
+  is_at_gap: Bool,
   edit buffer: Buffer,
   edit output: Output,
   edit silence_left: Int,
 ) -> Size? {
-  claim is_fair(old output, output, result, old buffer, settings)
+  claim is_fair(old output, output, result, old buffer, is_at_gap, settings)
   claim (output is :silence) == (old silence_left > 0)
   claim buffer.has_arrived == old buffer.has_arrived and buffer.playhead >= old buffer.playhead
   claim buffer.last_spurt_end == old buffer.last_spurt_end
@@ -272,7 +288,8 @@ fn play_frame(
     return none
   }
 
-  if output is :silence { output = :filling }
+  // Filling would pass over the missing packets, and no figure would show it.
+  if output is :silence and not is_at_gap { output = :filling }
   is_waiting = output is :filling | :underrun
   if buffer.depth == 0 {
     if buffer.has_heard_end() { output = :ended } else if not is_waiting { output = :underrun }

@@ -86,14 +86,14 @@ fn spoken(rows: Str, target_depth: pace.Depth, capacity: pace.Depth = 10) -> Tex
   outputs(replay(voice_call(rows), Settings { target_depth, capacity, max_rate: 1 }))
 }
 
-test "a pause is silence, and then playback waits as it does at the start" {
+test "a pause is silence, and then playback waits as at the start, unless a packet is missing" {
   pause = "silence silence silence silence silence"
   expect spoken("0,0,0 1,160,20 2,320,40 3,1280,160 4,1440,180 5,1600,200", 2)
     == "filling 0 1 2 {pause} 3 4 5"
   expect spoken("0,0,0 1,160,20 2,320,40 3,1280,220 4,1440,240 5,1600,260", 2)
     == "filling 0 1 2 {pause} filling filling filling 3 4 5"
   expect spoken("0,0,0 1,160,20 3,1280,160 4,1440,180 5,1600,200", 2)
-    == "filling 0 1 {pause} filling 3 4 5"
+    == "filling 0 1 {pause} concealed 3 4 5"
 }
 
 test "after a pause whose neighbors are more than 1 apart, an empty buffer is an underrun" {

@@ -218,7 +218,8 @@ spec fn position_of(packet: Int, trace: Trace) -> Int {
 // is the frames before this one.
 pub spec fn plays_fairly(frame: Frame, earlier: [Frame], trace: Trace, settings: Settings) -> Bool {
   previous = earlier.last()?.output else :filling
-  was_waiting = previous is :filling | :underrun | :silence
+  fills = previous is :filling or (previous is :silence and not left_off_at_gap(earlier, trace))
+  was_waiting = fills or previous is :underrun
   has_heard_end = has_come(trace.span - 1, frame.time_ms, trace)
   turn = turn_after_overflow(frame.drops, turn_after(earlier, trace), trace)
   is_ready = frame.depth >= settings.target_depth
@@ -236,7 +237,7 @@ pub spec fn plays_fairly(frame: Frame, earlier: [Frame], trace: Trace, settings:
         played == trace.first_sequence + turn
       }
     :concealed => not was_waiting and frame.depth > 0 and not has_come(turn, frame.time_ms, trace)
-    :filling => previous is :filling | :silence and not is_ready
+    :filling => fills and not is_ready
     :underrun => not is_ready and (previous is :underrun or (not was_waiting and frame.depth == 0))
     :silence => silence_owed(earlier, trace) > 0
     :ended => has_heard_end and frame.depth == 0
@@ -283,6 +284,20 @@ pub spec fn left_off_at(frames: [Frame], trace: Trace) -> Int? {
   last = try frames.last()
   if last.output is :played | :concealed { return turn_after(frames, trace) }
   left_off_at(frames[..frames.size - 1], trace)
+}
+
+// During a pause or just after it, this is whether its two neighbors are more than 1 apart.
+pub spec fn left_off_at_gap(frames: [Frame], trace: Trace) -> Bool {
+  left_off_at(frames, trace) is some(next) and not is_in_call(next, trace)
+}
+
+// Whether a position arrived no later than the first copy of the highest.
+pub spec fn is_in_call(position: Int, trace: Trace) -> Bool {
+  opaque
+
+  any at, packet in trace.packets {
+    packet.position == position and at <= first_copy(trace.span - 1, trace)
+  }
 }
 
 pub spec fn has_come(position: Int, time: Milliseconds, trace: Trace) -> Bool {

@@ -96,10 +96,10 @@ test "the filling after a pause isn't an underrun, and counts toward the mean de
   expect totals.mean_depth == 1.2
 }
 
-test "a packet that's lost just before a pause isn't missed, even if it comes after the call" {
+test "a packet that's lost just before a pause is concealed, even if it comes after the call" {
   rows = "0,0,0 1,160,20 3,1280,160 4,1440,180 5,1600,200"
   totals = voice_totals(rows, two_deep)
-  expect (totals.frames, totals.played, totals.underruns, totals.concealed_frames) == (12, 5, 0, 0)
+  expect (totals.frames, totals.played, totals.underruns, totals.concealed_frames) == (12, 5, 0, 1)
   expect totals.mean_depth == 1.43
   expect voice_totals(rows + " 2,320,1000", two_deep) == Summary { ..totals, late: 1, frames: 51 }
 }

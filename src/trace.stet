@@ -2,6 +2,7 @@
 import csv
 import error
 import server/store
+import ./promises
 
 pub type Milliseconds = Decimal(3)
 
@@ -67,6 +68,18 @@ pub fn Trace.first_arrivals(self) -> List<Milliseconds> {
   var times = List.filled(@span, Milliseconds.units(0))
   for _, packet in reverse @packets { times[packet.position] = packet.arrival_ms }
   times
+}
+
+// Which positions had arrived by the first copy of the highest. These are the ones that the pauses
+// were found from.
+pub fn Trace.heard_in_call(self) -> List<Bool> {
+  claim result.size == @span
+  claim every position in 0..@span { result[position] == promises.is_in_call(position, self) }
+
+  end = @packets.find_where(packet => packet.position == @span - 1) else panic("the last one comes")
+  var heard = List.filled(@span, false)
+  for packet in @packets[..end + 1] { heard[packet.position] = true }
+  heard
 }
 
 // Without a clock rate, `timestamp` is 0.

@@ -31,6 +31,7 @@ spec fn is_on_schedule(frames: [Frame], trace: Trace, settings: Settings) -> Boo
     and previous is not :underrun
     and previous is not :concealed
     and (if previous is :ended { turn == trace.span })
+    and (promises.left_off_at(frames, trace) else 0) == turn
     and (if turn > 0 { promises.sent_in(turn - 1, trace) < frames.size })
     and if turn < trace.span {
       frames.size + owed - promises.sent_in(turn, trace) < settings.target_depth

@@ -55,9 +55,11 @@ spec fn is_fair(
   output: Output,
   position: Size?,
   buffer: Buffer,
+  is_at_gap: Bool,
   settings: Settings,
 ) -> Bool {
-  was_waiting = previous is :filling | :underrun | :silence
+  fills = previous is :filling or (previous is :silence and not is_at_gap)
+  was_waiting = fills or previous is :underrun
   has_heard_end = buffer.has_arrived.last() == true
   is_ready = buffer.depth >= settings.target_depth
     or has_heard_end
@@ -68,7 +70,7 @@ spec fn is_fair(
       and if was_waiting { is_ready } else { played == buffer.playhead }
       and every passed in buffer.playhead..played { not buffer.holds(passed) }
     :concealed => not was_waiting and buffer.depth > 0 and not buffer.holds(buffer.playhead)
-    :filling => previous is :filling | :silence and not is_ready
+    :filling => fills and not is_ready
     :underrun => not is_ready and (previous is :underrun or (not was_waiting and buffer.depth == 0))
     :silence => true
     :ended => has_heard_end and buffer.depth == 0
@@ -79,6 +81,7 @@ proof fn buffer_is_fair_to_trace(
   frame: Frame,
   earlier: [Frame],
   buffer: Buffer,
+  is_at_gap: Bool,
   position: Size?,
   trace: Trace,
   arrived: Int,
@@ -96,7 +99,12 @@ proof fn buffer_is_fair_to_trace(
   }
 
   require if frame.output is :silence { promises.silence_owed(earlier, trace) > 0 }
-  require is_fair(earlier.last()?.output else :filling, frame.output, position, buffer, settings)
+
+  spec previous = earlier.last()?.output else :filling
+
+  require if previous is :silence { is_at_gap == promises.left_off_at_gap(earlier, trace) }
+  require is_fair(previous, frame.output, position, buffer, is_at_gap, settings)
+
   claim promises.plays_fairly(frame, earlier, trace, settings)
 }
 
