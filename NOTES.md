@@ -2,13 +2,7 @@
 
 ## Open questions
 
-- **With `pauses_only`, is it right that a pause eases back before it ends?** The ticket gives a
-  `silence` frame today's rate, and the frame after the pause normal speed. Where the silence would
-  end more than a step above normal, as it often would at the default step, that's a jump, which
-  SPEC.md and rule 1 forbid. So a `silence` frame is held to 1 + `rate_step` × the frames left in its
-  pause, counting itself. Other pauses, and all of the ticket's cases, are as the ticket says. The cost
-  is that a short pause catches up little at a small step. To model a receiver that snaps back to
-  normal, use a large `rate_step`, or else rule 1 needs an exception.
+None.
 
 ## Rules that must always hold
 
