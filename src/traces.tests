@@ -1,7 +1,7 @@
 import tasks
-import server/scenarios { power_loss, start }
+import server/scenarios { count_files_containing, power_loss, start, TestClient }
 import ./main
-import ./scenes { bursty_call, new_team, new_trace, paused_call, sign_up }
+import ./scenes { bursty_call, finished, new_run, new_team, new_trace, paused_call, sign_up }
 
 with scenarios
 
@@ -79,6 +79,84 @@ test "bad timestamps or a bad clock rate are refused, and nothing is stored" {
     }
 
     expect ann.get(traces).int_at("items.size") == 0
+  })
+}
+
+// A perfect call whose numbers have 16 bits.
+fn rtp_call(first: Int, packets: Size) -> Text {
+  "sequence,arrival_ms\n"
+    + List.filled_by(packets, n => "{(first + n) % 65_536},{n * 20}\n").join("")
+}
+
+// Uploads a file, and returns how many of its packets a run plays, and how many it calls late.
+fn played_and_late(member: TestClient, traces: Str, query: Str, file: Str) -> (Int, Int) {
+  trace = scenes.path_of(traces, member.post("{traces}?{query}", file, :text))
+  run = new_run(member, trace, `{"target_depth":3,"capacity":50,"max_rate":1.25}`)
+  reply = finished(member, run)
+  (reply.int_at("summary.played"), reply.int_at("summary.late"))
+}
+
+test "a call that wraps is refused, unless the upload says whether it does" {
+  scenarios.run(main.main, () => {
+    ann = sign_up("ann")
+    (traces, file) = ("{new_team(ann)}/traces", rtp_call(65_000, 3000))
+    reply = ann.post("{traces}?name=a", file, :text)
+    expect reply.status() == 400 and reply.text_at("error") == "invalid_trace"
+    expect reply.text_at("message").starts_with("line 538: ")
+    expect reply.text_at("message").contains("set wraps to true or false")
+    expect ann.get(traces).int_at("items.size") == 0
+    expect count_files_containing("sequence,arrival_ms") == 0
+
+    expect played_and_late(ann, traces, "name=a&wraps=true", file) == (3000, 0)
+    expect played_and_late(ann, traces, "name=a&wraps=false", file) == (536, 2464)
+  })
+}
+
+test "a wrap is suspected if the numbers fit in 16 bits, and one is over 32,768 below the highest" {
+  scenarios.run(main.main, () => {
+    ann = sign_up("ann")
+    upload = "{new_team(ann)}/traces?name=a"
+    cases: List<(Str, Int?)> = [
+      ("32768,0 0,20", none),
+      ("32769,0 0,20", 3),
+      ("32769,0 0,20 65536,40", none),
+      ("32769,0 0,20 65535,40", 3),
+      ("0,0 32769,20", none),
+      ("40000,0 20000,20 7231,40", 4),
+
+      // The first to arrive is named, and a tie goes by the file's order.
+      ("1,60 2,40 3,40 40000,0", 3),
+      ("0,0 32769,0", none),
+    ]
+    for (rows, line) in cases {
+      reply = ann.post(upload, "sequence,arrival_ms\n" + rows.replace(" ", "\n"), :text)
+      if line is some(number) {
+        expect reply.status() == 400 and reply.text_at("message").starts_with("line {number}: ")
+      } else {
+        expect reply.status() == 201 and reply.body.contains(`"wraps":false`)
+      }
+    }
+  })
+}
+
+test "an upload with an unknown option is refused, and told which" {
+  scenarios.run(main.main, () => {
+    ann = sign_up("ann")
+    traces = "{new_team(ann)}/traces"
+    for (query, option) in [
+      ("name=a&wrap=true", "wrap"),
+      ("name=a&clockrate=8000", "clockrate"),
+      ("framems=10&name=a", "framems"),
+      ("name=a&WRAPS", "WRAPS"),
+      ("title=a", "title"),
+    ] {
+      reply = ann.post("{traces}?{query}", paused_call, :text)
+      expect reply.status() == 400 and reply.text_at("message").starts_with("{option}: ")
+    }
+
+    expect ann.get(traces).int_at("items.size") == 0
+    expect count_files_containing("arrival_ms") == 0
+    expect ann.post("{traces}?n%61me=why?%26wrap=1&&", paused_call, :text).status() == 201
   })
 }
 
