@@ -160,6 +160,43 @@ test "an upload with an unknown option is refused, and told which" {
   })
 }
 
+type Few = Int where 1 <= it <= 200
+
+test "without wraps, a perfect call is played in full or else refused, wherever its numbers begin" (
+  any_first: u16,
+  before_wrap: Few,
+  packets: Few,
+) {
+  first = each(Int(any_first), 65_536 - before_wrap)
+  scenarios.run(main.main, () => {
+    ann = sign_up("ann")
+    (traces, file) = ("{new_team(ann)}/traces", rtp_call(first, packets))
+    if first + packets > 65_536 {
+      expect ann.post("{traces}?name=a", file, :text).status() == 400
+    } else {
+      expect played_and_late(ann, traces, "name=a", file) == (packets, 0)
+    }
+  })
+}
+
+type Option = Text where it.size <= 40
+
+test "no option of an upload is ignored" (any_option: Option, known: u8, at: u8) {
+  options = ["name", "frame_ms", "wraps", "clock_rate"]
+  word = options[known % 4]
+  typo = "{word[..at % word.size]}{word[at % word.size + 1..]}"
+  scenarios.run(main.main, () => {
+    ann = sign_up("ann")
+    traces = "{new_team(ann)}/traces"
+    for option in [typo, any_option].filter(it => not options.has(it)) {
+      reply = ann.post("{traces}?name=a&{option.percent_encode()}=1", paused_call, :text)
+      expect reply.status() == 400 and reply.text_at("field") == option
+    }
+
+    expect ann.get(traces).int_at("items.size") == 0
+  })
+}
+
 test "an upload is only a repeat if its name, format and file are all the same" {
   scenarios.run(main.main, () => {
     ann = sign_up("ann")
