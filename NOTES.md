@@ -52,7 +52,10 @@ Each of these holds of a trace with pauses too.
   packets of the trace, so no run counts them.
 - With `wraps`, a timeline's sequence numbers go on past 65,535, and are below 0 for packets that were
   sent before a wrap that the first arrival came after.
-- Without `wraps`, a call whose numbers wrap is misread.
+- An unknown option of an upload gets `unknown_name`, as an unknown setting of a run does, and is
+  reported before any other mistake. Other routes ignore one.
+- A trace whose upload left out `wraps` shows it as false. A file that needs `wraps` is refused without
+  it even if the same file is already stored.
 - An empty `clock_rate` gets 400. Without the option, `timestamp` is just another column.
 - Pauses are found from the timestamps alone, so a clock that's too coarse to tell one frame from the
   next gives pauses that the speaker didn't make.

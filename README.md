@@ -56,6 +56,11 @@ of 32,768 numbers or more is misread, and so is a copy that's over 32,768 number
 20 ms). That's read as a later packet, which lengthens the call. A copy that's exactly 32,768 behind
 is the last that's still read as a copy.
 
+Any option but `name`, `frame_ms`, `wraps` and `clock_rate` gets 400, which names it. If `wraps` is left
+out, no number is above 65,535, and one arrives more than 32,768 below the highest before it, the file
+gets 400 `invalid_trace` with the first such packet's line. Set `wraps` to true, or to false to have the
+numbers read as they are.
+
 **To tell the speaker's pauses from underruns,** add `clock_rate`, a whole number of ticks a second
 from 1 to 1,000,000, and a column `timestamp` with RTP's, from 0 to 4,294,967,295. A trace shows its
 `clock_rate`, or null, and how many `pauses` it has.
@@ -188,6 +193,7 @@ traces and runs. It's proved that a replay of the right trace and settings passe
 - That a file from a perfect network has no underrun, concealed frame or drop, and all of its pauses.
 - That an outage in an otherwise perfect call shows as an underrun or a concealed frame, wherever it
   falls among the pauses, if nothing overflows.
+- That an upload is refused if it has an unknown option, or wraps and doesn't say so.
 - That draining a burst causes no underrun.
 - That adding stray packets after a call leaves the rest of its summary alone. The proof above
   compares two summaries of one timeline, and this compares the replays of two traces.

@@ -89,8 +89,9 @@ const max_columns = 100
 const max_sequence = 999_999_999_999_999  // JavaScript can still read this exactly.
 const wrap_period = 65_536
 
-// Fails with 400 if the file isn't a trace.
-pub fn parse(file: [u8], format: Format) -> Trace {
+// Fails with 400 if the file isn't a trace. With `is_wraps_unsaid`, it also fails if the numbers
+// seem to wrap.
+pub fn parse(file: [u8], format: Format, is_wraps_unsaid: Bool = false) -> Trace {
   text = file.utf8() else fail invalid("the file isn't UTF-8 text")
   var rows = read_rows(text, format) catch csv.ParseError(e) {
     fail invalid("line {e.line} isn't valid CSV: {e.kind}")
@@ -98,6 +99,7 @@ pub fn parse(file: [u8], format: Format) -> Trace {
 
   if rows.is_empty() { fail invalid("the file has no packets") }
   rows.sort_by_int(row => row.arrival_ms.units)
+  if is_wraps_unsaid { refuse_wrap(rows) }
   if format.wraps { unwrap(edit rows) }
 
   start = rows[0].arrival_ms
@@ -169,6 +171,21 @@ fn read_arrival(cell: Str) -> Milliseconds? {
 }
 
 fn read_timestamp(cell: Str) -> u32? { u32.of(try cell.trim().to_int()) }
+
+// `rows` are in the order that they arrived. Only the user knows whether such a fall is a wrap.
+fn refuse_wrap(rows: [Row]) {
+  if rows.any(row => row.sequence >= wrap_period) { return }
+  var highest = 0
+  for row in rows {
+    if highest - row.sequence > wrap_period / 2 {
+      fail invalid(
+        "line {row.line}: sequence falls from {highest} to {row.sequence}, so set wraps to true or false"
+      )
+    }
+
+    highest = max(highest, row.sequence)
+  }
+}
 
 // Takes each 16-bit number to mean the nearest one to that of the packet before it.
 fn unwrap(edit rows: [Row]) {

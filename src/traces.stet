@@ -1,5 +1,7 @@
 // The routes for a team's traces.
+import error
 import json { Json }
+import url
 import server/attachments
 import server/http { Created, Reply, Request, Response, SignedIn }
 import server/verbs { Verbs }
@@ -40,15 +42,22 @@ fn view(id: Str, row: Upload) -> TraceView {
   TraceView { id, name, frame_ms, wraps, packets, lost, clock_rate, pauses, uploaded_at }
 }
 
-data NewTrace {
-  name: Name,
-  frame_ms: FrameLength = 20,
-  wraps: Bool = false,
-  clock_rate: ClockRate?,
-}
+data NewTrace { name: Name, frame_ms: FrameLength = 20, wraps: Bool?, clock_rate: ClockRate? }
 
 // An empty clock rate is refused, since ignoring it would quietly turn the pauses into underruns.
 NewTrace is http.Query { null_is_none = false }
+
+// The library ignores a query's other names, so a misspelled option would quietly give wrong
+// figures.
+fn refuse_unknown_options(request: Request) {
+  for option in url.parse_query(request.target().cut('?').1 else "") {
+    if option.name is "name" | "frame_ms" | "wraps" | "clock_rate" { continue }
+    fail error.with_field(
+      error.bad_request("isn't a known option", code: "unknown_name"),
+      option.name,
+    )
+  }
+}
 
 // The whole file is checked before it's stored, so that a mistake is reported at once, and no run
 // can meet one.
@@ -56,12 +65,19 @@ fn upload(
   caller: SignedIn<Text>,
   request: Request,
   team: Str,
-  new: NewTrace,
+  options: http.Later<NewTrace>,
   body: http.Body,
 ) -> Response {
+  refuse_unknown_options(request)
+  new = options.read()
   _ = access.viewer_for(database.state(), caller, team)
-  format = Format { frame_ms: new.frame_ms, wraps: new.wraps, clock_rate: new.clock_rate }
-  parsed = request.compute(() => parse(body.bytes, format))
+  format = Format {
+    frame_ms: new.frame_ms,
+    wraps: new.wraps else false,
+    clock_rate: new.clock_rate,
+  }
+
+  parsed = request.compute(() => parse(body.bytes, format, is_wraps_unsaid: new.wraps is none))
   (packets, lost, pauses) = (parsed.packets.size, parsed.count_lost(), parsed.pauses.size)
 
   folder = database.upload_folder()

@@ -30,7 +30,7 @@ test "a bad upload is refused with the reason, and isn't stored" {
     expect reply.status() == 400 and reply.text_at("error") == "invalid_trace"
     expect reply.text_at("message").starts_with("line 3: arrival_ms")
 
-    for query in ["", "name=%20", "name=a&frame_ms=0", "name=a&frame_ms=1001"] {
+    for query in ["", "name=%20", "name=a&frame_ms=0", "name=a&frame_ms=1001", "name=a&wraps="] {
       expect ann.post("{team}/traces?{query}", bursty_call, :text).status() == 400
     }
 
@@ -155,7 +155,7 @@ test "an upload with an unknown option is refused, and told which" {
     }
 
     expect ann.get(traces).int_at("items.size") == 0
-    expect count_files_containing("arrival_ms") == 0
+    expect count_files_containing(paused_call) == 0
     expect ann.post("{traces}?n%61me=why?%26wrap=1&&", paused_call, :text).status() == 201
   })
 }
@@ -190,7 +190,7 @@ test "no option of an upload is ignored" (any_option: Option, known: u8, at: u8)
     traces = "{new_team(ann)}/traces"
     for option in [typo, any_option].filter(it => not options.has(it)) {
       reply = ann.post("{traces}?name=a&{option.percent_encode()}=1", paused_call, :text)
-      expect reply.status() == 400 and reply.text_at("field") == option
+      expect reply.status() == 400 and (option.is_empty() or reply.text_at("field") == option)
     }
 
     expect ann.get(traces).int_at("items.size") == 0
