@@ -210,6 +210,7 @@ traces and runs. It's proved that a replay of the right trace and settings passe
   or fails for a while.
 - On the built server, that data from before pauses and waits opens, with its figures and timelines.
   So does data from before `pauses_only`, whose pending run gets the old program's timeline.
+  An old run of an outage that spans a pause keeps its figures, and a new run of that trace shows it.
 - On the built server, the largest traces, and that a team with 1,000 traces and 10,000 runs is deleted
   within 5 s and 200 MiB. The gate does that with 80 MB of files, and this with a full GiB:
 

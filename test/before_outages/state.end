@@ -1,0 +1,2 @@
+
+3163477088 15851 21 2 10643

@@ -1,0 +1,1 @@
+iы;r=╘Aэт)И!ўю1Н▄╙┼ЄQ$ЖZїЗmе(Б
