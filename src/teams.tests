@@ -34,3 +34,20 @@ test "anyone but the owner may leave" {
     expect ann.delete("{team}/members/{anns_id}").status() == 409
   })
 }
+
+test "an owner adds an account that's named by an email address, ignoring case" {
+  (name, typed) =
+    each(("bob@example.com", "Bob@Example.com"), ("bob@lab", "BOB@LAB"), ("Zoë@lab", "ZOË@lab"))
+  scenarios.run(main.main, () => {
+    (ann, bob) = (sign_up("ann"), sign_up(name))
+    team = new_team(ann)
+    added = ann.post("{team}/members", named(typed))
+    expect added.status() == 201 and added.text_at("name") == name
+    expect bob.get("{team}/traces").status() == 200
+
+    again = ann.post("{team}/members", named(name))
+    expect again.status() == 409 and again.text_at("error") == "already_member"
+    unknown = ann.post("{team}/members", named("nobody@example.com"))
+    expect unknown.status() == 400 and unknown.text_at("error") == "unknown_account"
+  })
+}

@@ -45,13 +45,14 @@ pub fn stop_and_measure(server: exec.Child) -> Int {
   peak else own_peak
 }
 
-pub fn sign_up() -> web.Client { as_ann("/join") }
-pub fn log_in() -> web.Client { as_ann("/login") }
+pub fn sign_up() -> web.Client { signed_in("/join", "ann") }
+pub fn log_in(name: Str = "ann") -> web.Client { signed_in("/login", name) }
 
-fn as_ann(route: Url) -> web.Client {
+fn signed_in(route: Url, name: Str) -> web.Client {
   url = settings.url("URL") else panic("URL isn't set")
   var api = web.Client { site: web.site(url) }
-  token = api.post_json<Joined>(route, `{"name":"ann","password":"ann password"}`).token
+  login = json.object().put("name", name).put("password", "{name} password").finish()
+  token = api.post_json<Joined>(route, login).token
   api.auth = web.bearer_from_secret(copy token, url)
   api
 }

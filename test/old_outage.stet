@@ -1,6 +1,8 @@
 // Starts the built server on before_outages/, which is what the server saved while every pause was
 // followed by filling, and a call could wrap without saying so. Its first trace has an outage that
-// spans a pause, and a run that's done. Its second wraps.
+// spans a pause, and a run that's done. Its second wraps. Two accounts outside the team are named
+// by email addresses.
+import json
 import ./harness {
   Listed, Made, first_id, log_in, restore, start, stop, text_at, verify, wait_for_both,
 }
@@ -33,5 +35,17 @@ fn main() {
     shown.contains(`"wraps":false,"packets":2,"lost":65534`),
     "an old trace stays as it was read",
   )
+
+  for name in ["bob@example.com", "bob@lab"] {
+    _ = api.post_json<Made>(
+      "/teams/{team}/members",
+      json.object().put("name", name.upper_ascii()).finish(),
+    )
+    verify(
+      first_id(log_in(name), "/teams/{team}/traces") == outage.id,
+      "an old account can be added",
+    )
+  }
+
   stop(server)
 }
