@@ -90,6 +90,7 @@ Each of these holds of a trace with pauses too.
   replays read isn't counted, and may take more of the disk than the file does.
 - There's no budget for an account or for all teams together. Those who have the code are trusted.
 - Any member may delete a trace, which deletes its runs. Only the owner may delete the team.
-- An owner adds an account by its name, without an invitation. Anyone but the owner may leave.
+- An owner adds any account by its name, ignoring case, without an invitation. Anyone but the owner may
+  leave.
 - If an owner deletes their account, the team goes to the member with the oldest account, or is
   deleted if it has no other.

@@ -17,6 +17,9 @@ Give it at least 768 MiB of memory, since two of the largest replays together ta
 Accounts that already exist don't need it. The server won't start if it's empty or has fewer than 16
 characters. Choose a random one, since guesses aren't slowed down.
 
+**Names aren't verified.** The service sends no mail, so an email address is a name like any other, and
+anyone may have taken it. Ask a colleague for their account's name before you add it to a team.
+
 ```sh
 url=http://127.0.0.1:8080
 field() { sed "s/.*\"$1\":\"\([^\"]*\)\".*/\1/"; }

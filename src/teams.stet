@@ -44,7 +44,9 @@ fn add_member(caller: SignedIn<Text>, request: Request, team: Str, new: Named) -
   database.write(request, caller, (state, tx) => {
     viewer = access.writer_for(state, tx, team)
     viewer.require_owner()
-    member = tx.members.by_name(new.name)
+
+    // The service sends no mail, so no address is ever confirmed, and one is a name like any other.
+    member = tx.members.any_by_name(new.name)
       else fail error.bad_request("no account has that name", code: "unknown_account")
     if viewer.has_teammate(state, member.id) {
       fail error.conflict("they're already in the team", code: "already_member")
