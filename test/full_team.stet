@@ -1,10 +1,11 @@
 // Deletes a team that has as many traces and runs as it may, and checks that this is quick and
 // takes little memory. slow/full_quota.stet does the same with a full GiB of files.
-import io
 import json { Json }
 import tasks
 import web
-import ./harness { Made, sign_up, start, stop, stop_and_measure, verify }
+import ./harness {
+  Made, count_files, new_team, sign_up, start, stop, stop_and_measure, verify, wait_until,
+}
 
 const trace_count = 1000
 const run_count = 10_000
@@ -36,23 +37,10 @@ fn fill(api: web.Client, team: Str, packets: Size) {
       last = api.post_json<Made>("/teams/{team}/traces/{small}/runs", run_settings).id
     }
 
-    wait_until("the runs are done", () => {
+    wait_until("the runs are done", 5m, () => {
       api.get_json<Run>("/teams/{team}/traces/{small}/runs/{last}").status == "done"
     })
   })
-}
-
-fn wait_until<E>(what: Literal, holds: fn() -> Bool fails E) {
-  deadline = Clock.monotonic() + 5m
-  while not holds() {
-    verify(Clock.monotonic() < deadline, what)
-    _ = tasks.sleep(100ms)
-  }
-}
-
-// The folder also has the library's own entries, whose names begin with a dash.
-fn count_files() -> Int {
-  io.list_names("data/blobs").count(name => not name.starts_with("-"))
 }
 
 fn delete_quickly(api: web.Client, team: Str) -> Duration {
@@ -63,14 +51,12 @@ fn delete_quickly(api: web.Client, team: Str) -> Duration {
   took
 }
 
-fn new_team(api: web.Client) -> Text { api.post_json<Made>("/teams", `{"name":"Voice"}`).id }
-
 pub fn delete_full_team(packets: Size) {
   var server = start()
   api = sign_up()
   team = new_team(api)
   fill(api, team, packets)
-  wait_until("each trace and run has a file", () => count_files() == trace_count + run_count)
+  wait_until("each trace and run has a file", 5m, () => count_files() == trace_count + run_count)
 
   // A new process, so that the peak of its memory isn't that of the uploads.
   stop(server)
@@ -78,7 +64,7 @@ pub fn delete_full_team(packets: Size) {
   took = delete_quickly(api, team)
 
   // Other changes aren't kept waiting while the files and packets are freed.
-  wait_until("the files are deleted", () => {
+  wait_until("the files are deleted", 5m, () => {
     _ = delete_quickly(api, new_team(api))
     count_files() == 0
   })

@@ -15,10 +15,18 @@ pub fn verify(holds: Bool, what: Literal) {
   if not holds { panic("it isn't true that {what}") }
 }
 
+pub fn wait_until<E>(what: Literal, time_limit: Duration, holds: fn() -> Bool fails E) {
+  deadline = Clock.monotonic() + time_limit
+  while not holds() {
+    verify(Clock.monotonic() < deadline, what)
+    _ = tasks.sleep(100ms)
+  }
+}
+
 // Starts the server, and waits until it says that it's ready.
-pub fn start() -> exec.Child {
+pub fn start(variables: List<exec.EnvVar> = []) -> exec.Child {
   program = settings.program("PROGRAM") else panic("PROGRAM isn't set")
-  options = exec.Start { output: :pipe, error: :inherit, overrides: exec.any_environment() }
+  options = exec.Start { output: :pipe, error: :inherit, settings: variables, overrides: exec.any_environment() }
   :started(server) = exec.start(program, options) else panic("the server didn't start")
   if Exec.stream(server, :output)?.next() is none { panic("the server didn't start") }
   server
@@ -55,6 +63,14 @@ fn signed_in(route: Url, name: Str) -> web.Client {
   token = api.post_json<Joined>(route, login).token
   api.auth = web.bearer_from_secret(copy token, url)
   api
+}
+
+pub fn new_team(api: web.Client) -> Text { api.post_json<Made>("/teams", `{"name":"Voice"}`).id }
+
+// The folder also has the library's own entries, whose names begin with a dash.
+pub fn count_files() -> Int {
+  io.list_names("data/blobs").count(name => not name.starts_with("-"))
+    + io.list_names("data/blobs/-unfinished").size
 }
 
 pub data Listed is Json { items: List<Made> }

@@ -1,0 +1,99 @@
+// Keeps the built server busy with large uploads during long replays, with its memory limited to
+// what README.md advises. slow/busy.stet does the same for longer.
+import exec
+import json { Json }
+import system { Setting }
+import tasks
+import web
+import ./harness { Made, count_files, new_team, sign_up, start, stop, verify, wait_until }
+
+const roomy = `{"target_depth":1,"capacity":500000,"max_rate":1}`
+
+data Run is Json { status: Text }
+
+// A run that's still pending after a minute is given up on.
+data Endings { upload_statuses: List<Int>, run_statuses: List<Text> }
+
+// It has 1,333,332 frames, and 333,333 pauses.
+fn long_call() -> Text {
+  var file = "sequence,timestamp,arrival_ms\n0,0,0\n"
+  for n in 1..500_000 { file.add("{n},{min(n - 1, 333_333) * 240},10000000\n") }
+  file
+}
+
+// It has 31 MiB.
+fn large_call() -> Text {
+  var file = "sequence,arrival_ms,p\n"
+  for n in 0..500_000 { file.add("{n},{n * 20},{0.zero_pad(50)}\n") }
+  file
+}
+
+fn delete(api: web.Client, path: Url) { _ = api.request(path, web.Request { method: "DELETE" }) }
+
+fn keep_uploading(
+  api: web.Client,
+  team: Str,
+  sender: Int,
+  file: Str,
+  end: MonotonicTime,
+) -> List<Int> {
+  var statuses = List<Int>()
+  while Clock.monotonic() < end {
+    upload = web.Request { method: "POST", body: :bytes("text/csv", file) }
+    :response(reply) = api.send("/teams/{team}/traces?name={sender}-{statuses.size}", upload)
+      else panic("an upload wasn't answered")
+    statuses.push(reply.status)
+    if reply.status == 201 {
+      delete(api, "/teams/{team}/traces/{json.decode<Made>(reply.body).id}")
+    }
+  }
+
+  statuses
+}
+
+fn keep_running(api: web.Client, team: Str, trace: Str, end: MonotonicTime) -> List<Text> {
+  var statuses = List<Text>()
+  while Clock.monotonic() < end {
+    id = api.post_json<Made>("/teams/{team}/traces/{trace}/runs", roomy).id
+    run: Url = "/teams/{team}/traces/{trace}/runs/{id}"
+    deadline = Clock.monotonic() + 1m
+    while api.get_json<Run>(run).status == "pending" and Clock.monotonic() < deadline {
+      _ = tasks.sleep(100ms)
+    }
+
+    statuses.push(api.get_json<Run>(run).status)
+    delete(api, run)
+  }
+
+  statuses
+}
+
+// Eight callers of one team upload, while two of another run. Then both teams are deleted.
+fn keep_busy(memory: Setting, time: Duration) -> Endings {
+  server = start([exec.EnvVar { name: "STET_MEMORY", value: memory }])
+  api = web.Client { ..sign_up(), timeout: 2m }
+  (uploaders, runners) = (new_team(api), new_team(api))
+  uploaded =
+    api.post("/teams/{runners}/traces?name=long&clock_rate=8000", :bytes("text/csv", long_call()))
+  (trace, file) = (json.decode<Made>(uploaded.body).id, large_call())
+
+  end = Clock.monotonic() + time
+  (uploads, runs) = tasks.all(
+    () => tasks.map_index(8, sender => keep_uploading(api, uploaders, sender, file, end)),
+    () => tasks.map_index(2, _ => keep_running(api, runners, trace, end)),
+  )
+
+  for team in [uploaders, runners] { delete(api, "/teams/{team}") }
+  wait_until("no file is left behind", 1m, () => count_files() == 0)
+  stop(server)
+  Endings { upload_statuses: uploads.join([]), run_statuses: runs.join([]) }
+}
+
+pub fn verify_advised_memory(time: Duration) {
+  Endings { upload_statuses, run_statuses } = keep_busy("768M", time)
+  verify(upload_statuses.all(status => status is 201 | 503), "each upload gets 201 or 503")
+  verify(upload_statuses.count(status => status == 201) >= 8, "uploads get through")
+  verify(run_statuses.all(status => status == "done"), "each run is done within a minute")
+}
+
+fn main() { verify_advised_memory(15s) }
