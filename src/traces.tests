@@ -1,5 +1,7 @@
 import tasks
-import server/scenarios { count_files_containing, power_loss, start, TestClient }
+import server/scenarios {
+  count_files_containing, power_loss, set_disk_fault, start, TestClient, wait,
+}
 import ./main
 import ./scenes { bursty_call, finished, new_run, new_team, new_trace, paused_call, sign_up }
 
@@ -226,6 +228,39 @@ test "whatever fails, an upload that's sent twice at once and then retried is st
 
     expect ann.get("{team}/traces").int_at("items.size") == 1
     expect ann.get("{path}/packets.csv").body == bursty_call
+  })
+}
+
+type Mishap = repeated | hangs_up | team_deleted | member_removed | disk_full
+
+test "an upload that isn't accepted leaves no file behind, whenever it goes wrong" {
+  (mishap, delay) = (each(Mishap.all), each(0ms, 150ms, 350ms, 550ms, 750ms, 950ms))
+  scenarios.run(main.main, () => {
+    (ann, bo) = (sign_up("ann"), sign_up("bo"))
+    team = new_team(ann)
+    seat = scenes.add_seat(ann, team, "bo")
+    sender = if mishap is :hangs_up { bo.with_timeout(delay + 1ms) } else { bo }
+
+    set_disk_fault(:slow(200ms), optional: true)
+    _ = tasks.all(
+      () => scenes.send_trace(sender, team),
+      () => {
+        wait(delay)
+        match mishap {
+          :repeated => _ = scenes.send_trace(bo, team)
+          :hangs_up => {}
+          :team_deleted => _ = ann.delete(team)
+          :member_removed => _ = ann.delete(seat)
+          :disk_full => set_disk_fault(:full, optional: true)
+        }
+      },
+    )
+
+    wait(10s)
+    set_disk_fault(:ok)
+    wait(10s)
+    traces = if mishap is :team_deleted { 0 } else { ann.get("{team}/traces").int_at("items.size") }
+    expect traces <= 1 and count_files_containing(bursty_call) == traces
   })
 }
 

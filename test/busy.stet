@@ -1,5 +1,5 @@
 // Keeps the built server busy with large uploads during long replays, with its memory limited to
-// what README.md advises. slow/busy.stet does the same for longer.
+// what README.md advises, and then to too little. slow/busy.stet does the first for longer.
 import exec
 import json { Json }
 import system { Setting }
@@ -11,7 +11,6 @@ const roomy = `{"target_depth":1,"capacity":500000,"max_rate":1}`
 
 data Run is Json { status: Text }
 
-// A run that's still pending after a minute is given up on.
 data Endings { upload_statuses: List<Int>, run_statuses: List<Text> }
 
 // It has 1,333,332 frames, and 333,333 pauses.
@@ -51,12 +50,19 @@ fn keep_uploading(
   statuses
 }
 
-fn keep_running(api: web.Client, team: Str, trace: Str, end: MonotonicTime) -> List<Text> {
+// A run that's still pending after `patience` is given up on.
+fn keep_running(
+  api: web.Client,
+  team: Str,
+  trace: Str,
+  patience: Duration,
+  end: MonotonicTime,
+) -> List<Text> {
   var statuses = List<Text>()
   while Clock.monotonic() < end {
     id = api.post_json<Made>("/teams/{team}/traces/{trace}/runs", roomy).id
     run: Url = "/teams/{team}/traces/{trace}/runs/{id}"
-    deadline = Clock.monotonic() + 1m
+    deadline = Clock.monotonic() + patience
     while api.get_json<Run>(run).status == "pending" and Clock.monotonic() < deadline {
       _ = tasks.sleep(100ms)
     }
@@ -69,7 +75,7 @@ fn keep_running(api: web.Client, team: Str, trace: Str, end: MonotonicTime) -> L
 }
 
 // Eight callers of one team upload, while two of another run. Then both teams are deleted.
-fn keep_busy(memory: Setting, time: Duration) -> Endings {
+fn keep_busy(memory: Setting, time: Duration, patience: Duration) -> Endings {
   server = start([exec.EnvVar { name: "STET_MEMORY", value: memory }])
   api = web.Client { ..sign_up(), timeout: 2m }
   (uploaders, runners) = (new_team(api), new_team(api))
@@ -80,7 +86,7 @@ fn keep_busy(memory: Setting, time: Duration) -> Endings {
   end = Clock.monotonic() + time
   (uploads, runs) = tasks.all(
     () => tasks.map_index(8, sender => keep_uploading(api, uploaders, sender, file, end)),
-    () => tasks.map_index(2, _ => keep_running(api, runners, trace, end)),
+    () => tasks.map_index(2, _ => keep_running(api, runners, trace, patience, end)),
   )
 
   for team in [uploaders, runners] { delete(api, "/teams/{team}") }
@@ -90,10 +96,16 @@ fn keep_busy(memory: Setting, time: Duration) -> Endings {
 }
 
 pub fn verify_advised_memory(time: Duration) {
-  Endings { upload_statuses, run_statuses } = keep_busy("768M", time)
+  Endings { upload_statuses, run_statuses } = keep_busy("768M", time, patience: 1m)
   verify(upload_statuses.all(status => status is 201 | 503), "each upload gets 201 or 503")
   verify(upload_statuses.count(status => status == 201) >= 8, "uploads get through")
   verify(run_statuses.all(status => status == "done"), "each run is done within a minute")
 }
 
-fn main() { verify_advised_memory(15s) }
+fn main() {
+  verify_advised_memory(15s)
+
+  // Here work is stopped at all sorts of points, and that mustn't leave a file behind either.
+  starved = keep_busy("400M", 10s, patience: 3s)
+  verify(starved.upload_statuses.any(status => status != 201), "the memory is too little")
+}
