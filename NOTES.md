@@ -33,6 +33,8 @@ None.
 17. Without `pauses_only`, a run has the summary and the timeline that it had before that setting,
     unless its trace has a pause whose neighbors are more than 1 apart.
 18. When the number after a spurt's last packet never arrives, no `filling` follows that pause.
+19. Once my traces and runs are deleted, their files go without a restart, and so do those of my uploads
+    that failed.
 
 Each of these holds of a trace with pauses too.
 

@@ -7,5 +7,6 @@ limits src/main.stet
   // `including` lets an operator link a subfolder to another disk, which they name in MORE_DATA.
   may edit ($DATA or data) including $MORE_DATA
   only src/replays may use src/access.pending_run, src/access.pending_replay
+  only src/files may use attachments.create, attachments.create_many, attachments.receive, attachments.receive_only
   only src/join_code may use settings.Secret.expose
   nobody may use saved_state.Tx.skip_proof

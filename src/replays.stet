@@ -5,13 +5,13 @@ import error
 import json { Json }
 import logging
 import tasks
-import server/attachments
 import server/jobs
 import server/private_rows { Private }
 import server/rules
 import server/saved_state { Tx }
 import server/store
 import ./access
+import ./files
 import ./pace { Settings }
 import ./playout
 import ./report
@@ -92,17 +92,9 @@ fn replay(key: RunKey) {
   (totals, timeline) = cores.compute(() => summary_and_timeline(trace, settings))
     else fail error.unavailable("the replay was canceled")
 
-  folder = database.upload_folder()
-  attachments.create_many(
-    rules.no_caller(),
-    key.0,
-    folder,
-    [timeline],
-    database,
-    (state, _, files) => {
-      set_outcome(edit state, key, :done(Done { summary: totals, report: files[0] }))
-    },
-  )
+  files.save(rules.no_caller(), key.0, timeline, (state, _, file) => {
+    set_outcome(edit state, key, :done(Done { summary: totals, report: file }))
+  })
 }
 
 fn summary_and_timeline(trace: Trace, settings: Settings) -> (Summary, Text) {

@@ -1,4 +1,5 @@
 // The stored data, and the rules that every change to it has to pass.
+import error
 import server/attachments
 import server/http { SignedIn }
 import server/private_rows { Private, Reader }
@@ -52,6 +53,18 @@ pub DiscardedIndexes is store.Indexes<(Text, Text), Moment> {
   fn add_keys(edit self, _key: (Text, Text), since: Moment) { @since.add(since) }
 }
 
+// A trace whose packets have been saved, and whose file hasn't yet.
+pub type Staged {
+  pub readonly key: (Text, Text),
+  pub readonly at: Moment,
+  pub readonly packets: Size,
+  pub readonly lost: Size,
+  pub readonly pauses: Size,
+}
+
+// An upload has to be done within this time.
+pub const max_upload_time = 10m
+
 // Each `Private` row belongs to a team, and only access.stet can look inside it.
 pub type State {
   pub teams: store.Table<Text, Private<Team>> = store.Table(),
@@ -63,11 +76,12 @@ pub type State {
   pub traces: store.Table<(Text, Text), Private<Upload>> = store.Table(),
 
   // What each trace's file was read as, for its replays. These rows are large, so they're on disk,
-  // and the rules don't read them. Only `add_trace` and `free_packets` change them.
+  // and the rules don't read them. Only `stage_trace` and `free_packets` change them.
   packets: store.Table<(Text, Text), Private<Trace>, store.OnDisk> = store.Table(),
 
-  // The deleted traces whose packets are still to be freed. Removing a row from the disk reads it,
-  // so freeing all of a team's in one change could take seconds and gigabytes.
+  // When to free the packets that have no trace, since it's been deleted or is only staged.
+  // Removing a row from the disk reads it, so freeing all of a team's in one change could take
+  // seconds and gigabytes.
   discarded: store.Table<(Text, Text), Moment, store.InMemory, DiscardedIndexes> = store.Table(),
 
   pub runs: store.Table<RunKey, Private<Run>> = store.Table(),
@@ -118,12 +132,37 @@ pub fn State.remove_seat(edit self, edit tx: Tx, team: Str, member: Str) {
   tx.withhold_stored_responses(member)
 }
 
-pub fn State.add_trace(edit self, team: Str, id: Str, take upload: Upload, take parsed: Trace) {
-  // The rules judge a run's summary by this count, since they don't read the packets.
-  proved require upload.packets == parsed.packets.size
+// Saves a trace's packets, which are too large for the change that saves its file. They're freed in
+// the end, unless `add_trace` follows.
+pub fn State.stage_trace(edit self, team: Str, id: Str, take parsed: Trace, now: Moment) -> Staged {
+  claim result.packets == parsed.packets.size
 
-  @traces.insert((team, id), Private(team, upload))
+  if @traces.has((team, id)) { panic("the id is new") }
+  staged = Staged {
+    key: (team, id),
+    at: now,
+    packets: parsed.packets.size,
+    lost: parsed.count_lost(),
+    pauses: parsed.pauses.size,
+  }
+
   @packets.insert((team, id), Private(team, parsed))
+  @discarded.insert((team, id), now + max_upload_time)
+  staged
+}
+
+pub fn State.add_trace(edit self, staged: Staged, take upload: Upload) {
+  // The rules judge a run's summary by this count, since they don't read the packets.
+  proved require upload.packets == staged.packets
+
+  if not @discarded.has(staged.key) { fail error.unavailable("the upload took too long") }
+  @discarded.remove(staged.key)
+  @traces.insert(staged.key, Private(staged.key.0, upload))
+}
+
+// Has the packets freed at once, unless their trace has been added.
+pub fn State.unstage_trace(edit self, staged: Staged, now: Moment) {
+  if @discarded.has(staged.key) and not @traces.has(staged.key) { @discarded.put(staged.key, now) }
 }
 
 pub fn State.packets_of(self, team: Str, id: Str) -> Private<Trace>? { @packets.get((team, id)) }
@@ -133,6 +172,8 @@ pub fn State.remove_trace(edit self, team: Str, id: Str, now: Moment) {
   @traces.remove((team, id))
   @discarded.insert((team, id), now)
 }
+
+pub fn State.count_discarded(self) -> Int { @discarded.size() }
 
 pub fn State.discard_times(self) -> store.Times<(Text, Text)> { @discarded.times(it => it.since) }
 
@@ -223,9 +264,17 @@ pub State is saved_state.Stored {
       tx.keeps_rule("only a member adds or removes a trace, and nobody edits one", by_member)
     proved require kept_by_member
 
+    // Asking for a row on disk reads it, so that's skipped for packets that were staged.
     has_packets = traces.all_changes(before.traces, (key, _, row) => {
-      if row is none { discarded.has(key) } else { packets.has(key) }
+      if row is none {
+        discarded.has(key)
+      } else {
+        (before.discarded.has(key) or packets.has(key)) and not discarded.has(key)
+      }
     })
+      and discarded.all_changes(before.discarded, (key, was, _) => {
+        was is not none or before.traces.has(key) or packets.has(key)
+      })
 
     kept_has_packets = tx.keeps_rule("a trace's packets come and go with it", has_packets)
     proved require kept_has_packets
@@ -235,7 +284,7 @@ pub State is saved_state.Stored {
       (key, _, since) => since is none or not traces.has(key),
     )
     kept_spares_live_traces =
-      tx.keeps_rule("only a deleted trace's packets are discarded", spares_live_traces)
+      tx.keeps_rule("a live trace's packets aren't discarded", spares_live_traces)
     proved require kept_spares_live_traces
 
     runs_move_forward = runs.all_changes(before.runs, ((team, _, _), was, now) => {

@@ -2,13 +2,14 @@
 // would notice if a rule were weakened or removed.
 
 // Returns whether the rules let `user_id` make this edit. Before it, Ann owns the team red, which
-// has Bo in it and two traces. The second has a pending run and a finished one.
+// has Bo in it and two traces. The second has a pending run and a finished one. A third is staged.
 fn is_allowed(user_id: Str, make_edit: fn(edit State), pending: Run = new_run) -> Bool {
   var before = State {}
   before.add_team("red", "ann")
   before.seats.put(("red", "bo"), :engineer)
   before.put_trace("t")
   before.put_trace("used")
+  _ = before.stage("staged")
   before.put_run("pending", pending)
   before.put_run("finished", finished_run)
   var after = copy before, tx = saved_state.fake_tx(user_id, Moment.epoch())
@@ -36,10 +37,13 @@ fn upload(team: Str, name: Name = "call") -> Private<Upload> {
 
 fn State.put_trace(edit self, id: Str, owner: Str = "red") {
   @traces.put(("red", id), upload(owner))
-  @packets.put(
-    ("red", id),
-    Private(owner, trace.parse("sequence,arrival_ms\n0,0", trace.Format {})),
-  )
+  @packets.put(("red", id), Private(owner, one_packet()))
+}
+
+fn one_packet() -> Trace { trace.parse("sequence,arrival_ms\n0,0", trace.Format {}) }
+
+fn State.stage(edit self, id: Str) -> Staged {
+  @stage_trace("red", id, one_packet(), Moment.epoch())
 }
 
 const new_run = Run {
@@ -207,9 +211,18 @@ test "a deleted team leaves nothing behind" {
 test "a trace's packets come and go with it" {
   expect not is_allowed("bo", state => state.traces.put(("red", "u"), upload("red")))
   expect not is_allowed("bo", state => state.traces.remove(("red", "t")))
+
+  // Packets can't be staged unless they're there, and mustn't stay due to be freed.
+  expect is_allowed("bo", state => _ = state.stage("u"))
+  expect not is_allowed("bo", state => state.discarded.put(("red", "u"), Moment.epoch()))
+  is_still_due = each(false, true)
+  expect is_allowed("bo", state => {
+    state.traces.put(("red", "staged"), upload("red"))
+    if not is_still_due { state.discarded.remove(("red", "staged")) }
+  }) == not is_still_due
 }
 
-test "only a deleted trace's packets are discarded" {
+test "a live trace's packets aren't discarded" {
   expect not is_allowed(
     each("ann", "cy", ""),
     state => state.discarded.put(("red", "t"), Moment.epoch()),
@@ -224,4 +237,17 @@ test "a deleted trace's packets are due to be freed, and another trace's are kep
 
   state.free_packets(edit tx, ("red", "t"))
   expect state.packets.all().keys() == [("red", "u")] and state.discarded.size() == 0
+}
+
+test "staged packets are freed unless their trace is added, which it then can't be" {
+  var state = State {}, tx = saved_state.fake_tx("", Moment.epoch())
+  (added, refused, abandoned) = (state.stage("a"), state.stage("r"), state.stage("z"))
+  row = upload("red").read(private_rows.read_as("red")) else panic("it's that team's")
+  state.add_trace(added, row)
+  for staged in [added, refused] { state.unstage_trace(staged, Moment.epoch()) }
+  expect state.discarded.all().to_list()
+    == [(refused.key, Moment.epoch()), (abandoned.key, Moment.epoch() + 10m)]
+
+  state.free_packets(edit tx, abandoned.key)
+  expect state.add_trace(abandoned, row) fails error.Error { status: 503, .. }
 }

@@ -4,18 +4,21 @@ import json { Json }
 import url
 import server/attachments
 import server/http { Created, Reply, Request, Response, SignedIn }
+import server/rules
 import server/verbs { Verbs }
 import ./access { Viewer }
+import ./files
 import ./paging { Page, Wanted }
-import ./state { database, Name, State, Upload }
+import ./state { database, max_upload_time, Name, Staged, State, Upload }
 import ./trace { ClockRate, Format, FrameLength, parse }
 
 const max_file_bytes = 32 << 20
 
 pub fn add_routes(edit router: http.Router<Text>) {
-  router.with(http.Options { max_body: max_file_bytes, cpu: 10s, time_limit: 10m }, group => {
-    group.write("POST /teams/:team/traces", upload)
-  })
+  router.with(
+    http.Options { max_body: max_file_bytes, cpu: 10s, time_limit: max_upload_time },
+    group => { group.write("POST /teams/:team/traces", upload) },
+  )
 
   router.read("GET /teams/:team/traces", list)
   router.read("GET /teams/:team/traces/:trace", show)
@@ -78,26 +81,41 @@ fn upload(
   }
 
   parsed = request.compute(() => parse(body.bytes, format, is_wraps_unsaid: new.wraps is none))
-  (packets, lost, pauses) = (parsed.packets.size, parsed.count_lost(), parsed.pauses.size)
+  staged = database.change(caller, (state, tx) => {
+    _ = access.writer_for(state, tx, team)
+    state.stage_trace(team, tx.new_id(), parsed, tx.now)
+  })
 
-  folder = database.upload_folder()
-  attachments.create_many(caller, team, folder, [body.bytes], database, (state, tx, files) => {
+  finish_upload(caller, staged, new.name, format, body.bytes) catch e {
+    // If this fails too, the packets are freed when their time is up.
+    database.change(rules.no_caller(), (state, tx) => {
+      tx.allow_when_full()
+      state.unstage_trace(staged, tx.now)
+    }) catch _ {}
+
+    fail e
+  }
+}
+
+fn finish_upload(
+  caller: SignedIn<Text>,
+  staged: Staged,
+  name: Name,
+  format: Format,
+  contents: [u8],
+) -> Response {
+  Staged { key: (team, id), at, packets, lost, pauses } = staged
+  files.save(caller, team, contents, (state, tx, file) => {
     viewer = access.writer_for(state, tx, team)
-    row = Upload {
-      name: new.name,
-      format,
-      packets,
-      lost,
-      pauses,
-      uploaded_at: tx.now,
-      file: files[0],
-    }
+    row = Upload { name, format, packets, lost, pauses, uploaded_at: at, file }
 
     // Storing a file ignores idempotency keys, so this is what makes a retry safe.
-    if find_same(state, viewer, team, row) is some(same) { return http.json_of(200, same) }
+    if find_same(state, viewer, team, row) is some(same) {
+      state.unstage_trace(staged, tx.now)
+      return http.json_of(200, same)
+    }
 
-    id = tx.new_id()
-    state.add_trace(team, id, row, parsed)
+    state.add_trace(staged, row)
     Created(view(id, row)).respond()
   })
 }

@@ -1,6 +1,8 @@
 import tasks
+import server/saved_state
+import server/saved_state_disk
 import server/scenarios {
-  count_files_containing, power_loss, set_disk_fault, start, TestClient, wait,
+  count_files_containing, power_loss, set_disk_fault, start, TestClient, send_sigterm, wait,
 }
 import ./main
 import ./scenes { bursty_call, finished, new_run, new_team, new_trace, paused_call, sign_up }
@@ -261,6 +263,13 @@ test "an upload that isn't accepted leaves no file behind, whenever it goes wron
     wait(10s)
     traces = if mishap is :team_deleted { 0 } else { ann.get("{team}/traces").int_at("items.size") }
     expect traces <= 1 and count_files_containing(bursty_call) == traces
+
+    // Nor are its packets kept, though on a full disk they may have to wait until their time is up.
+    if mishap is :disk_full { wait(10m) }
+    _ = send_sigterm()
+    with saved_state.Store = saved_state_disk.open_in(database, "data") {
+      expect database.state().count_discarded() == 0
+    }
   })
 }
 
