@@ -10,7 +10,11 @@ underruns, drops and waits, and download each run's timeline.
     tmp/main
 
 It listens on `HOST` and `PORT` (127.0.0.1:8080), and keeps its data in the folder `DATA` (data/).
-Give it at least 768 MiB of memory, since two of the largest replays together take about 440 MB.
+Give it at least 768 MiB of memory, by its container's limit or as `STET_MEMORY=768M`. That covers
+uploads and replays together, however many there are, since the large ones take turns: the largest of
+both peak at about 450 MiB. An upload that has waited 30 s for its turn gets 503, and can be sent again.
+More memory lets more of them go at once. A team with a full quota of runs takes about 10 MiB, so add
+that for each one beyond the first few.
 
 **If strangers can reach the service, set `JOIN_CODE`,** or any of them can sign up and fill the disk.
 `POST /join` then needs that exact text as `code` in its body, and otherwise gets 403 `wrong_code`.
@@ -214,9 +218,15 @@ traces and runs. It's proved that a replay of the right trace and settings passe
 - On the built server, that data from before pauses and waits opens, with its figures and timelines.
   So does data from before `pauses_only`, whose pending run gets the old program's timeline.
   An old run of an outage that spans a pause keeps its figures, and a new run of that trace shows it.
+- That an upload that isn't accepted leaves no file behind, whether it's refused, its sender hangs up,
+  the disk fills or the server has too little memory.
+- On the built server with 768 MiB, that during the longest replays each large upload gets 201 or 503, and
+  each run is done within a minute. The gate does that for 15 s, and slow/busy.stet for 150 s.
 - On the built server, the largest traces, and that a team with 1,000 traces and 10,000 runs is deleted
   within 5 s and 200 MiB. The gate does that with 80 MB of files, and this with a full GiB:
 
       stet build && stet build slow/full_quota.stet -o tmp/full_quota
       mkdir tmp/scratch && (cd tmp/scratch && PROGRAM=$PWD/../main URL=http://127.0.0.1:8080 ../full_quota)
       rm -r tmp/scratch
+
+  slow/busy.stet is run in the same way.

@@ -12,6 +12,7 @@ import server/saved_state { Tx }
 import server/store
 import ./access
 import ./files
+import ./memory
 import ./pace { Settings }
 import ./playout
 import ./report
@@ -89,12 +90,21 @@ fn attempt(job: jobs.Job<Replay>) -> Failure? {
 fn replay(key: RunKey) {
   work = store.read_state(database.state(), state => access.pending_replay(state, key))
   (trace, settings) = work else return
-  (totals, timeline) = cores.compute(() => summary_and_timeline(trace, settings))
-    else fail error.unavailable("the replay was canceled")
+  memory.with_room(memory_to_replay(trace), () => {
+    (totals, timeline) = cores.compute(() => summary_and_timeline(trace, settings))
+      else fail error.unavailable("the replay was canceled")
 
-  files.save(rules.no_caller(), key.0, timeline, (state, _, file) => {
-    set_outcome(edit state, key, :done(Done { summary: totals, report: file }))
+    files.save(rules.no_caller(), key.0, timeline, (state, _, file) => {
+      set_outcome(edit state, key, :done(Done { summary: totals, report: file }))
+    })
   })
+}
+
+// A frame and its row of the timeline take up to about 200 bytes. The longest that a replay can be
+// is to wait for the last arrival, and then play the whole call with its pauses.
+fn memory_to_replay(trace: Trace) -> Size {
+  waiting = trace.packets[trace.packets.size - 1].arrival_ms.units / trace.frame_ms.units
+  200 * (waiting + trace.span + trace.pauses.values().sum())
 }
 
 fn summary_and_timeline(trace: Trace, settings: Settings) -> (Summary, Text) {

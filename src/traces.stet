@@ -1,6 +1,7 @@
 // The routes for a team's traces.
 import error
 import json { Json }
+import tasks
 import url
 import server/attachments
 import server/http { Created, Reply, Request, Response, SignedIn }
@@ -8,9 +9,10 @@ import server/rules
 import server/verbs { Verbs }
 import ./access { Viewer }
 import ./files
+import ./memory
 import ./paging { Page, Wanted }
 import ./state { database, max_upload_time, Name, Staged, State, Upload }
-import ./trace { ClockRate, Format, FrameLength, parse }
+import ./trace { ClockRate, Format, FrameLength, max_size, parse }
 
 const max_file_bytes = 32 << 20
 
@@ -80,11 +82,17 @@ fn upload(
     clock_rate: new.clock_rate,
   }
 
-  parsed = request.compute(() => parse(body.bytes, format, is_wraps_unsaid: new.wraps is none))
-  staged = database.change(caller, (state, tx) => {
-    _ = access.writer_for(state, tx, team)
-    state.stage_trace(team, tx.new_id(), parsed, tx.now)
-  })
+  // In a task of its own, running out of memory is only a reason to try again.
+  staged = tasks.isolated(() => memory.with_room(memory_to_read(body.bytes), () => {
+    parsed = request.compute(() => parse(body.bytes, format, is_wraps_unsaid: new.wraps is none))
+    database.change(caller, (state, tx) => {
+      _ = access.writer_for(state, tx, team)
+      state.stage_trace(team, tx.new_id(), parsed, tx.now)
+    })
+  })) catch tasks.StopReport(stop) {
+    if stop.reason is :panic { fail error.other("reading a trace panicked") }
+    fail error.unavailable("reading a trace was stopped: {stop.reason}")
+  }
 
   finish_upload(caller, staged, new.name, format, body.bytes) catch e {
     // If this fails too, the packets are freed when their time is up.
@@ -96,6 +104,9 @@ fn upload(
     fail e
   }
 }
+
+// Reading and saving a packet takes up to about 200 bytes, and its row has at least four.
+fn memory_to_read(file: [u8]) -> Size { 200 * min(file.size / 4, max_size) }
 
 fn finish_upload(
   caller: SignedIn<Text>,

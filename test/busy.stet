@@ -1,6 +1,7 @@
 // Keeps the built server busy with large uploads during long replays, with its memory limited to
 // what README.md advises, and then to too little. slow/busy.stet does the first for longer.
 import exec
+import io
 import json { Json }
 import system { Setting }
 import tasks
@@ -92,6 +93,7 @@ fn keep_busy(memory: Setting, time: Duration, patience: Duration) -> Endings {
   for team in [uploaders, runners] { delete(api, "/teams/{team}") }
   wait_until("no file is left behind", 1m, () => count_files() == 0)
   stop(server)
+  io.remove_tree("data")
   Endings { upload_statuses: uploads.join([]), run_statuses: runs.join([]) }
 }
 
@@ -106,6 +108,6 @@ fn main() {
   verify_advised_memory(15s)
 
   // Here work is stopped at all sorts of points, and that mustn't leave a file behind either.
-  starved = keep_busy("400M", 10s, patience: 3s)
-  verify(starved.upload_statuses.any(status => status != 201), "the memory is too little")
+  starved = keep_busy("320M", 10s, patience: 3s)
+  verify(starved.run_statuses.any(status => status != "done"), "the memory is too little")
 }
