@@ -136,6 +136,24 @@ test "a packet that's lost on either side of a pause is concealed" {
   expect (totals.concealed_frames, totals.underruns) == (1, 0)
 }
 
+// A perfect call of 60,000 packets, with a copy of one just after number 40,000.
+fn call_with_copy(copied: Int, clock_rate: trace.ClockRate?) -> trace.Trace {
+  rows = List.filled_by(60_000, n => "{n},{160 * n},{20 * n}\n")
+  file = "sequence,timestamp,arrival_ms\n{rows.join("")}{copied},{160 * copied},800001\n"
+  trace.parse(file, trace.Format { wraps: true, clock_rate })
+}
+
+test "with wraps, a copy that's just within the limit on lateness is only a duplicate" {
+  call = call_with_copy(each(7233, 7232), each<trace.ClockRate?>(none, 8000))
+  totals = summarize(playout.replay(call, usual))
+  expect (call.count_lost(), totals.played, totals.duplicates) == (0, 60_000, 1)
+  expect (totals.late, totals.frames) == (0, 60_002)
+}
+
+test "with wraps, a copy that's just over the limit lengthens the call" {
+  expect call_with_copy(7231, none).count_lost() == 12_767
+}
+
 test "the waits include the time that a packet is held by a pause or the filling after it" {
   three_deep = Settings { ..never_faster, target_depth: 3 }
   filled = voice_totals("0,4294967136,0 1,240,50 2,400,70 3,560,90", three_deep)
