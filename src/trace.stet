@@ -189,6 +189,14 @@ fn refuse_wrap(rows: [Row]) {
 
 // Takes each 16-bit number to mean the nearest one to that of the packet before it.
 fn unwrap(edit rows: [Row]) {
+  claim every at, row in rows { (row.sequence - (old rows)[at].sequence) % 65_536 == 0 }
+
+  // No packet is read as over 32,768 behind the highest before it, or as that many ahead.
+  claim every at in 1..rows.size {
+    (every earlier in 0..at { rows[at].sequence >= rows[earlier].sequence - 32_768 })
+      and any earlier in 0..at { rows[at].sequence < rows[earlier].sequence + 32_768 }
+  }
+
   half = wrap_period / 2
   for at in 1..rows.size {
     previous = rows[at - 1].sequence

@@ -48,6 +48,24 @@ test "a copy that's more than 32,768 numbers late is read as a later packet" {
   expect refusal(with_timestamps, Format { ..voice, wraps: true }).contains("timestamp falls")
 }
 
+// Where a packet is from the highest number so far, within README.md's limits.
+type Leap = Int where -32_768 <= it <= 32_767
+
+test "with wraps, each packet within the limits is read as it was sent, whatever came before it" (
+  first: u16,
+  leaps: [Leap; 12],
+) {
+  var sent: List<Int> = [first], highest = Int(first)
+  for leap in leaps {
+    sent.push(highest + leap)
+    highest += max(leap, 0)
+  }
+
+  rows = List.filled_by(sent.size, at => "{sent[at].floor_mod(65_536)},{at}\n")
+  trace = parse(header + rows.join(""), Format { wraps: true })
+  expect trace.packets.map(packet => trace.first_sequence + packet.position) == sent
+}
+
 test "a bad cell is refused with its line" {
   expect refusal(header + "0,0\n{each("", "x", "-1", "1.5", "1000000000000000")},20\n")
     == "line 3: sequence must be a whole number from 0 to 999999999999999"
