@@ -35,6 +35,8 @@ None.
 18. When the number after a spurt's last packet never arrives, no `filling` follows that pause.
 19. Once my traces and runs are deleted, their files go without a restart, and so do those of my uploads
     that failed.
+20. With `wraps`, a copy that's at most 32,768 behind the highest number so far changes how no other
+    packet is read.
 
 Each of these holds of a trace with pauses too.
 

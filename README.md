@@ -58,10 +58,10 @@ A list comes oldest first, as `items` and `next`. Pass `next` as `?from=` to get
 **A trace** has a row for each packet that arrived, with the columns `sequence` and `arrival_ms`,
 which may have three decimal places. Its query string gives its `name`, how long a packet plays for
 as `frame_ms` (20 by default), and `wraps=true` if its sequence numbers have 16 bits, as RTP's do.
-With `wraps`, a number means the nearest one to that of the packet that arrived before it. So a gap
-of 32,768 numbers or more is misread, and so is a copy that's over 32,768 numbers late (11 minutes at
-20 ms). That's read as a later packet, which lengthens the call. A copy that's exactly 32,768 behind
-is the last that's still read as a copy.
+With `wraps`, a number means the nearest one to the highest that arrived before it, and the lower on a
+tie. So a gap of 32,768 numbers or more is misread, and so is a copy that's over 32,768 numbers late (11
+minutes at 20 ms). That's read as a later packet, which lengthens the call. A copy that's exactly 32,768
+behind is the last that's still read as a copy.
 
 Any option but `name`, `frame_ms`, `wraps` and `clock_rate` gets 400, which names it. If `wraps` is left
 out, no number is above 65,535, and one arrives more than 32,768 below the highest before it, the file
@@ -128,7 +128,7 @@ Frames begin at the first arrival. Each one takes these steps, and is a row of t
 ## What's proved and what's tested
 
 **Proved of a replay,** for all settings and every trace *as it was read*. Reading the file's numbers
-and times, following `wraps` and finding the pauses are only tested. So if a number is misread, a packet
+and times and finding the pauses are only tested. So if a number is misread, a packet
 that came on time can still be called late.
 
 - The rate changes by no more than the step from one frame to the next, and stays from 1 to
@@ -164,6 +164,11 @@ that came on time can still be called late.
 
 These stop at the frames and the summary, before those are written as CSV or JSON. They don't rule out
 a panic, which would fail the run.
+
+**Proved of following `wraps`:** each number after the first is read as one with the same low 16 bits,
+from 32,768 below the highest before it to 32,767 above. So a copy within that limit is read as the number
+that it copies, and can't move the highest, by which the rest are read. That the rows are by then in the
+order that they arrived is only tested.
 
 **Proved of choosing one frame's rate:** without `pauses_only`, a pause makes no difference to the rate.
 With it, a `silence` frame is only held below the usual rate as far as it must be to ease back to normal

@@ -187,8 +187,10 @@ fn refuse_wrap(rows: [Row]) {
   }
 }
 
-// Takes each 16-bit number to mean the nearest one to that of the packet before it.
+// Takes each 16-bit number to mean the nearest one to the highest before it, and the lower on a
+// tie.
 fn unwrap(edit rows: [Row]) {
+  require not rows.is_empty()
   claim every at, row in rows { (row.sequence - (old rows)[at].sequence) % 65_536 == 0 }
 
   // No packet is read as over 32,768 behind the highest before it, or as that many ahead.
@@ -198,10 +200,13 @@ fn unwrap(edit rows: [Row]) {
   }
 
   half = wrap_period / 2
+  var highest = rows[0].sequence
   for at in 1..rows.size {
-    previous = rows[at - 1].sequence
-    rows[at].sequence =
-      previous + (rows[at].sequence - previous + half).floor_mod(wrap_period) - half
+    invariant every earlier in 0..at { rows[earlier].sequence <= highest }
+    invariant any earlier in 0..at { rows[earlier].sequence == highest }
+
+    rows[at].sequence = highest + (rows[at].sequence - highest + half).floor_mod(wrap_period) - half
+    highest = max(highest, rows[at].sequence)
   }
 }
 
