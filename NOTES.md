@@ -89,6 +89,8 @@ Each of these holds of a trace with pauses too.
   disk. After any other trouble it stays pending, and fails with `server_error` only once it has been
   tried ten times, over about nine minutes. A restart doesn't fail a run.
 - When memory is tight, large uploads and replays wait for each other, whichever teams they're for.
+- If an upload is cut short by a crash or a full disk, the copy of its packets that replays would have
+  read may stay in the store for ten minutes. Nobody can see it, and no quota counts it.
 - A comparison leaves out runs that aren't done, and their timelines get 409.
 - Someone may create teams until they own 20, counting any that they've inherited. A team may have 200
   members, 1,000 traces, 10,000 runs and 1 GiB of traces and reports. The copy of each trace that

@@ -11,10 +11,10 @@ underruns, drops and waits, and download each run's timeline.
 
 It listens on `HOST` and `PORT` (127.0.0.1:8080), and keeps its data in the folder `DATA` (data/).
 Give it at least 768 MiB of memory, by its container's limit or as `STET_MEMORY=768M`. That covers
-uploads and replays together, however many there are, since the large ones take turns: the largest of
-both peak at about 450 MiB. An upload that has waited 30 s for its turn gets 503, and can be sent again.
-More memory lets more of them go at once. A team with a full quota of runs takes about 10 MiB, so add
-that for each one beyond the first few.
+uploads and replays together, since the large ones take turns. During the longest replays, the server
+peaks at about 450 MiB with 8 of the largest uploads at once, and 540 MiB with 64. An upload that has
+waited 30 s for its turn gets 503, and can be sent again. More memory lets more of them go at once. A
+team with a full quota of runs takes about 10 MiB, so add that for each one beyond the first few.
 
 **If strangers can reach the service, set `JOIN_CODE`,** or any of them can sign up and fill the disk.
 `POST /join` then needs that exact text as `code` in its body, and otherwise gets 403 `wrong_code`.
