@@ -6,39 +6,34 @@ None.
 
 ## Rules that must always hold
 
-1. From one frame to the next, the rate changes by no more than the step that I set.
+1. From one frame to the next, the rate changes by no more than the step that I set, even at either end
+   of a pause.
 2. Playback is never slower than normal, or faster than the largest rate that I set.
-3. Each packet of my trace is counted exactly once: played, late, duplicate or overflow. It's only
+3. With `pauses_only`, no frame but `silence` is faster than normal, so no packet is, and
+   `sped_up_frames` is 0.
+4. Each packet of my trace is counted exactly once: played, late, duplicate or overflow. It's only
    dropped if that reason is true of it.
-4. The buffer never holds more than its capacity, and a frame's depth is what it really holds.
-5. No packet is played twice, out of order or before it has arrived.
-6. Only my team can see its members, or see or change its traces and runs.
-7. A run that was accepted gets an outcome, even if the server restarts, and the outcome never
-   changes. Another team's backlog doesn't keep it waiting.
-8. A run's counts add up to its own trace's packets, and its peaks keep within its own settings.
-   With `pauses_only`, its `sped_up_frames` is 0.
-9. Deleting a team, however full, is quick and takes little memory.
-10. Runs that were deleted don't pile up in the queue. A team has at most two jobs for each run.
-11. Packets that come after my call has ended change nothing in its summary but `late`, `duplicates`
-    and `frames`. With `wraps`, that's within the limit on lateness that README.md gives.
-12. While a join code is set, nobody gets an account without it.
-13. The join code never appears in an answer, a log or the saved data.
-14. A pause that isn't skipped gets exactly its number of `silence` frames, and no other frame is
-    `silence`.
-15. With a `clock_rate`, if my packets are sent a whole number of frames apart, at least one, and all
-    arrive after the same delay, there's no underrun, concealed frame or drop, however the speaker
-    pauses and whatever my settings.
-16. With `pauses_only`, no packet is played faster than normal, and nor is any frame but `silence`.
-    Rule 1 still holds, at both ends of a pause.
-17. Without `pauses_only`, a run has the summary and the timeline that it had before that setting,
-    unless its trace has a pause whose neighbors are more than 1 apart.
-18. When the number after a spurt's last packet never arrives, no `filling` follows that pause.
-19. Once my traces and runs are deleted, their files go without a restart, and so do those of my uploads
-    that failed.
-20. With `wraps`, a copy that's at most 32,768 behind the highest number so far changes how no other
+5. The buffer never holds more than its capacity, and a frame's depth is what it really holds.
+6. No packet is played twice, out of order or before it has arrived.
+7. A pause that isn't skipped gets exactly its number of `silence` frames, and no other frame is
+   `silence`. No `filling` follows it if the number after its spurt's last packet never arrives.
+8. With a `clock_rate`, if my packets are sent a whole number of frames apart, at least one, and all
+   arrive after the same delay, there's no underrun, concealed frame or drop, however the speaker
+   pauses and whatever my settings.
+9. Packets that come after my call has ended change nothing in its summary but `late`, `duplicates`
+   and `frames`. With `wraps`, that's within the next rule's limit.
+10. With `wraps`, a copy that's at most 32,768 behind the highest number so far changes how no other
     packet is read.
-
-Each of these holds of a trace with pauses too.
+11. A run's counts add up to its own trace's packets, and its peaks keep within its own settings.
+12. A run that was accepted gets an outcome, even if the server restarts, and the outcome never
+    changes. Another team's backlog doesn't keep it waiting.
+13. Only my team can see its members, or see or change its traces and runs.
+14. While a join code is set, nobody gets an account without it. The code never appears in an answer, a
+    log or the saved data.
+15. Deleting a team, however full, is quick and takes little memory.
+16. Runs that were deleted don't pile up in the queue. A team has at most two jobs for each run.
+17. Once my traces and runs are deleted, their files go without a restart, and so do those of my uploads
+    that failed.
 
 ## Other rules
 
@@ -75,11 +70,11 @@ Each of these holds of a trace with pauses too.
   after it.
 - `mean_depth` and `sped_up_frames` leave out the `silence` and `ended` frames, and count all others.
   The mean is rounded to two places, with a tie going to the even one.
-- A run that's done is never summed up again. So an older one's figures may still count its `ended`
-  frames, and one from before waits were measured has 0 `silence_frames` and no `wait_ms` in its
-  timeline. One that was still pending at the upgrade gets waits. An older one may also have `filling`
-  after a pause whose neighbors are more than 1 apart, where a new run of the same trace doesn't.
-- A run from before `pauses_only` shows it as false, and is replayed that way if it was still pending.
+- A run that's done is never summed up again, so an older one may differ from a new run of its trace.
+  Its figures may count its `ended` frames, it may have `filling` after a pause whose neighbors are more
+  than 1 apart, and if it's from before waits were measured, it has 0 `silence_frames` and no `wait_ms`
+  in its timeline. One that was still pending at an upgrade is replayed by today's rules, without
+  `pauses_only` if it's from before that setting.
 - A call ends when its highest number has been played. So a stray packet with a higher number is more
   of the call, and the wait for it is an underrun.
 - A packet that comes behind one that a full buffer discarded is late, even before playback begins.
