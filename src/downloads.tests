@@ -2,6 +2,7 @@ import json
 import tasks
 import server/scenarios { power_loss, set_disk_fault, start }
 import ./main
+import ./samples { Sequence, Time, Tuning }
 import ./scenes { finished, new_run, new_team, new_trace, sign_up }
 import ./trace { Milliseconds }
 
@@ -219,10 +220,6 @@ test "a run and its row in the comparison give the mean, the 95th percentile and
   })
 }
 
-type Few = Int where 1 <= it <= 4
-type Sequence = Int where 0 <= it <= 15
-type Time = Int where 0 <= it <= 300
-
 data TimelineRow is csv.Csv {
   rate: pace.Speed,
   depth: Int,
@@ -268,7 +265,7 @@ fn add_up(timeline: Str) -> Summary {
 test "each row of a comparison has its run's settings, and the totals of its timeline" (
   arrivals: List<(Sequence, Time)>,
   has_clock_rate: Bool,
-  tunings: [(Few, Few, pace.Rate, pace.Step, Bool); 3],
+  tunings: [Tuning; 3],
 ) {
   // With a clock rate, a pause of two frames follows every fourth packet.
   rows = arrivals.map(((sequence, time)) => "{sequence},{time},{sequence + sequence / 4 * 2}\n")
@@ -280,15 +277,8 @@ test "each row of a comparison has its run's settings, and the totals of its tim
     trace = scenes.path_of(traces, ann.post("{traces}?{query}", file, :text))
 
     var expected = List<ComparedRun>()
-    for (target_depth, room, max_rate, rate_step, pauses_only) in tunings {
-      settings = Settings {
-        target_depth,
-        capacity: target_depth + room - 1,
-        max_rate,
-        rate_step,
-        pauses_only,
-      }
-
+    for tuning in tunings {
+      settings = tuning.settings()
       run = new_run(ann, trace, json.encode(settings))
       reply = finished(ann, run)
       totals = add_up(ann.get("{run}/timeline.csv").body)

@@ -2,12 +2,11 @@
 // written from the rules in README.md, and calls none of the code that it checks.
 import ./pace { Settings }
 import ./playout
+import ./samples { Sequence, Tuning, file_of }
 import ./trace { Format, FrameLength }
 
-// With few values, packets often collide, tie with each other and land on a frame's boundary.
-type Sequence = Int where 0 <= it <= 15
+// With few values, packets often tie with each other and land on a frame's boundary.
 type Tick = Int where 0 <= it <= 60
-type Small = Int where 1 <= it <= 5
 
 type Sent { sequence: Sequence, tick: Tick }
 
@@ -129,11 +128,10 @@ fn row_of(frame: playout.Frame) -> Text {
 fn expect_agreement(sent: [Heard], format: Format, settings: Settings, write: fn(Int) -> Int) {
   rows = sent.map(packet => {
     arrival_ms = "{packet.micros / 1000}.{(packet.micros % 1000).zero_pad(3)}"
-    "{write(packet.sequence)},{packet.timestamp},{arrival_ms}\n"
+    "{write(packet.sequence)},{packet.timestamp},{arrival_ms}"
   })
 
-  file = "sequence,timestamp,arrival_ms\n" + rows.join("")
-  frames = playout.replay(trace.parse(file, format), settings)
+  frames = playout.replay(trace.parse(file_of(rows.join(" ")), format), settings)
   expect frames.map(row_of) == model(sent, format, settings)
 
   start = sent.map(packet => packet.micros).min() else panic("there's a packet")
@@ -143,19 +141,6 @@ fn expect_agreement(sent: [Heard], format: Format, settings: Settings, write: fn
       packet.sequence == sequence and packet.micros - start <= frame.time_ms.units
     })
   }
-}
-
-type Tuning {
-  target_depth: Small,
-  room: Small,
-  max_rate: pace.Rate,
-  rate_step: pace.Step,
-  pauses_only: Bool,
-}
-
-fn Tuning.settings(self) -> Settings {
-  Tuning { target_depth, room, max_rate, rate_step, pauses_only } = self
-  Settings { target_depth, capacity: target_depth + room - 1, max_rate, rate_step, pauses_only }
 }
 
 test "a replay agrees with the model, and plays nothing before it has arrived" (

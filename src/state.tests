@@ -1,5 +1,6 @@
 // These tests break each rule in `State.rules` on purpose. The routes never do, so nothing else
 // would notice if a rule were weakened or removed.
+import ./samples { trace_of }
 
 // Returns whether the rules let `user_id` make this edit. Before it, Ann owns the team red, which
 // has Bo in it and two traces. The second has a pending run and a finished one. A third is staged.
@@ -37,13 +38,11 @@ fn upload(team: Str, name: Name = "call") -> Private<Upload> {
 
 fn State.put_trace(edit self, id: Str, owner: Str = "red") {
   @traces.put(("red", id), upload(owner))
-  @packets.put(("red", id), Private(owner, one_packet()))
+  @packets.put(("red", id), Private(owner, trace_of("0,0")))
 }
 
-fn one_packet() -> Trace { trace.parse("sequence,arrival_ms\n0,0", trace.Format {}) }
-
 fn State.stage(edit self, id: Str) -> Staged {
-  @stage_trace("red", id, one_packet(), Moment.epoch())
+  @stage_trace("red", id, trace_of("0,0"), Moment.epoch())
 }
 
 const new_run = Run {

@@ -1,20 +1,8 @@
-import ./pace { Settings }
-import ./trace
-
-fn voice_totals(rows: Str, settings: Settings) -> Summary {
-  summarize(voice_replay(rows, settings))
+import ./samples {
+  Sequence, Time, Tuning, burst_with_pause, file_of, in_pauses, never_faster, replay_of, trace_of,
 }
 
-// Each row is a sequence number, a timestamp and a time in milliseconds. A frame is 160 ticks.
-fn voice_replay(rows: Str, settings: Settings) -> List<Frame> {
-  file = "sequence,timestamp,arrival_ms\n" + rows.replace(" ", "\n")
-  playout.replay(trace.parse(file, trace.Format { clock_rate: 8000 }), settings)
-}
-
-fn replay_of(rows: Str, settings: Settings) -> List<Frame> {
-  file = "sequence,arrival_ms\n" + rows.replace(" ", "\n")
-  playout.replay(trace.parse(file, trace.Format {}), settings)
-}
+fn totals_of(rows: Str, settings: Settings) -> Summary { summarize(replay_of(rows, settings)) }
 
 test "a call with a bit of everything is summed up" {
   // 1 is late, 2 comes three times, and after each of two silences the rest come all at once.
@@ -62,28 +50,26 @@ test "a rate that's still easing back after the call isn't counted as speeding i
   expect (totals.frames, totals.sped_up_frames, totals.mean_depth) == (52, 5, 3)
 }
 
-const never_faster = Settings { target_depth: 1, capacity: 10, max_rate: 1 }
-
 test "the mean depth counts a concealed frame, but not the wait for its packet after the call" {
-  totals = summarize(replay_of("0,0 2,0 1,200", never_faster))
+  totals = totals_of("0,0 2,0 1,200", never_faster)
   expect (totals.played, totals.late, totals.concealed_frames) == (2, 1, 1)
   expect (totals.frames, totals.mean_depth) == (11, 1.33)
 }
 
 test "the mean depth counts the frames of an underrun" {
-  totals = summarize(replay_of("0,0 1,100", never_faster))
+  totals = totals_of("0,0 1,100", never_faster)
   expect (totals.underrun_frames, totals.frames, totals.mean_depth) == (4, 6, 0.33)
 }
 
 test "a mean wait that's a tie goes to the even microsecond" {
-  expect summarize(replay_of("0,0 1,19.999", never_faster)).mean_wait_ms == 0
-  expect summarize(replay_of("0,0 1,19.997", never_faster)).mean_wait_ms == 0.002
+  expect totals_of("0,0 1,19.999", never_faster).mean_wait_ms == 0
+  expect totals_of("0,0 1,19.997", never_faster).mean_wait_ms == 0.002
 }
 
 test "the 95th percentile leaves out one wait in each full 20" {
   (packets, left_out) = each((1, 0), (19, 0), (20, 1), (21, 1), (39, 1), (40, 2))
   burst = List.filled_by(packets, n => "{n},0").join(" ")
-  totals = summarize(replay_of(burst, Settings { ..never_faster, capacity: 40 }))
+  totals = totals_of(burst, Settings { ..never_faster, capacity: 40 })
   expect totals.peak_wait_ms == Milliseconds.units((packets - 1) * 20_000)
   expect totals.p95_wait_ms == Milliseconds.units((packets - 1 - left_out) * 20_000)
 }
@@ -91,29 +77,29 @@ test "the 95th percentile leaves out one wait in each full 20" {
 const two_deep = Settings { ..never_faster, target_depth: 2 }
 
 test "the filling after a pause isn't an underrun, and counts toward the mean depth" {
-  totals = voice_totals("0,0,0 1,160,20 2,320,40 3,1280,220 4,1440,240 5,1600,260", two_deep)
+  totals = totals_of("0,0,0 1,160,20 2,320,40 3,1280,220 4,1440,240 5,1600,260", two_deep)
   expect (totals.frames, totals.underruns, totals.silence_frames) == (15, 0, 5)
   expect totals.mean_depth == 1.2
 }
 
 test "a packet that's lost just before a pause is concealed, even if it comes after the call" {
   rows = "0,0,0 1,160,20 3,1280,160 4,1440,180 5,1600,200"
-  totals = voice_totals(rows, two_deep)
+  totals = totals_of(rows, two_deep)
   expect (totals.frames, totals.played, totals.underruns, totals.concealed_frames) == (12, 5, 0, 1)
   expect totals.mean_depth == 1.43
-  expect voice_totals(rows + " 2,320,1000", two_deep) == Summary { ..totals, late: 1, frames: 51 }
+  expect totals_of(rows + " 2,320,1000", two_deep) == Summary { ..totals, late: 1, frames: 51 }
 }
 
 // A perfect call of 3,000 packets, with a pause of ten frames after each 100, that has lost the
 // numbers from `first` to `last`.
 fn call_without(first: Int, last: Int) -> trace.Trace {
-  var file = "sequence,timestamp,arrival_ms\n"
+  var rows = List<Text>()
   for sequence in 0..3000 {
     frame = sequence + sequence / 100 * 10
-    if not (first <= sequence <= last) { file.add("{sequence},{160 * frame},{20 * frame}\n") }
+    if not (first <= sequence <= last) { rows.push("{sequence},{160 * frame},{20 * frame}") }
   }
 
-  trace.parse(file, trace.Format { clock_rate: 8000 })
+  trace_of(rows.join(" "))
 }
 
 const usual = Settings { target_depth: 3, capacity: 50, max_rate: 1.25 }
@@ -138,8 +124,8 @@ test "a packet that's lost on either side of a pause is concealed" {
 
 // A perfect call of 60,000 packets, with a copy of one just after number 40,000.
 fn call_with_copy(copied: Int, clock_rate: trace.ClockRate?) -> trace.Trace {
-  rows = List.filled_by(60_000, n => "{n},{160 * n},{20 * n}\n")
-  file = "sequence,timestamp,arrival_ms\n{rows.join("")}{copied},{160 * copied},800001\n"
+  rows = List.filled_by(60_000, n => "{n},{160 * n},{20 * n}")
+  file = file_of("{rows.join(" ")} {copied},{160 * copied},800001")
   trace.parse(file, trace.Format { wraps: true, clock_rate })
 }
 
@@ -156,57 +142,49 @@ test "with wraps, a copy that's just over the limit lengthens the call" {
 
 test "the waits include the time that a packet is held by a pause or the filling after it" {
   three_deep = Settings { ..never_faster, target_depth: 3 }
-  filled = voice_totals("0,4294967136,0 1,240,50 2,400,70 3,560,90", three_deep)
+  filled = totals_of("0,4294967136,0 1,240,50 2,400,70 3,560,90", three_deep)
   expect (filled.mean_wait_ms, filled.p95_wait_ms) == (37.5, 50)
 
-  held = voice_totals("0,0,0 2,640,0 1,160,30 3,800,60", never_faster)
+  held = totals_of("0,0,0 2,640,0 1,160,30 3,800,60", never_faster)
   expect (held.late, held.peak_wait_ms, held.mean_wait_ms) == (1, 80, 40)
 }
 
 test "a silence counts toward neither the sped up frames nor the mean depth" {
-  rows = "0,0,0 1,160,0 2,640,0 3,800,0 4,960,0"
-  totals = voice_totals(rows, Settings { ..never_faster, max_rate: 1.5 })
+  totals = totals_of(burst_with_pause, Settings { ..never_faster, max_rate: 1.5 })
   expect (totals.sped_up_frames, totals.mean_depth, totals.mean_wait_ms) == (5, 3, 62.187)
 
-  skipped = voice_totals(rows, Settings { ..never_faster, capacity: 3 })
+  skipped = totals_of(burst_with_pause, Settings { ..never_faster, capacity: 3 })
   expect (skipped.overflow, skipped.frames, skipped.silence_frames) == (2, 3, 0)
 }
 
-const in_pauses = Settings { ..never_faster, max_rate: 1.25, rate_step: 0.25, pauses_only: true }
-
 test "with pauses_only no frame counts as sped up, though the peak rate covers the silence" {
-  rows = "0,0,0 1,160,0 2,640,0 3,800,0 4,960,0"
-  totals = voice_totals(rows, in_pauses)
+  totals = totals_of(burst_with_pause, in_pauses)
   expect (totals.sped_up_frames, totals.peak_rate, totals.mean_wait_ms) == (0, 1.25, 59.2)
 
-  throughout = voice_totals(rows, Settings { ..in_pauses, pauses_only: false })
+  throughout = totals_of(burst_with_pause, Settings { ..in_pauses, pauses_only: false })
   expect (throughout.sped_up_frames, throughout.mean_wait_ms) == (4, 51.2)
 }
 
 test "with pauses_only, the waits are shortened by the silence alone" {
   bold = Settings { ..in_pauses, max_rate: 4, rate_step: 3 }
-  expect voice_totals("0,0,0 1,160,0 2,640,0 3,800,0 4,960,0", bold).mean_wait_ms == 46.958
+  expect totals_of(burst_with_pause, bold).mean_wait_ms == 46.958
 
   double = Settings { ..in_pauses, max_rate: 2, rate_step: 1 }
   rows = "0,0,0 1,160,20 2,1120,100 3,1280,100 4,1440,100"
-  expect voice_totals(rows, Settings { ..double, target_depth: 2 }).mean_wait_ms == 38
-  expect voice_totals("0,0,0 2,320,0 3,800,0 4,960,0", double).peak_wait_ms == 100
+  expect totals_of(rows, Settings { ..double, target_depth: 2 }).mean_wait_ms == 38
+  expect totals_of("0,0,0 2,320,0 3,800,0 4,960,0", double).peak_wait_ms == 100
 }
 
 test "with pauses_only, a call whose pause is skipped is at normal speed throughout" {
-  rows = "0,0,0 1,160,0 2,640,0 3,800,0 4,960,0"
-  totals = voice_totals(rows, Settings { ..in_pauses, capacity: 3 })
+  totals = totals_of(burst_with_pause, Settings { ..in_pauses, capacity: 3 })
   expect (totals.overflow, totals.frames, totals.peak_rate) == (2, 3, 1)
 }
 
 test "the longest pause is replayed in full" {
-  expect voice_totals("0,0,0 1,80000000,20", never_faster).silence_frames == 499_999
+  expect totals_of("0,0,0 1,80000000,20", never_faster).silence_frames == 499_999
 }
 
-type Sequence = Int where 0 <= it <= 15
-type Time = Int where 0 <= it <= 300
 type Rise = Int where 0 <= it <= 500
-type Few = Int where 1 <= it <= 4
 type Microseconds = Int where 1 <= it <= 400_000
 
 test "packets that come after a call has ended change only late, duplicates and frames" (
@@ -214,24 +192,16 @@ test "packets that come after a call has ended change only late, duplicates and 
   others: List<(Sequence, Time)>,
   strays: List<(Sequence, Microseconds)>,
   rises: [Rise; 16],
-  tuning: (Few, Few, pace.Rate, pace.Step, Bool),
+  tuning: Tuning,
 ) {
   has_pauses = each(false, true)
   timestamps =
     List.filled_by(16, n => if has_pauses { rises[..n].sum(rise => Int(rise)) } else { 0 })
-  (target_depth, room, max_rate, rate_step, pauses_only) = tuning
-  settings = Settings {
-    target_depth,
-    capacity: target_depth + room - 1,
-    max_rate,
-    rate_step,
-    pauses_only,
-  }
-
+  settings = tuning.settings()
   arrivals = ([first] + others).sorted_by(arrival => arrival.1)
   var rows =
     arrivals.map(((sequence, time)) => "{sequence},{timestamps[sequence]},{time - arrivals[0].1}")
-  call = voice_replay(rows.join(" "), settings)
+  call = replay_of(rows.join(" "), settings)
 
   // A stray may be a copy, a missing packet or one from before the first. A number past the call's
   // last would be more of the call.
@@ -242,7 +212,7 @@ test "packets that come after a call has ended change only late, duplicates and 
     rows.push("{stray},{timestamps[stray]},{end.time_ms + Milliseconds.units(delay)}")
   }
 
-  (without, totals) = (summarize(call), voice_totals(rows.join(" "), settings))
+  (without, totals) = (summarize(call), totals_of(rows.join(" "), settings))
   expect totals.late + totals.duplicates == without.late + without.duplicates + strays.size
   expect totals == Summary {
     ..without,

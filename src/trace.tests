@@ -1,4 +1,4 @@
-const header = "sequence,arrival_ms\n"
+import ./samples { file_of, voice }
 
 fn arrivals(file: Str, format: Format = Format {}) -> Text {
   parse(file, format).packets.map(packet => "{packet.position}@{packet.arrival_ms}").join(" ")
@@ -14,14 +14,14 @@ fn refusal(file: [u8], format: Format = Format {}) -> Text {
 }
 
 test "positions and times count from the lowest and the earliest" {
-  file = header + "101,1800000000000.5\n100,1800000000001\n104,1800000000080.125\n"
+  file = file_of("101,1800000000000.5 100,1800000000001 104,1800000000080.125")
   expect arrivals(file) == "1@0.000 0@0.500 4@79.625"
   trace = parse(file, Format {})
   expect trace.first_sequence == 100 and trace.span == 5
 }
 
 test "rows are sorted by arrival, and a tie keeps the file's order" {
-  expect arrivals(header + "0,50\n2,10\n1,10\n") == "2@0.000 1@0.000 0@40.000"
+  expect arrivals(file_of("0,50 2,10 1,10")) == "2@0.000 1@0.000 0@40.000"
 }
 
 test "a spreadsheet's export is read, whatever other columns it has" {
@@ -30,21 +30,20 @@ test "a spreadsheet's export is read, whatever other columns it has" {
 }
 
 test "16-bit numbers are followed across a wrap, even out of order" {
-  file = header + "65534,0\n0,1\n65535,2\n1,3\n"
+  file = file_of("65534,0 0,1 65535,2 1,3")
   expect arrivals(file, Format { wraps: true }) == "0@0.000 2@1.000 1@2.000 3@3.000"
   expect parse(file, Format {}).span == 65_536
-  expect parse(header + "0,0\n65535,1\n", Format { wraps: true }).first_sequence == -1
-  expect refusal(header + "65536,0\n", Format { wraps: true })
+  expect parse(file_of("0,0 65535,1"), Format { wraps: true }).first_sequence == -1
+  expect refusal(file_of("65536,0"), Format { wraps: true })
     == "line 2: sequence must be a whole number from 0 to 65535"
 }
 
 test "a copy that's more than 32,768 numbers late is read as a later packet" {
-  file = header + "0,0\n20000,1\n"
-  expect parse(file + "32768,2\n0,3\n", Format { wraps: true }).span == 32_769
-  expect parse(file + "32769,2\n0,3\n", Format { wraps: true }).span == 65_537
+  expect parse(file_of("0,0 20000,1 32768,2 0,3"), Format { wraps: true }).span == 32_769
+  expect parse(file_of("0,0 20000,1 32769,2 0,3"), Format { wraps: true }).span == 65_537
 
   // Its timestamp then seems to fall.
-  with_timestamps = timed("0,0,0 20000,3200000,1 32769,5243040,2 0,0,3")
+  with_timestamps = file_of("0,0,0 20000,3200000,1 32769,5243040,2 0,0,3")
   expect refusal(with_timestamps, Format { ..voice, wraps: true }).contains("timestamp falls")
 }
 
@@ -61,50 +60,44 @@ test "with wraps, each packet within the limits is read as it was sent, whatever
     highest += max(leap, 0)
   }
 
-  rows = List.filled_by(sent.size, at => "{sent[at].floor_mod(65_536)},{at}\n")
-  trace = parse(header + rows.join(""), Format { wraps: true })
+  rows = List.filled_by(sent.size, at => "{sent[at].floor_mod(65_536)},{at}")
+  trace = parse(file_of(rows.join(" ")), Format { wraps: true })
   expect trace.packets.map(packet => trace.first_sequence + packet.position) == sent
 }
 
 test "a bad cell is refused with its line" {
-  expect refusal(header + "0,0\n{each("", "x", "-1", "1.5", "1000000000000000")},20\n")
+  expect refusal(file_of("0,0 {each("", "x", "-1", "1.5", "1000000000000000")},20"))
     == "line 3: sequence must be a whole number from 0 to 999999999999999"
-  expect refusal(header + "0,0\n1,{each("", "nan", "-1", "0.0001", "1e30")}\n")
+  expect refusal(file_of("0,0 1,{each("", "nan", "-1", "0.0001", "1e30")}"))
     == "line 3: arrival_ms must be 0 or more, with at most 3 decimal places"
 }
 
 expect refusal([0xff]) == "the file isn't UTF-8 text"
 expect refusal("") == "no column is named sequence"
 expect refusal("sequence,time\n0,0\n") == "no column is named arrival_ms"
-expect refusal(header) == "the file has no packets"
-expect refusal(header + "0,0\n1\n") == "line 3 isn't valid CSV: wrong_cell_count"
+expect refusal("sequence,arrival_ms\n") == "the file has no packets"
+expect refusal(file_of("0,0 1")) == "line 3 isn't valid CSV: wrong_cell_count"
 
 test "a trace may span 500,000 frames, and no more" {
-  expect refusal(header + "1,0\n500000,10000000\n") == "accepted"
-  expect refusal(header + "0,0\n500000,0\n") == "the sequence numbers span more than 500000 frames"
-  expect refusal(header + "0,0\n1,10000000.001\n")
-    == "the arrival times span more than 500000 frames"
+  expect refusal(file_of("1,0 500000,10000000")) == "accepted"
+  expect refusal(file_of("0,0 500000,0")) == "the sequence numbers span more than 500000 frames"
+  expect refusal(file_of("0,0 1,10000000.001")) == "the arrival times span more than 500000 frames"
 }
 
 test "any numbers are refused, or else give a packet for each row" (
   rows: List<(Int, Milliseconds)>,
   format: Format,
 ) {
-  file = header + rows.map(((sequence, arrival)) => "{sequence},{arrival}\n").join("")
+  file = file_of(rows.map(((sequence, arrival)) => "{sequence},{arrival}").join(" "))
   trace = parse(file, format) catch error.Error { status: 400, .. } { return }
   expect trace.packets.size == rows.size
   expect trace.packets.map(packet => packet.arrival_ms).is_sorted()
   expect trace.packets.all(packet => packet.position < trace.span)
 }
 
-const timed_header = "sequence,timestamp,arrival_ms\n"
-const voice = Format { clock_rate: 8000 }
-
-fn timed(rows: Str) -> Text { timed_header + rows.replace(" ", "\n") }
-
 // Returns each pause as the number that it follows, and its length.
 fn pauses_in(rows: Str, format: Format = voice) -> List<(Int, Int)> {
-  trace = parse(timed(rows), format)
+  trace = parse(file_of(rows), format)
   trace.pauses.map((position, frames) => (trace.first_sequence + position, frames))
 }
 
@@ -144,28 +137,28 @@ test "without a clock rate, timestamps aren't read" {
 }
 
 test "bad timestamps are refused with the reason, even in a stray packet" {
-  expect refusal(header + "0,0\n", voice) == "no column is named timestamp"
-  expect refusal(timed("0,{each("", "x", "-1", "1.5", "4294967296")},0"), voice)
+  expect refusal(file_of("0,0"), voice) == "no column is named timestamp"
+  expect refusal(file_of("0,{each("", "x", "-1", "1.5", "4294967296")},0"), voice)
     == "line 2: timestamp must be a whole number from 0 to 4294967295"
-  expect refusal(timed("0,160,0 1,0,20"), voice)
+  expect refusal(file_of("0,160,0 1,0,20"), voice)
     == "line 3: timestamp falls, or rises by 2^31 or more, from line 2"
-  expect refusal(timed("1,0,0 0,160,900"), voice)
+  expect refusal(file_of("1,0,0 0,160,900"), voice)
     == "line 2: timestamp falls, or rises by 2^31 or more, from line 3"
-  expect refusal(timed("0,0,0 0,160,20"), voice)
+  expect refusal(file_of("0,0,0 0,160,20"), voice)
     == "line 3: timestamp differs from its copy's on line 2"
-  expect refusal(timed("0,160,0 1,320,20 0,0,900"), voice)
+  expect refusal(file_of("0,160,0 1,320,20 0,0,900"), voice)
     == "line 4: timestamp differs from its copy's on line 2"
 }
 
 test "timestamps may rise by under 2^31 at once, and by 500,000 frames in all" {
   too_long = "the timestamps span more than 500000 frames"
   expect pauses_in("0,0,0 1,80000000,20") == [(0, 499_999)]
-  expect refusal(timed("0,0,0 1,80000001,20"), voice) == too_long
-  expect refusal(timed("0,0,0 2,80000001,20 1,40000000,40"), voice) == too_long
+  expect refusal(file_of("0,0,0 1,80000001,20"), voice) == too_long
+  expect refusal(file_of("0,0,0 2,80000001,20 1,40000000,40"), voice) == too_long
 
   fast = Format { clock_rate: 1_000_000 }
-  expect refusal(timed("0,0,0 1,2147483647,0 2,4294967294,0 3,2147483645,0"), fast) == "accepted"
-  expect refusal(timed("0,0,0 1,2147483648,0"), fast).contains("2^31")
+  expect refusal(file_of("0,0,0 1,2147483647,0 2,4294967294,0 3,2147483645,0"), fast) == "accepted"
+  expect refusal(file_of("0,0,0 1,2147483648,0"), fast).contains("2^31")
 }
 
 test "any timestamps are refused, or else give no more silence than the limit" (
@@ -173,11 +166,9 @@ test "any timestamps are refused, or else give no more silence than the limit" (
   frame_ms: FrameLength,
   clock_rate: ClockRate,
 ) {
-  lines = rows.map(((sequence, timestamp, arrival)) => "{sequence},{timestamp},{arrival}\n")
+  lines = rows.map(((sequence, timestamp, arrival)) => "{sequence},{timestamp},{arrival}")
   format = Format { frame_ms, clock_rate }
-  trace = parse(timed_header + lines.join(""), format) catch error.Error { status: 400, .. } {
-    return
-  }
+  trace = parse(file_of(lines.join(" ")), format) catch error.Error { status: 400, .. } { return }
 
   expect trace.pauses.values().sum() <= max_size
 }

@@ -164,12 +164,12 @@ test "an upload with an unknown option is refused, and told which" {
   })
 }
 
-type Few = Int where 1 <= it <= 200
+type Packets = Int where 1 <= it <= 200
 
 test "without wraps, a perfect call is played in full or else refused, wherever its numbers begin" (
   any_first: u16,
-  before_wrap: Few,
-  packets: Few,
+  before_wrap: Packets,
+  packets: Packets,
 ) {
   first = each(Int(any_first), 65_536 - before_wrap)
   scenarios.run(main.main, () => {
