@@ -2,8 +2,8 @@ import json
 import tasks
 import server/scenarios { power_loss, set_disk_fault, start }
 import ./main
-import ./samples { Sequence, Time, Tuning }
-import ./scenes { finished, new_run, new_team, new_trace, sign_up }
+import ./samples { Sequence, Time, Tuning, burst_with_pause, file_of }
+import ./scenes { finished, new_run, new_team, new_trace, sign_up, summary_in }
 import ./trace { Milliseconds }
 
 with scenarios
@@ -35,10 +35,9 @@ test "a timeline has a row for each frame, and outlasts a power failure" {
 test "a video trace is replayed with its own length of frame, and its numbers go on past a wrap" {
   scenarios.run(main.main, () => {
     ann = sign_up("ann")
-    traces = "{new_team(ann)}/traces"
-    file = "sequence,arrival_ms\n65534,0.5\n65535,33.833\n0,67.167\n1,100.499\n"
-    uploaded = ann.post("{traces}?name=video&frame_ms=33.333&wraps=true", file, :text)
-    run = new_run(ann, scenes.path_of(traces, uploaded))
+    file = file_of("65534,0.5 65535,33.833 0,67.167 1,100.499")
+    trace = new_trace(ann, new_team(ann), "name=video&frame_ms=33.333&wraps=true", file)
+    run = new_run(ann, trace)
     _ = finished(ann, run)
 
     // The second packet is just in time, and the third misses its frame by a microsecond.
@@ -55,15 +54,15 @@ test "a video trace is replayed with its own length of frame, and its numbers go
 test "a pause is silence with a clock rate, even after a power failure, and else an underrun" {
   scenarios.run(main.main, () => {
     ann = sign_up("ann")
-    traces = "{new_team(ann)}/traces"
-    paths = ["&clock_rate=8000", ""].map(query => {
-      scenes.path_of(traces, ann.post("{traces}?name=call{query}", scenes.paused_call, :text))
-    })
+    team = new_team(ann)
+    paths = ["name=call&clock_rate=8000", "name=call"].map(
+      query => new_trace(ann, team, query, scenes.paused_call)
+    )
 
     power_loss()
     start([])
     runs = paths.map(trace => new_run(ann, trace, `{"target_depth":2,"capacity":10,"max_rate":1}`))
-    totals = runs.map(run => json.decode<Summary>(finished(ann, run).json_at("summary")))
+    totals = runs.map(run => summary_in(finished(ann, run)))
     expect totals.map(it => (it.underruns, it.underrun_frames, it.silence_frames, it.mean_depth))
       == [(0, 0, 5, 1.57), (1, 5, 0, 1)]
     expect totals.all(it => (it.mean_wait_ms, it.p95_wait_ms, it.peak_wait_ms) == (20, 20, 20))
@@ -85,19 +84,13 @@ test "a pause is silence with a clock rate, even after a power failure, and else
   })
 }
 
-// At a clock rate of 8000, the speaker pauses for two frames after packet 1.
-const burst_with_pause =
-  "sequence,timestamp,arrival_ms\n0,0,0\n1,160,0\n2,640,0\n3,800,0\n4,960,0\n"
-
 const throughout = `{"target_depth":1,"capacity":10,"max_rate":1.25,"rate_step":0.25}`
 const in_pauses = throughout.replace("}", `,"pauses_only":true}`)
 
 test "a run with pauses_only speeds up just its silence, and is compared with those without" {
   scenarios.run(main.main, () => {
     ann = sign_up("ann")
-    traces = "{new_team(ann)}/traces"
-    uploaded = ann.post("{traces}?name=call&clock_rate=8000", burst_with_pause, :text)
-    trace = scenes.path_of(traces, uploaded)
+    trace = new_trace(ann, new_team(ann), "name=call&clock_rate=8000", file_of(burst_with_pause))
     runs = [in_pauses, throughout, in_pauses.replace("true", "false")].map(
       settings => new_run(ann, trace, settings)
     )
@@ -129,9 +122,8 @@ test "a run with pauses_only speeds up just its silence, and is compared with th
 test "with pauses_only, a trace that has no pauses is played at normal speed" {
   scenarios.run(main.main, () => {
     ann = sign_up("ann")
-    traces = "{new_team(ann)}/traces"
-    trace = scenes.path_of(traces, ann.post("{traces}?name=call", burst_with_pause, :text))
-    totals = json.decode<Summary>(finished(ann, new_run(ann, trace, in_pauses)).json_at("summary"))
+    trace = new_trace(ann, new_team(ann), file: file_of(burst_with_pause))
+    totals = summary_in(finished(ann, new_run(ann, trace, in_pauses)))
     expect (totals.played, totals.peak_rate, totals.mean_wait_ms) == (5, 1, 40)
   })
 }
@@ -146,7 +138,6 @@ test "a run has no timeline until it's done" {
   })
 }
 
-// The search in main.tests knows a leak by a name in it, and a timeline has only numbers.
 test "a timeline isn't sent to a stranger, or to someone who has left" {
   scenarios.run(main.main, () => {
     (ann, bo) = (sign_up("ann"), sign_up("bo"))
@@ -174,8 +165,7 @@ test "a comparison has a row for each run of that trace that's done" {
     roomy = finished(ann, new_run(ann, trace, `{"target_depth":4,"capacity":9,"max_rate":1}`))
       .text_at("id")
 
-    other = ann.post("{team}/traces?name=other", scenes.bursty_call, :text)
-    _ = finished(ann, new_run(ann, scenes.path_of("{team}/traces", other)))
+    _ = finished(ann, new_run(ann, new_trace(ann, team, "name=other")))
     set_disk_fault(:slow(1s))
     _ = new_run(ann, trace)
 
@@ -190,15 +180,14 @@ test "a comparison has a row for each run of that trace that's done" {
 }
 
 test "a stray copy long after a call doesn't lower its mean depth, in its run or the comparison" {
-  rows = List.filled_by(500, n => "{n},{n * 20}\n")
-  file = "sequence,arrival_ms\n" + rows.join("") + "499,100000\n"
+  rows = List.filled_by(500, n => "{n},{n * 20}")
+  file = file_of(rows.join(" ") + " 499,100000")
   scenarios.run(main.main, () => {
     ann = sign_up("ann")
-    traces = "{new_team(ann)}/traces"
-    trace = scenes.path_of(traces, ann.post("{traces}?name=call", file, :text))
+    trace = new_trace(ann, new_team(ann), file: file)
     run = finished(ann, new_run(ann, trace, `{"target_depth":3,"capacity":10,"max_rate":1.25}`))
 
-    totals = json.decode<Summary>(run.json_at("summary"))
+    totals = summary_in(run)
     expect (totals.played, totals.duplicates, totals.frames) == (500, 1, 5001)
     expect totals.mean_depth == 2.99
     expect ann.get("{trace}/comparison.csv").body.lines()[1..] == [
@@ -208,11 +197,10 @@ test "a stray copy long after a call doesn't lower its mean depth, in its run or
 }
 
 test "a run and its row in the comparison give the mean, the 95th percentile and the peak wait" {
-  file = "sequence,arrival_ms\n" + List.filled_by(20, n => "{n},0\n").join("")
+  file = file_of(List.filled_by(20, n => "{n},0").join(" "))
   scenarios.run(main.main, () => {
     ann = sign_up("ann")
-    traces = "{new_team(ann)}/traces"
-    trace = scenes.path_of(traces, ann.post("{traces}?name=burst", file, :text))
+    trace = new_trace(ann, new_team(ann), "name=burst", file)
     run = finished(ann, new_run(ann, trace, `{"target_depth":1,"capacity":20,"max_rate":1}`))
 
     expect run.body.contains(`"mean_wait_ms":190.000,"p95_wait_ms":360.000,"peak_wait_ms":380.000}`)
@@ -268,13 +256,12 @@ test "each row of a comparison has its run's settings, and the totals of its tim
   tunings: [Tuning; 3],
 ) {
   // With a clock rate, a pause of two frames follows every fourth packet.
-  rows = arrivals.map(((sequence, time)) => "{sequence},{time},{sequence + sequence / 4 * 2}\n")
-  file = "sequence,arrival_ms,timestamp\n0,0,0\n" + rows.join("")
+  rows = arrivals.map(((sequence, time)) => "{sequence},{sequence + sequence / 4 * 2},{time}")
+  file = file_of((["0,0,0"] + rows).join(" "))
   query = if has_clock_rate { "name=call&clock_rate=50" } else { "name=call" }
   scenarios.run(main.main, () => {
     ann = sign_up("ann")
-    traces = "{new_team(ann)}/traces"
-    trace = scenes.path_of(traces, ann.post("{traces}?{query}", file, :text))
+    trace = new_trace(ann, new_team(ann), query, file)
 
     var expected = List<ComparedRun>()
     for tuning in tunings {
@@ -282,7 +269,7 @@ test "each row of a comparison has its run's settings, and the totals of its tim
       run = new_run(ann, trace, json.encode(settings))
       reply = finished(ann, run)
       totals = add_up(ann.get("{run}/timeline.csv").body)
-      expect json.decode<Summary>(reply.json_at("summary")) == totals
+      expect summary_in(reply) == totals
       expected.push(ComparedRun {
         run: reply.text_at("id"),
         settings: format.Flat(settings),

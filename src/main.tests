@@ -2,7 +2,7 @@
 import server/access_test { Customer }
 import server/request_search
 import server/scenarios { day, kill, set_disk_fault, start, wait }
-import ./scenes { add_seat, finished, named, new_run, new_team, new_trace, path_of, sign_up }
+import ./scenes { add_seat, finished, named, new_run, new_team, new_trace, sign_up }
 
 fn with_server(scene: fn()) { scenarios.run(main, scene) }
 
@@ -35,8 +35,7 @@ fn set_up_customer(name: Str) -> Customer {
   // A timeline has only numbers, so each customer's has one of its own, by which a leak is known.
   sequence = 50_000 + name.bytes.sum(byte => Int(byte))
   file = "sequence,arrival_ms,timestamp,caller\n{sequence},0,0,{name}\n"
-  uploaded = owner.post("{team}/traces?name={name}&clock_rate=8000", file, :text)
-  trace = path_of("{team}/traces", uploaded)
+  trace = new_trace(owner, team, "name={name}&clock_rate=8000", file)
   _ = finished(owner, new_run(owner, trace))
   Customer {
     people: [owner, engineer],
@@ -74,7 +73,7 @@ test "a stranger, or someone who has left, is answered as if the team didn't exi
       ("POST", "{team}/members", named("nobody")),
       ("DELETE", seat, ""),
       ("GET", "{team}/traces", ""),
-      ("POST", "{team}/traces?name=ann-call", scenes.bursty_call),
+      ("POST", "{team}/traces?name=call", scenes.bursty_call),
       ("POST", "{team}/traces?name=bad", "not a trace"),
       ("GET", trace, ""),
       ("DELETE", trace, ""),

@@ -2,6 +2,7 @@ import server/scenarios {
   becomes_true, kill, send_sigterm, set_disk_fault, start, TestClient, wait,
 }
 import ./main
+import ./samples { file_of }
 import ./scenes { finished, new_run, new_team, new_trace, sign_up, usual_settings }
 
 with scenarios
@@ -33,10 +34,11 @@ test "a run is replayed, and reports its totals" {
 test "runs that are pending together are each replayed from their own trace and settings" {
   scenarios.run(main.main, () => {
     ann = sign_up("ann")
-    traces = "{new_team(ann)}/traces"
-    paths = [("steady", "0,0\n1,20\n2,40"), ("stalled", "0,0\n1,20\n2,100")].map(((name, rows)) => {
-      scenes.path_of(traces, ann.post("{traces}?name={name}", "sequence,arrival_ms\n{rows}", :text))
-    })
+    team = new_team(ann)
+    paths = [
+      new_trace(ann, team, "name=steady", file_of("0,0 1,20 2,40")),
+      new_trace(ann, team, "name=stalled", file_of("0,0 1,20 2,100")),
+    ]
 
     set_disk_fault(:slow(200ms))
     runs = tasks.map_index(4, n => {
@@ -71,11 +73,11 @@ test "a backlog that has been deleted doesn't hold up the team's next run" {
     ann = sign_up("ann")
     team = new_team(ann)
     unwanted = new_trace(ann, team)
-    kept = ann.post("{team}/traces?name=kept", scenes.bursty_call, :text)
+    kept = new_trace(ann, team, "name=kept")
     pile_up([ann], unwanted, 200)
     expect ann.delete(unwanted).status() == 204
 
-    run = new_run(ann, scenes.path_of("{team}/traces", kept))
+    run = new_run(ann, kept)
     wait(10s)
     expect ann.get(run).text_at("status") == "done"
   })
@@ -86,8 +88,7 @@ test "the runs that are left of a backlog are done, however the others were dele
     ann = sign_up("ann")
     (team, other_team) = (new_team(ann), new_team(ann))
     (kept, other) = (new_trace(ann, team), new_trace(ann, other_team))
-    uploaded = ann.post("{team}/traces?name=unwanted", scenes.bursty_call, :text)
-    unwanted = scenes.path_of("{team}/traces", uploaded)
+    unwanted = new_trace(ann, team, "name=unwanted")
     pile_up([ann], kept, 12)
     pile_up([ann], other, 12)
     runs = tasks.map_index(40, _ => new_run(ann, unwanted))
@@ -139,11 +140,11 @@ test "a run is done even if a slow disk is still freeing its team's deleted repo
     team = new_team(ann)
     unwanted = new_trace(ann, team)
     for _ in 0..reports { _ = finished(ann, new_run(ann, unwanted)) }
-    kept = ann.post("{team}/traces?name=kept", scenes.bursty_call, :text)
+    kept = new_trace(ann, team, "name=kept")
 
     set_disk_fault(:slow(delay))
     expect ann.delete(unwanted).status() == 204
-    run = new_run(ann, scenes.path_of("{team}/traces", kept))
+    run = new_run(ann, kept)
     wait(2m)
 
     // A sync of 5 s times out, so no file can be saved until that disk recovers.

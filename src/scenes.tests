@@ -1,6 +1,8 @@
 // What the scenes share. A scene runs the real server on a simulated network, disk and clock.
 import json
 import server/scenarios { Reply, TestClient, anonymous, as_user, becomes_true }
+import ./samples { file_of, steady_with_pause }
+import ./summary { Summary }
 
 pub fn sign_up(name: Str) -> TestClient {
   as_user(name).with_login(anonymous().post("/join", "name={name}&password={name}+password", :form))
@@ -9,7 +11,7 @@ pub fn sign_up(name: Str) -> TestClient {
 pub fn named(name: Str) -> Text { json.object().put("name", name).finish() }
 
 // Returns the path of what a POST to `collection` has created.
-pub fn path_of(collection: Str, reply: Reply) -> Text { "{collection}/{reply.text_at("id")}" }
+fn path_of(collection: Str, reply: Reply) -> Text { "{collection}/{reply.text_at("id")}" }
 
 pub fn new_team(owner: TestClient) -> Text {
   path_of("/teams", owner.post("/teams", named("{owner.name}'s team")))
@@ -20,18 +22,25 @@ pub fn add_seat(owner: TestClient, team: Str, name: Str) -> Text {
 }
 
 // Packets 2 to 5 are held up and come together, and 1 comes twice.
-pub const bursty_call = "sequence,arrival_ms\n0,0\n1,20\n1,21\n2,100\n3,100\n4,100\n5,100\n"
+pub const bursty_call = file_of("0,0 1,20 1,21 2,100 3,100 4,100 5,100")
+pub const paused_call = file_of(steady_with_pause)
 
-// At a clock rate of 8000, the speaker pauses for five frames after packet 2.
-pub const paused_call =
-  "sequence,timestamp,arrival_ms\n0,0,0\n1,160,20\n2,320,40\n3,1280,160\n4,1440,180\n5,1600,200\n"
-
-pub fn send_trace(member: TestClient, team: Str) -> Reply {
-  member.post("{team}/traces?name={member.name}-call", bursty_call, :text)
+pub fn send_trace(
+  member: TestClient,
+  team: Str,
+  query: Str = "name=call",
+  file: Str = bursty_call,
+) -> Reply {
+  member.post("{team}/traces?{query}", file, :text)
 }
 
-pub fn new_trace(member: TestClient, team: Str) -> Text {
-  path_of("{team}/traces", send_trace(member, team))
+pub fn new_trace(
+  member: TestClient,
+  team: Str,
+  query: Str = "name=call",
+  file: Str = bursty_call,
+) -> Text {
+  path_of("{team}/traces", send_trace(member, team, query, file))
 }
 
 pub const usual_settings = `{"target_depth":1,"capacity":3,"max_rate":1.5,"rate_step":0.25}`
@@ -45,3 +54,5 @@ pub fn finished(member: TestClient, run: Str) -> Reply {
   expect becomes_true(1m, () => member.get(run).text_at("status") != "pending")
   member.get(run)
 }
+
+pub fn summary_in(run: Reply) -> Summary { json.decode<Summary>(run.json_at("summary")) }

@@ -5,22 +5,29 @@ import server/scenarios {
   count_files_containing, power_loss, set_disk_fault, start, TestClient, send_sigterm, wait,
 }
 import ./main
-import ./scenes { bursty_call, finished, new_run, new_team, new_trace, paused_call, sign_up }
+import ./samples { file_of }
+import ./scenes {
+  bursty_call, finished, new_run, new_team, new_trace, paused_call, send_trace, sign_up,
+}
 
 with scenarios
+
+fn count_traces(member: TestClient, team: Str) -> Int {
+  member.get("{team}/traces").int_at("items.size")
+}
 
 test "a trace is described, and downloads as it was sent, even after a power failure" {
   scenarios.run(main.main, () => {
     ann = sign_up("ann")
     team = new_team(ann)
     file = "sequence,arrival_ms,note\n65535,0,a\n2,99.9,b\n2,100,c\n"
-    reply = ann.post("{team}/traces?name=video&frame_ms=33.333&wraps=true", file, :text)
+    reply = send_trace(ann, team, "name=video&frame_ms=33.333&wraps=true", file)
     expect reply.status() == 201
     expect reply.body.contains(`"frame_ms":33.333,"wraps":true,"packets":3,"lost":2`)
 
     power_loss()
     start([])
-    path = scenes.path_of("{team}/traces", reply)
+    path = "{team}/traces/{reply.text_at("id")}"
     expect ann.get(path).body == reply.body
     expect ann.get("{path}/packets.csv").body == file
   })
@@ -30,71 +37,69 @@ test "a bad upload is refused with the reason, and isn't stored" {
   scenarios.run(main.main, () => {
     ann = sign_up("ann")
     team = new_team(ann)
-    reply = ann.post("{team}/traces?name=a", "sequence,arrival_ms\n0,0\n1,soon\n", :text)
+    reply = send_trace(ann, team, "name=a", file_of("0,0 1,soon"))
     expect reply.status() == 400 and reply.text_at("error") == "invalid_trace"
     expect reply.text_at("message").starts_with("line 3: arrival_ms")
 
     for query in ["", "name=%20", "name=a&frame_ms=0", "name=a&frame_ms=1001", "name=a&wraps="] {
-      expect ann.post("{team}/traces?{query}", bursty_call, :text).status() == 400
+      expect send_trace(ann, team, query).status() == 400
     }
 
-    expect ann.get("{team}/traces").int_at("items.size") == 0
+    expect count_traces(ann, team) == 0
   })
 }
 
 test "a trace shows its clock rate and its pauses, and at another clock rate is another trace" {
   scenarios.run(main.main, () => {
     ann = sign_up("ann")
-    upload = "{new_team(ann)}/traces?name=call"
+    team = new_team(ann)
     for (query, shown) in [
       ("&clock_rate=8000", `"clock_rate":8000,"pauses":1,`),
       ("", `"clock_rate":null,"pauses":0,`),
       ("&clock_rate=4000", `"clock_rate":4000,"pauses":5,`),
       ("&clock_rate=1000000", `"clock_rate":1000000,"pauses":0,`),
     ] {
-      reply = ann.post(upload + query, paused_call, :text)
+      reply = send_trace(ann, team, "name=call{query}", paused_call)
       expect reply.status() == 201 and reply.body.contains(shown)
-      repeat = ann.post(upload + query, paused_call, :text)
+      repeat = send_trace(ann, team, "name=call{query}", paused_call)
       expect repeat.status() == 200 and repeat.body == reply.body
     }
   })
 }
 
 test "bad timestamps or a bad clock rate are refused, and nothing is stored" {
-  header = "sequence,timestamp,arrival_ms\n"
   scenarios.run(main.main, () => {
     ann = sign_up("ann")
-    traces = "{new_team(ann)}/traces"
+    team = new_team(ann)
     files: List<(Text, Str)> = [
       (bursty_call, "no column is named timestamp"),
-      (header + "0,4294967296,0\n", "timestamp must be a whole number"),
-      (header + "0,160,0\n1,0,20\n", "timestamp falls"),
-      (header + "0,0,0\n0,160,20\n", "timestamp differs"),
-      (header + "0,0,0\n1,80000001,20\n", "the timestamps span more than 500000 frames"),
+      (file_of("0,4294967296,0"), "timestamp must be a whole number"),
+      (file_of("0,160,0 1,0,20"), "timestamp falls"),
+      (file_of("0,0,0 0,160,20"), "timestamp differs"),
+      (file_of("0,0,0 1,80000001,20"), "the timestamps span more than 500000 frames"),
     ]
     for (file, reason) in files {
-      reply = ann.post("{traces}?name=a&clock_rate=8000", file, :text)
+      reply = send_trace(ann, team, "name=a&clock_rate=8000", file)
       expect reply.status() == 400 and reply.text_at("error") == "invalid_trace"
       expect reply.text_at("message").contains(reason)
     }
 
     for rate in ["0", "-1", "1000001", "8000.5", "fast", ""] {
-      expect ann.post("{traces}?name=a&clock_rate={rate}", paused_call, :text).status() == 400
+      expect send_trace(ann, team, "name=a&clock_rate={rate}", paused_call).status() == 400
     }
 
-    expect ann.get(traces).int_at("items.size") == 0
+    expect count_traces(ann, team) == 0
   })
 }
 
 // A perfect call whose numbers have 16 bits.
 fn rtp_call(first: Int, packets: Size) -> Text {
-  "sequence,arrival_ms\n"
-    + List.filled_by(packets, n => "{(first + n) % 65_536},{n * 20}\n").join("")
+  file_of(List.filled_by(packets, n => "{(first + n) % 65_536},{n * 20}").join(" "))
 }
 
 // Uploads a file, and returns how many of its packets a run plays, and how many it calls late.
-fn played_and_late(member: TestClient, traces: Str, query: Str, file: Str) -> (Int, Int) {
-  trace = scenes.path_of(traces, member.post("{traces}?{query}", file, :text))
+fn played_and_late(member: TestClient, team: Str, query: Str, file: Str) -> (Int, Int) {
+  trace = new_trace(member, team, query, file)
   run = new_run(member, trace, `{"target_depth":3,"capacity":50,"max_rate":1.25}`)
   reply = finished(member, run)
   (reply.int_at("summary.played"), reply.int_at("summary.late"))
@@ -103,23 +108,23 @@ fn played_and_late(member: TestClient, traces: Str, query: Str, file: Str) -> (I
 test "a call that wraps is refused, unless the upload says whether it does" {
   scenarios.run(main.main, () => {
     ann = sign_up("ann")
-    (traces, file) = ("{new_team(ann)}/traces", rtp_call(65_000, 3000))
-    reply = ann.post("{traces}?name=a", file, :text)
+    (team, file) = (new_team(ann), rtp_call(65_000, 3000))
+    reply = send_trace(ann, team, "name=a", file)
     expect reply.status() == 400 and reply.text_at("error") == "invalid_trace"
     expect reply.text_at("message").starts_with("line 538: ")
     expect reply.text_at("message").contains("set wraps to true or false")
-    expect ann.get(traces).int_at("items.size") == 0
+    expect count_traces(ann, team) == 0
     expect count_files_containing("sequence,arrival_ms") == 0
 
-    expect played_and_late(ann, traces, "name=a&wraps=true", file) == (3000, 0)
-    expect played_and_late(ann, traces, "name=a&wraps=false", file) == (536, 2464)
+    expect played_and_late(ann, team, "name=a&wraps=true", file) == (3000, 0)
+    expect played_and_late(ann, team, "name=a&wraps=false", file) == (536, 2464)
   })
 }
 
 test "a wrap is suspected if the numbers fit in 16 bits, and one is over 32,768 below the highest" {
   scenarios.run(main.main, () => {
     ann = sign_up("ann")
-    upload = "{new_team(ann)}/traces?name=a"
+    team = new_team(ann)
     cases: List<(Str, Int?)> = [
       ("32768,0 0,20", none),
       ("32769,0 0,20", 3),
@@ -133,7 +138,7 @@ test "a wrap is suspected if the numbers fit in 16 bits, and one is over 32,768 
       ("0,0 32769,0", none),
     ]
     for (rows, line) in cases {
-      reply = ann.post(upload, "sequence,arrival_ms\n" + rows.replace(" ", "\n"), :text)
+      reply = send_trace(ann, team, file: file_of(rows))
       if line is some(number) {
         expect reply.status() == 400 and reply.text_at("message").starts_with("line {number}: ")
       } else {
@@ -146,7 +151,7 @@ test "a wrap is suspected if the numbers fit in 16 bits, and one is over 32,768 
 test "an upload with an unknown option is refused, and told which" {
   scenarios.run(main.main, () => {
     ann = sign_up("ann")
-    traces = "{new_team(ann)}/traces"
+    team = new_team(ann)
     for (query, option) in [
       ("name=a&wrap=true", "wrap"),
       ("name=a&clockrate=8000", "clockrate"),
@@ -154,13 +159,13 @@ test "an upload with an unknown option is refused, and told which" {
       ("name=a&WRAPS", "WRAPS"),
       ("title=a", "title"),
     ] {
-      reply = ann.post("{traces}?{query}", paused_call, :text)
+      reply = send_trace(ann, team, query, paused_call)
       expect reply.status() == 400 and reply.text_at("message").starts_with("{option}: ")
     }
 
-    expect ann.get(traces).int_at("items.size") == 0
+    expect count_traces(ann, team) == 0
     expect count_files_containing(paused_call) == 0
-    expect ann.post("{traces}?n%61me=why?%26wrap=1&&", paused_call, :text).status() == 201
+    expect send_trace(ann, team, "n%61me=why?%26wrap=1&&", paused_call).status() == 201
   })
 }
 
@@ -174,11 +179,11 @@ test "without wraps, a perfect call is played in full or else refused, wherever 
   first = each(Int(any_first), 65_536 - before_wrap)
   scenarios.run(main.main, () => {
     ann = sign_up("ann")
-    (traces, file) = ("{new_team(ann)}/traces", rtp_call(first, packets))
+    (team, file) = (new_team(ann), rtp_call(first, packets))
     if first + packets > 65_536 {
-      expect ann.post("{traces}?name=a", file, :text).status() == 400
+      expect send_trace(ann, team, "name=a", file).status() == 400
     } else {
-      expect played_and_late(ann, traces, "name=a", file) == (packets, 0)
+      expect played_and_late(ann, team, "name=a", file) == (packets, 0)
     }
   })
 }
@@ -191,29 +196,29 @@ test "no option of an upload is ignored" (any_option: Option, known: u8, at: u8)
   typo = "{word[..at % word.size]}{word[at % word.size + 1..]}"
   scenarios.run(main.main, () => {
     ann = sign_up("ann")
-    traces = "{new_team(ann)}/traces"
+    team = new_team(ann)
     for option in [typo, any_option].filter(it => not options.has(it)) {
-      reply = ann.post("{traces}?name=a&{option.percent_encode()}=1", paused_call, :text)
+      reply = send_trace(ann, team, "name=a&{option.percent_encode()}=1", paused_call)
       expect reply.status() == 400 and (option.is_empty() or reply.text_at("field") == option)
     }
 
-    expect ann.get(traces).int_at("items.size") == 0
+    expect count_traces(ann, team) == 0
   })
 }
 
 test "an upload is only a repeat if its name, format and file are all the same" {
   scenarios.run(main.main, () => {
     ann = sign_up("ann")
-    traces = "{new_team(ann)}/traces"
-    expect ann.post("{traces}?name=a", bursty_call, :text).status() == 201
-    expect ann.post("{traces}?name=a", bursty_call, :text).status() == 200
-    expect ann.post("{traces}?name=b", bursty_call, :text).status() == 201
-    expect ann.post("{traces}?name=a&frame_ms=10", bursty_call, :text).status() == 201
-    expect ann.post("{traces}?name=a", bursty_call + "9,900\n", :text).status() == 201
+    team = new_team(ann)
+    expect send_trace(ann, team, "name=a").status() == 201
+    expect send_trace(ann, team, "name=a").status() == 200
+    expect send_trace(ann, team, "name=b").status() == 201
+    expect send_trace(ann, team, "name=a&frame_ms=10").status() == 201
+    expect send_trace(ann, team, "name=a", bursty_call + "9,900\n").status() == 201
 
-    first = ann.get("{traces}?limit=3")
+    first = ann.get("{team}/traces?limit=3")
     expect first.int_at("items.size") == 3
-    expect ann.get("{traces}?from={first.text_at("next")}").int_at("items.size") == 1
+    expect ann.get("{team}/traces?from={first.text_at("next")}").int_at("items.size") == 1
   })
 }
 
@@ -221,14 +226,14 @@ test "whatever fails, an upload that's sent twice at once and then retried is st
   scenarios.run(main.main, () => {
     ann = sign_up("ann")
     team = new_team(ann)
-    replies = simulate(() => tasks.map_index(2, _ => scenes.send_trace(ann, team)))
+    replies = simulate(() => tasks.map_index(2, _ => send_trace(ann, team)))
 
     path = new_trace(ann, team)
     for reply in replies {
       if reply.end is :status(200 | 201) { expect path.ends_with(reply.text_at("id")) }
     }
 
-    expect ann.get("{team}/traces").int_at("items.size") == 1
+    expect count_traces(ann, team) == 1
     expect ann.get("{path}/packets.csv").body == bursty_call
   })
 }
@@ -245,11 +250,11 @@ test "an upload that isn't accepted leaves no file behind, whenever it goes wron
 
     set_disk_fault(:slow(200ms), optional: true)
     _ = tasks.all(
-      () => scenes.send_trace(sender, team),
+      () => send_trace(sender, team),
       () => {
         wait(delay)
         match mishap {
-          :repeated => _ = scenes.send_trace(bo, team)
+          :repeated => _ = send_trace(bo, team)
           :hangs_up => {}
           :team_deleted => _ = ann.delete(team)
           :member_removed => _ = ann.delete(seat)
@@ -261,7 +266,7 @@ test "an upload that isn't accepted leaves no file behind, whenever it goes wron
     wait(10s)
     set_disk_fault(:ok)
     wait(10s)
-    traces = if mishap is :team_deleted { 0 } else { ann.get("{team}/traces").int_at("items.size") }
+    traces = if mishap is :team_deleted { 0 } else { count_traces(ann, team) }
     expect traces <= 1 and count_files_containing(bursty_call) == traces
 
     // Nor are its packets kept, though on a full disk they may have to wait until their time is up.
