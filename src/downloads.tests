@@ -51,6 +51,20 @@ test "a video trace is replayed with its own length of frame, and its numbers go
   })
 }
 
+test "a packet from before a wrap that the first arrival came after has a number below 0" {
+  scenarios.run(main.main, () => {
+    ann = sign_up("ann")
+    trace = new_trace(ann, new_team(ann), "name=call&wraps=true", file_of("0,0 65535,0 1,20"))
+    run = new_run(ann, trace, scenes.plain_settings)
+    _ = finished(ann, run)
+    expect ann.get("{run}/timeline.csv").body.lines()[1..] == [
+      "0,0.000,1.0000,2,played,-1,0,0,0,0.000",
+      "1,20.000,1.0000,2,played,0,0,0,0,20.000",
+      "2,40.000,1.0000,1,played,1,0,0,0,20.000",
+    ]
+  })
+}
+
 test "a pause is silence with a clock rate, even after a power failure, and else an underrun" {
   scenarios.run(main.main, () => {
     ann = sign_up("ann")
@@ -156,6 +170,19 @@ test "a timeline isn't sent to a stranger, or to someone who has left" {
   })
 }
 
+const comparison_header =
+  "run,target_depth,capacity,max_rate,rate_step,pauses_only,played,late,duplicates,overflow,"
+    + "underruns,underrun_frames,concealed_frames,sped_up_frames,frames,peak_rate,peak_depth,"
+    + "mean_depth,silence_frames,mean_wait_ms,p95_wait_ms,peak_wait_ms"
+
+test "a trace with no runs has a comparison of just the header" {
+  scenarios.run(main.main, () => {
+    ann = sign_up("ann")
+    trace = new_trace(ann, new_team(ann))
+    expect ann.get("{trace}/comparison.csv").body.lines() == [comparison_header]
+  })
+}
+
 test "a comparison has a row for each run of that trace that's done" {
   scenarios.run(main.main, () => {
     ann = sign_up("ann")
@@ -170,9 +197,7 @@ test "a comparison has a row for each run of that trace that's done" {
     _ = new_run(ann, trace)
 
     expect ann.get("{trace}/comparison.csv").body.lines() == [
-      "run,target_depth,capacity,max_rate,rate_step,pauses_only,played,late,duplicates,overflow,"
-        + "underruns,underrun_frames,concealed_frames,sped_up_frames,frames,peak_rate,peak_depth,"
-        + "mean_depth,silence_frames,mean_wait_ms,p95_wait_ms,peak_wait_ms",
+      comparison_header,
       "{tight},1,3,1.5000,0.2500,false,5,0,1,1,1,3,0,3,8,1.5000,3,1.00,0,9.067,29.333,29.333",
       "{roomy},4,9,1.0000,0.0100,false,6,0,1,0,0,0,0,0,11,1.0000,6,2.73,0,80.000,100.000,100.000",
     ]

@@ -122,6 +122,16 @@ test "an overflow during a silence doesn't shorten it, though it skips a later p
     == "0 silence silence silence 2 3"
 }
 
+test "an overflow during a silence doesn't change what follows the pause" {
+  (rows, call) = each(
+    ("0,0,0 1,640,20 3,960,20 4,1120,20", "0 silence silence silence 3 4"),
+    ("0,0,0 2,800,20 4,1120,20 5,1280,20", "0 silence silence silence concealed 4 5"),
+  )
+  frames = replay_of(rows, Settings { ..never_faster, capacity: 2 })
+  expect outputs(frames) == call
+  expect frames.sum(frame => frame.drops.overflow) == 1
+}
+
 fn rates(frames: [Frame]) -> List<Rate> { frames.map(frame => frame.rate) }
 
 test "with pauses_only, only the silence is sped up" {

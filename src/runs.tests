@@ -1,6 +1,6 @@
 import server/scenarios
 import ./main
-import ./scenes { new_team, new_trace, sign_up }
+import ./scenes { new_run, new_team, new_trace, plain_settings, sign_up }
 
 with scenarios
 
@@ -45,5 +45,41 @@ test "settings that make no sense are refused" {
     }
 
     expect ann.get("{trace}/runs").int_at("items.size") == 0
+  })
+}
+
+test "a run with an unknown setting is refused, and told which" {
+  scenarios.run(main.main, () => {
+    ann = sign_up("ann")
+    trace = new_trace(ann, new_team(ann))
+    reply = ann.post("{trace}/runs", plain_settings.replace("}", `,"step":0.5}`))
+    expect reply.status() == 400 and reply.text_at("error") == "unknown_name"
+    expect reply.text_at("field") == "step"
+  })
+}
+
+test "runs are listed oldest first, 50 to a page unless a limit from 1 to 200 is given" {
+  scenarios.run(main.main, () => {
+    ann = sign_up("ann")
+    trace = new_trace(ann, new_team(ann))
+    var runs = List<Text>()
+    for _ in 0..51 { runs.push(new_run(ann, trace, plain_settings)) }
+
+    first = ann.get("{trace}/runs")
+    expect first.int_at("items.size") == 50
+    for at in 0..50 {
+      expect "{trace}/runs/{first.text_at("items.{at}.id")}" == runs[at]
+    }
+
+    second = ann.get("{trace}/runs?from={first.text_at("next")}")
+    expect second.int_at("items.size") == 1 and second.json_at("next") == "null"
+    expect "{trace}/runs/{second.text_at("items.0.id")}" == runs[50]
+
+    expect ann.get("{trace}/runs?limit=200").int_at("items.size") == 51
+    for (query, status) in [("limit=200", 200), ("limit=0", 400), ("limit=201", 400)] {
+      expect ann.get("{trace}/runs?{query}").status() == status
+    }
+
+    expect ann.get("{trace}/runs?colour=red").int_at("items.size") == 50
   })
 }

@@ -4,8 +4,11 @@ import server/scenarios { Reply, TestClient, anonymous, as_user, becomes_true }
 import ./samples { file_of, steady_with_pause }
 import ./summary { Summary }
 
-pub fn sign_up(name: Str) -> TestClient {
-  as_user(name).with_login(anonymous().post("/join", "name={name}&password={name}+password", :form))
+pub fn sign_up(name: Str) -> TestClient { signed_in("/join", name) }
+pub fn log_in(name: Str) -> TestClient { signed_in("/login", name) }
+
+fn signed_in(route: Str, name: Str) -> TestClient {
+  as_user(name).with_login(anonymous().post(route, "name={name}&password={name}+password", :form))
 }
 
 pub fn named(name: Str) -> Text { json.object().put("name", name).finish() }
@@ -44,6 +47,7 @@ pub fn new_trace(
 }
 
 pub const usual_settings = `{"target_depth":1,"capacity":3,"max_rate":1.5,"rate_step":0.25}`
+pub const plain_settings = `{"target_depth":1,"capacity":10,"max_rate":1}`
 
 pub fn new_run(member: TestClient, trace: Str, settings: Str = usual_settings) -> Text {
   path_of("{trace}/runs", member.post("{trace}/runs", settings))

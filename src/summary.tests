@@ -61,6 +61,13 @@ test "the mean depth counts the frames of an underrun" {
   expect (totals.underrun_frames, totals.frames, totals.mean_depth) == (4, 6, 0.33)
 }
 
+test "a mean depth that's a tie goes to the even hundredth" {
+  up = totals_of("0,0 1,20 2,140", never_faster)
+  expect (up.frames, up.mean_depth) == (8, 0.38)
+  down = totals_of("0,0 1,20 2,40 3,60 4,140", never_faster)
+  expect (down.frames, down.mean_depth) == (8, 0.62)
+}
+
 test "a mean wait that's a tie goes to the even microsecond" {
   expect totals_of("0,0 1,19.999", never_faster).mean_wait_ms == 0
   expect totals_of("0,0 1,19.997", never_faster).mean_wait_ms == 0.002

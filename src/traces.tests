@@ -49,6 +49,23 @@ test "a bad upload is refused with the reason, and isn't stored" {
   })
 }
 
+fn file_with_columns(count: Size) -> Text {
+  others = List.filled_by(count - 2, n => ",note{n}")
+  "sequence,arrival_ms{others.join("")}\n0,0{",".repeat(count - 2)}\n"
+}
+
+test "a file may have 100 columns, and no two with the same name" {
+  scenarios.run(main.main, () => {
+    ann = sign_up("ann")
+    team = new_team(ann)
+    expect send_trace(ann, team, file: file_with_columns(100)).status() == 201
+    for file in [file_with_columns(101), "sequence,arrival_ms,note,note\n0,0,a,b\n"] {
+      reply = send_trace(ann, team, file: file)
+      expect reply.status() == 400 and reply.text_at("error") == "invalid_trace"
+    }
+  })
+}
+
 test "a trace shows its clock rate and its pauses, and at another clock rate is another trace" {
   scenarios.run(main.main, () => {
     ann = sign_up("ann")
@@ -145,6 +162,29 @@ test "a wrap is suspected if the numbers fit in 16 bits, and one is over 32,768 
         expect reply.status() == 201 and reply.body.contains(`"wraps":false`)
       }
     }
+  })
+}
+
+test "leaving out wraps repeats an upload that set it to false, unless the file seems to wrap" {
+  scenarios.run(main.main, () => {
+    ann = sign_up("ann")
+    (team, falling) = (new_team(ann), file_of("32769,0 0,20"))
+    expect send_trace(ann, team, "name=a&wraps=false", falling).status() == 201
+    reply = send_trace(ann, team, "name=a", falling)
+    expect reply.status() == 400 and reply.text_at("error") == "invalid_trace"
+    expect reply.text_at("message").starts_with("line 3: ")
+
+    expect send_trace(ann, team, "name=a&wraps=false", file_of("0,0")).status() == 201
+    expect send_trace(ann, team, "name=a", file_of("0,0")).status() == 200
+  })
+}
+
+test "an unknown option is reported ahead of an upload's other mistakes" {
+  scenarios.run(main.main, () => {
+    ann = sign_up("ann")
+    reply = send_trace(ann, new_team(ann), "name=x&wrap=true&frame_ms=0", "not a trace")
+    expect reply.status() == 400 and reply.text_at("error") == "unknown_name"
+    expect reply.text_at("field") == "wrap"
   })
 }
 

@@ -122,6 +122,21 @@ fn verify_longest(
   )
 }
 
+data Refusal is Json { error: Text }
+
+fn verify_limit_on_rows(api: web.Client, team: Str) {
+  file = "sequence,arrival_ms\n" + "0,0\n".repeat(packet_count)
+  path: Url = "/teams/{team}/traces?name=copies"
+  verify(api.post(path, :bytes("text/csv", file)).status == 201, "a file may have 500,000 rows")
+
+  too_long = web.Request { method: "POST", body: :bytes("text/csv", file + "0,0\n") }
+  :response(reply) = api.send(path, too_long) else panic("an upload wasn't answered")
+  verify(
+    reply.status == 400 and json.decode<Refusal>(reply.body).error == "invalid_trace",
+    "one more row is refused",
+  )
+}
+
 fn main() {
   var server = start()
   api = sign_up()
@@ -142,5 +157,6 @@ fn main() {
 
   verify_longest(api, team, 80_000_000, 1_499_998, 499_999, quiet_peak: 4)
   verify_longest(api, team, 240, 1_333_332, 333_333, quiet_peak: 1.01)
+  verify_limit_on_rows(api, team)
   stop(server)
 }
