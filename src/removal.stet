@@ -17,7 +17,7 @@ pub fn add_routes(edit router: http.Router<Text>) {
     group.write("DELETE /teams/:team", delete_team)
   })
 
-  router.background(() => jobs.when_due(database, State.discard_times, State.free_packets))
+  router.background(() => jobs.when_due(database, State.times_to_free, State.free_packets))
   database.background(edit router, operator => {
     members.clean_up_removed(operator, database, State.leave_one_team)
   })

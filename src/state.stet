@@ -47,10 +47,10 @@ pub data Run { settings: Settings, created_at: Moment, outcome: Outcome? = none 
 // A run's team, trace and id.
 pub type RunKey = (Text, Text, Text)
 
-pub data DiscardedIndexes { since: store.Due }
+pub data OrphanIndexes { free_at: store.Due }
 
-pub DiscardedIndexes is store.Indexes<(Text, Text), Moment> {
-  fn add_keys(edit self, _key: (Text, Text), since: Moment) { @since.add(since) }
+pub OrphanIndexes is store.Indexes<(Text, Text), Moment> {
+  fn add_keys(edit self, _key: (Text, Text), free_at: Moment) { @free_at.add(free_at) }
 }
 
 // A trace whose packets have been saved, and whose file hasn't yet.
@@ -76,18 +76,18 @@ pub type State {
   pub traces: store.Table<(Text, Text), Private<Upload>> = store.Table(),
 
   // What each trace's file was read as, for its replays. These rows are large, so they're on disk,
-  // and the rules don't read them. Only `stage_trace` and `free_packets` change them.
+  // where even asking whether one is there reads it. The rules only ask that as it's staged.
   packets: store.Table<(Text, Text), Private<Trace>, store.OnDisk> = store.Table(),
 
-  // When to free the packets that have no trace, since it's been deleted or is only staged.
-  // Removing a row from the disk reads it, so freeing all of a team's in one change could take
-  // seconds and gigabytes.
-  discarded: store.Table<(Text, Text), Moment, store.InMemory, DiscardedIndexes> = store.Table(),
+  // When to free each row of `packets` that has no trace. A deleted trace's is due at once, and an
+  // upload's when its time is up. Removing a row from the disk reads it, so freeing all of a team's
+  // in one change could take seconds and gigabytes.
+  orphans: store.Table<(Text, Text), Moment, store.InMemory, OrphanIndexes> = store.Table(),
 
   pub runs: store.Table<RunKey, Private<Run>> = store.Table(),
 }
 
-pub State is store.Tables
+pub State is store.Tables { orphans as "discarded" }
 
 pub const database = saved_state.Database<State>.new()
 
@@ -147,7 +147,7 @@ pub fn State.stage_trace(edit self, team: Str, id: Str, take parsed: Trace, now:
   }
 
   @packets.insert((team, id), Private(team, parsed))
-  @discarded.insert((team, id), now + max_upload_time)
+  @orphans.insert((team, id), now + max_upload_time)
   staged
 }
 
@@ -155,14 +155,14 @@ pub fn State.add_trace(edit self, staged: Staged, take upload: Upload) {
   // The rules judge a run's summary by this count, since they don't read the packets.
   proved require upload.packets == staged.packets
 
-  if not @discarded.has(staged.key) { fail error.unavailable("the upload took too long") }
-  @discarded.remove(staged.key)
+  if not @orphans.has(staged.key) { fail error.unavailable("the upload took too long") }
+  @orphans.remove(staged.key)
   @traces.insert(staged.key, Private(staged.key.0, upload))
 }
 
 // Has the packets freed at once, unless their trace has been added.
 pub fn State.unstage_trace(edit self, staged: Staged, now: Moment) {
-  if @discarded.has(staged.key) and not @traces.has(staged.key) { @discarded.put(staged.key, now) }
+  if @orphans.has(staged.key) and not @traces.has(staged.key) { @orphans.put(staged.key, now) }
 }
 
 pub fn State.packets_of(self, team: Str, id: Str) -> Private<Trace>? { @packets.get((team, id)) }
@@ -170,32 +170,32 @@ pub fn State.packets_of(self, team: Str, id: Str) -> Private<Trace>? { @packets.
 pub fn State.remove_trace(edit self, team: Str, id: Str, now: Moment) {
   _ = @runs.remove_range(:under((team, id)))
   @traces.remove((team, id))
-  @discarded.insert((team, id), now)
+  @orphans.insert((team, id), now)
 }
 
-pub fn State.count_discarded(self) -> Int { @discarded.size() }
+pub fn State.count_orphans(self) -> Int { @orphans.size() }
 
-pub fn State.discard_times(self) -> store.Times<(Text, Text)> { @discarded.times(it => it.since) }
+pub fn State.times_to_free(self) -> store.Times<(Text, Text)> { @orphans.times(it => it.free_at) }
 
 pub fn State.free_packets(edit self, edit tx: Tx, key: (Text, Text)) {
   tx.allow_when_full()
   @packets.remove(key)
-  @discarded.remove(key)
+  @orphans.remove(key)
 }
 
 pub fn State.remove_team(edit self, edit tx: Tx, team: Str) {
   // A new table won't compile until it's listed here.
-  State { teams: _, seats: _, traces: _, packets: _, discarded: _, runs: _ } = self
+  State { teams: _, seats: _, traces: _, packets: _, orphans: _, runs: _ } = self
 
   for (_, member) in @seats.all().under(team).keys() { tx.withhold_stored_responses(member) }
   keys = @traces.all().under(team).keys()
   for done, key in keys {
-    invariant every at in 0..done { @discarded.row(keys[at]) is not none }
+    invariant every at in 0..done { @orphans.row(keys[at]) is not none }
     invariant every other: (Text, Text) {
-      other.0 == team or identical(@discarded.row(other), (old @discarded).row(other))
+      other.0 == team or identical(@orphans.row(other), (old @orphans).row(other))
     }
 
-    @discarded.insert(key, tx.now)
+    @orphans.insert(key, tx.now)
   }
 
   _ = @runs.remove_range(:under(team))
@@ -232,7 +232,7 @@ pub State is saved_state.Stored {
 
   fn rules(before: State, after: State, edit tx: Tx) {
     // A new table won't compile until it's listed here.
-    State { teams, seats, traces, packets, discarded, runs } = after
+    State { teams, seats, traces, packets, orphans, runs } = after
 
     is_filed_right = teams.all_changes(before.teams, (team, _, row) => is_owned_by(row, team))
       and traces.all_changes(before.traces, ((team, _), _, row) => is_owned_by(row, team))
@@ -264,27 +264,27 @@ pub State is saved_state.Stored {
       tx.keeps_rule("only a member adds or removes a trace, and nobody edits one", by_member)
     proved require kept_by_member
 
-    // Asking for a row on disk reads it, so that's skipped for packets that were staged.
+    // An orphan's packets were seen as it was staged, so they aren't read from the disk again.
     has_packets = traces.all_changes(before.traces, (key, _, row) => {
       if row is none {
-        discarded.has(key)
+        orphans.has(key)
       } else {
-        (before.discarded.has(key) or packets.has(key)) and not discarded.has(key)
+        (before.orphans.has(key) or packets.has(key)) and not orphans.has(key)
       }
     })
-      and discarded.all_changes(before.discarded, (key, was, _) => {
+      and orphans.all_changes(before.orphans, (key, was, _) => {
         was is not none or before.traces.has(key) or packets.has(key)
       })
 
     kept_has_packets = tx.keeps_rule("a trace's packets come and go with it", has_packets)
     proved require kept_has_packets
 
-    spares_live_traces = discarded.all_changes(
-      before.discarded,
-      (key, _, since) => since is none or not traces.has(key),
+    spares_live_traces = orphans.all_changes(
+      before.orphans,
+      (key, _, free_at) => free_at is none or not traces.has(key),
     )
     kept_spares_live_traces =
-      tx.keeps_rule("a live trace's packets aren't discarded", spares_live_traces)
+      tx.keeps_rule("a live trace's packets aren't due to be freed", spares_live_traces)
     proved require kept_spares_live_traces
 
     runs_move_forward = runs.all_changes(before.runs, ((team, _, _), was, now) => {

@@ -167,7 +167,7 @@ test "a run's trace exists" {
   )
   expect not is_allowed("bo", state => {
     state.traces.remove(("red", "used"))
-    state.discarded.put(("red", "used"), Moment.epoch())
+    state.orphans.put(("red", "used"), Moment.epoch())
   })
 }
 
@@ -213,18 +213,18 @@ test "a trace's packets come and go with it" {
 
   // Packets can't be staged unless they're there, and mustn't stay due to be freed.
   expect is_allowed("bo", state => _ = state.stage("u"))
-  expect not is_allowed("bo", state => state.discarded.put(("red", "u"), Moment.epoch()))
+  expect not is_allowed("bo", state => state.orphans.put(("red", "u"), Moment.epoch()))
   is_still_due = each(false, true)
   expect is_allowed("bo", state => {
     state.traces.put(("red", "staged"), upload("red"))
-    if not is_still_due { state.discarded.remove(("red", "staged")) }
+    if not is_still_due { state.orphans.remove(("red", "staged")) }
   }) == not is_still_due
 }
 
-test "a live trace's packets aren't discarded" {
+test "a live trace's packets aren't due to be freed" {
   expect not is_allowed(
     each("ann", "cy", ""),
-    state => state.discarded.put(("red", "t"), Moment.epoch()),
+    state => state.orphans.put(("red", "t"), Moment.epoch()),
   )
 }
 
@@ -232,10 +232,10 @@ test "a deleted trace's packets are due to be freed, and another trace's are kep
   var state = State {}, tx = saved_state.fake_tx("", Moment.epoch())
   for id in ["t", "u"] { state.put_trace(id) }
   state.remove_trace("red", "t", Moment.epoch())
-  expect state.discarded.all().keys() == [("red", "t")]
+  expect state.orphans.all().keys() == [("red", "t")]
 
   state.free_packets(edit tx, ("red", "t"))
-  expect state.packets.all().keys() == [("red", "u")] and state.discarded.size() == 0
+  expect state.packets.all().keys() == [("red", "u")] and state.orphans.size() == 0
 }
 
 test "staged packets are freed unless their trace is added, which it then can't be" {
@@ -244,7 +244,7 @@ test "staged packets are freed unless their trace is added, which it then can't 
   row = upload("red").read(private_rows.read_as("red")) else panic("it's that team's")
   state.add_trace(added, row)
   for staged in [added, refused] { state.unstage_trace(staged, Moment.epoch()) }
-  expect state.discarded.all().to_list()
+  expect state.orphans.all().to_list()
     == [(refused.key, Moment.epoch()), (abandoned.key, Moment.epoch() + 10m)]
 
   state.free_packets(edit tx, abandoned.key)

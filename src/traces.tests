@@ -313,7 +313,7 @@ test "an upload that isn't accepted leaves no file behind, whenever it goes wron
     if mishap is :disk_full { wait(10m) }
     _ = send_sigterm()
     with saved_state.Store = saved_state_disk.open_in(database, "data") {
-      expect database.state().count_discarded() == 0
+      expect database.state().count_orphans() == 0
     }
   })
 }
