@@ -91,6 +91,17 @@ pub State is store.Tables { orphans as "discarded" }
 
 pub const database = saved_state.Database<State>.new()
 
+// Each trace and each orphan has its packets, and nothing is both. To test that on every change
+// would read the disk, so it's only proved.
+spec fn State.has_all_packets(self) -> Bool {
+  every key: (Text, Text) {
+    (is_trace, is_orphan) = (@traces.row(key) is not none, @orphans.row(key) is not none)
+    not (is_trace and is_orphan) and if is_trace or is_orphan { @packets.row(key) is not none }
+  }
+}
+
+pub proof fn begins_with_all_packets() { claim State {}.has_all_packets() }
+
 pub spec fn State.has_seat(self, team: Str, member: Str) -> Bool {
   @seats.row((team, member)) is not none
 }
@@ -178,6 +189,7 @@ pub fn State.count_orphans(self) -> Int { @orphans.size() }
 pub fn State.times_to_free(self) -> store.Times<(Text, Text)> { @orphans.times(it => it.free_at) }
 
 pub fn State.free_packets(edit self, edit tx: Tx, key: (Text, Text)) {
+  if not @orphans.has(key) { panic("only an orphan comes due") }
   tx.allow_when_full()
   @packets.remove(key)
   @orphans.remove(key)
@@ -192,7 +204,8 @@ pub fn State.remove_team(edit self, edit tx: Tx, team: Str) {
   for done, key in keys {
     invariant every at in 0..done { @orphans.row(keys[at]) is not none }
     invariant every other: (Text, Text) {
-      other.0 == team or identical(@orphans.row(other), (old @orphans).row(other))
+      (other.0 == team and @traces.row(other) is not none)
+        or identical(@orphans.row(other), (old @orphans).row(other))
     }
 
     @orphans.insert(key, tx.now)
@@ -286,6 +299,10 @@ pub State is saved_state.Stored {
     kept_spares_live_traces =
       tx.keeps_rule("a live trace's packets aren't due to be freed", spares_live_traces)
     proved require kept_spares_live_traces
+
+    if not tx.skips_proof {
+      proved require if before.has_all_packets() { after.has_all_packets() }
+    }
 
     runs_move_forward = runs.all_changes(before.runs, ((team, _, _), was, now) => {
       reader = private_rows.read_as(team)
