@@ -1,9 +1,10 @@
 // Compares replays with a slow, plain model that follows each packet by itself. The model is
 // written from the rules in README.md, and calls none of the code that it checks.
+import ./options { Options }
 import ./pace { Settings }
 import ./playout
 import ./samples { Sequence, Tuning, file_of }
-import ./trace { Format, FrameLength }
+import ./trace { FrameLength }
 
 // With few values, packets often tie with each other and land on a frame's boundary.
 type Tick = Int where 0 <= it <= 60
@@ -17,8 +18,8 @@ type Heard { sequence: Int, micros: Int, timestamp: Int = 0 }
 type Pause { frames: Int = 0, apart: Int = 0 }
 
 // The pause that follows a number. If there's none, it has no frames.
-fn model_pause(sent: [Heard], format: Format, sequence: Int) -> Pause {
-  clock_rate = format.clock_rate else return Pause {}
+fn model_pause(sent: [Heard], options: Options, sequence: Int) -> Pause {
+  clock_rate = options.clock_rate else return Pause {}
   var kept = List<Heard>()
   for packet in sent.sorted_by(it => it.micros) {
     kept.push(packet)
@@ -29,13 +30,13 @@ fn model_pause(sent: [Heard], format: Format, sequence: Int) -> Pause {
   higher = kept.sorted_by(it => it.sequence).first_where(it => it.sequence > sequence)
     else return Pause {}
   rise = (higher.timestamp - lower.timestamp).floor_mod(1 << 32)
-  (elapsed, frame) = (rise * 1_000_000, format.frame_ms.units * clock_rate)
+  (elapsed, frame) = (rise * 1_000_000, options.frame_ms.units * clock_rate)
   frames = elapsed / frame + if elapsed % frame * 2 >= frame { 1 } else { 0 }
   apart = higher.sequence - sequence
   Pause { frames: max(frames - apart, 0), apart }
 }
 
-fn model(sent: [Heard], format: Format, settings: Settings) -> List<Text> {
+fn model(sent: [Heard], options: Options, settings: Settings) -> List<Text> {
   var coming = sent.sorted_by(packet => packet.micros), rows = List<Text>()
   var seen = Set<Int>(), held = List<Int>(), turn = Int.min_value(), wait: Text? = "filling"
   var picoseconds = 0, rate = 10_000, silences = 0, pause = Pause {}
@@ -68,7 +69,7 @@ fn model(sent: [Heard], format: Format, settings: Settings) -> List<Text> {
       wait = if has_heard_end { "ended" } else { wait else "underrun" }
     }
 
-    has_spurt_end = held.any(sequence => model_pause(sent, format, sequence).frames > 0)
+    has_spurt_end = held.any(sequence => model_pause(sent, options, sequence).frames > 0)
     is_ready = depth >= settings.target_depth or has_heard_end or has_spurt_end
     if silences == 0 and depth > 0 and wait is not none and is_ready {
       wait = none
@@ -86,13 +87,13 @@ fn model(sent: [Heard], format: Format, settings: Settings) -> List<Text> {
         output = "played {held.remove(0)} after {now - copies.sorted()[0]}"
       }
 
-      pause = model_pause(sent, format, turn)
+      pause = model_pause(sent, options, turn)
       silences = pause.frames
       turn += 1
     }
 
     rows.push("{now} {rate} {depth} {output} {late} {duplicates} {overflow}")
-    picoseconds += (format.frame_ms.units * 10_000_000_000 + rate - 1) / rate
+    picoseconds += (options.frame_ms.units * 10_000_000_000 + rate - 1) / rate
   }
 
   rows
@@ -125,14 +126,14 @@ fn row_of(frame: playout.Frame) -> Text {
 }
 
 // `write` gives the number that the file has for a packet.
-fn expect_agreement(sent: [Heard], format: Format, settings: Settings, write: fn(Int) -> Int) {
+fn expect_agreement(sent: [Heard], options: Options, settings: Settings, write: fn(Int) -> Int) {
   rows = sent.map(packet => {
     arrival_ms = "{packet.micros / 1000}.{(packet.micros % 1000).zero_pad(3)}"
     "{write(packet.sequence)},{packet.timestamp},{arrival_ms}"
   })
 
-  frames = playout.replay(trace.parse(file_of(rows.join(" ")), format), settings)
-  expect frames.map(row_of) == model(sent, format, settings)
+  frames = playout.replay(trace.parse(file_of(rows.join(" ")), options), settings)
+  expect frames.map(row_of) == model(sent, options, settings)
 
   start = sent.map(packet => packet.micros).min() else panic("there's a packet")
   for frame in frames {
@@ -149,7 +150,7 @@ test "a replay agrees with the model, and plays nothing before it has arrived" (
   tuning: Tuning,
 ) {
   sent = ([first] + others).map(it => Heard { sequence: it.sequence, micros: it.tick * 5_000 })
-  expect_agreement(sent, Format {}, tuning.settings(), sequence => sequence)
+  expect_agreement(sent, Options {}, tuning.settings(), sequence => sequence)
 }
 
 // How many microseconds a packet comes after its tick. It's often 0 or 1, which puts the packet on
@@ -170,7 +171,7 @@ test "a replay agrees with the model for any length of frame, and times to the m
 ) {
   frame_ms = each<FrameLength>(16.667, 33.333, any_length)
   sent = ([(first, Lag(0))] + others).map(((packet, lag)) => heard_at(packet, lag, frame_ms))
-  expect_agreement(sent, Format { frame_ms }, tuning.settings(), sequence => sequence)
+  expect_agreement(sent, Options { frame_ms }, tuning.settings(), sequence => sequence)
 }
 
 test "a replay agrees with the model when the numbers wrap" (
@@ -188,8 +189,8 @@ test "a replay agrees with the model when the numbers wrap" (
   shift = if earliest < wraps_at { 65_536 - wraps_at } else { -wraps_at }
   for edit packet in sent { packet.sequence += shift }
 
-  format = Format { frame_ms, wraps: true }
-  expect_agreement(sent, format, tuning.settings(), sequence => sequence.floor_mod(65_536))
+  options = Options { frame_ms, wraps: true }
+  expect_agreement(sent, options, tuning.settings(), sequence => sequence.floor_mod(65_536))
 }
 
 // A rise in the timestamps, in quarters of a frame, so that many are a tie to round.
@@ -200,10 +201,10 @@ test "a replay agrees with the model when the speaker pauses" (
   others: List<(Sent, Lag)>,
   rises: [Quarters; 16],
   first_timestamp: u32,
-  any_format: (FrameLength, trace.ClockRate),
+  any_options: (FrameLength, trace.ClockRate),
   tuning: Tuning,
 ) {
-  (frame_ms, clock_rate) = each((20, 8000), any_format)
+  (frame_ms, clock_rate) = each((20, 8000), any_options)
   is_mostly_in_order = each(false, true)
   var sent = ([(first, Lag(0))] + others).map(((packet, lag)) => heard_at(packet, lag, frame_ms))
   for edit packet in sent {
@@ -220,5 +221,5 @@ test "a replay agrees with the model when the speaker pauses" (
   // A small step is what makes a pause ease back.
   rate_step = each<pace.Step>(tuning.rate_step, 0.01)
   settings = Settings { ..tuning.settings(), rate_step, pauses_only: each(false, true) }
-  expect_agreement(sent, Format { frame_ms, clock_rate }, settings, sequence => sequence)
+  expect_agreement(sent, Options { frame_ms, clock_rate }, settings, sequence => sequence)
 }

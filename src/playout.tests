@@ -1,3 +1,4 @@
+import ./options { Options }
 import ./samples {
   Few, Tuning, burst_with_pause, file_of, in_pauses, never_faster, replay_of, steady_with_pause,
 }
@@ -62,7 +63,7 @@ test "a burst is drained back to the target, without draining so far as to cause
 
 test "the smallest speed-up drains no faster than it says, even with short frames" {
   rows = List.filled_by(10_001, n => "{n},0")
-  burst = trace.parse(file_of(rows.join(" ")), trace.Format { frame_ms: 2.5 })
+  burst = trace.parse(file_of(rows.join(" ")), Options { frame_ms: 2.5 })
   frames = replay(burst, Settings { target_depth: 1, capacity: 20_000, max_rate: 1.0001 })
   expect frames[10_000].time_ms == 24_997.5  // 25 s ÷ 1.0001
 }
@@ -198,7 +199,7 @@ test "on a perfect network nothing is missed or dropped, however the speaker pau
     rows.push("{sequence},{first_timestamp +% u32(elapsed)},{frame_ms * frame + 35}")
   }
 
-  call = trace.parse(file_of(rows.join(" ")), trace.Format { frame_ms, clock_rate })
+  call = trace.parse(file_of(rows.join(" ")), Options { frame_ms, clock_rate })
   frames = replay(call, tuning.settings())
   expect frames.all(frame => frame.output is :filling | :played | :silence)
   expect frames.count(frame => frame.output is :played) == sent.size

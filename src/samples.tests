@@ -1,7 +1,8 @@
 // The calls and the settings that several files of tests share.
+import ./options { Options }
 import ./pace { Rate, Settings, Step }
 import ./playout { Frame }
-import ./trace { Format, Trace }
+import ./trace { Trace }
 
 // Makes a CSV file from rows that have spaces between them. Each is a sequence number and a time in
 // milliseconds, and they may all have a timestamp in between.
@@ -18,11 +19,11 @@ pub fn file_of(rows: Str) -> Text {
 fn has_timestamps(rows: Str) -> Bool { rows.cut(' ').0.count(",") == 2 }
 
 // A frame is 160 ticks.
-pub const voice = Format { clock_rate: 8000 }
+pub const voice = Options { clock_rate: 8000 }
 
 // If the rows have timestamps, they're read as `voice`.
 pub fn trace_of(rows: Str) -> Trace {
-  trace.parse(file_of(rows), if has_timestamps(rows) { voice } else { Format {} })
+  trace.parse(file_of(rows), if has_timestamps(rows) { voice } else { Options {} })
 }
 
 pub fn replay_of(rows: Str, settings: Settings) -> List<Frame> {

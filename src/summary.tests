@@ -1,3 +1,4 @@
+import ./options { Options }
 import ./samples {
   Sequence, Time, Tuning, burst_with_pause, file_of, in_pauses, never_faster, replay_of, trace_of,
 }
@@ -133,7 +134,7 @@ test "a packet that's lost on either side of a pause is concealed" {
 fn call_with_copy(copied: Int, clock_rate: trace.ClockRate?) -> trace.Trace {
   rows = List.filled_by(60_000, n => "{n},{160 * n},{20 * n}")
   file = file_of("{rows.join(" ")} {copied},{160 * copied},800001")
-  trace.parse(file, trace.Format { wraps: true, clock_rate })
+  trace.parse(file, Options { wraps: true, clock_rate })
 }
 
 test "with wraps, a copy that's just within the limit on lateness is only a duplicate" {

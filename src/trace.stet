@@ -2,6 +2,7 @@
 import csv
 import error
 import server/store
+import ./options { Options }
 import ./promises
 
 pub type Milliseconds = Decimal(3)
@@ -16,8 +17,7 @@ pub type ClockRate = Int where 1 <= it <= 1_000_000
 // times or its timestamps may span. Together they bound the time and memory that a replay takes.
 pub const max_size = 500_000
 
-// What a trace's file doesn't say about itself. With `wraps`, its sequence numbers have 16 bits, as
-// RTP's do. With a `clock_rate`, it has timestamps, which show where the speaker paused.
+// How a trace's file was read. It's kept with the trace, and tells one upload from another.
 pub data Format { frame_ms: FrameLength = 20, wraps: Bool = false, clock_rate: ClockRate? = none }
 
 // `position` counts from the trace's lowest sequence number, and `arrival_ms` from its first
@@ -89,21 +89,23 @@ const max_columns = 100
 const max_sequence = 999_999_999_999_999  // JavaScript can still read this exactly.
 const wrap_period = 65_536
 
-// Fails with 400 if the file isn't a trace. With `is_wraps_unsaid`, it also fails if the numbers
-// seem to wrap.
-pub fn parse(file: [u8], format: Format, is_wraps_unsaid: Bool = false) -> Trace {
+// Fails with 400 if the file isn't a trace.
+pub fn parse(file: [u8], options: Options) -> Trace {
   text = file.utf8() else fail invalid("the file isn't UTF-8 text")
-  var rows = read_rows(text, format) catch csv.ParseError(e) {
+  var rows = read_rows(text, options) catch csv.ParseError(e) {
     fail invalid("line {e.line} isn't valid CSV: {e.kind}")
   }
 
   if rows.is_empty() { fail invalid("the file has no packets") }
   rows.sort_by_int(row => row.arrival_ms.units)
-  if is_wraps_unsaid { refuse_wrap(rows) }
-  if format.wraps { unwrap(edit rows) }
+  match options.wraps {
+    some(true) => unwrap(edit rows)
+    some(false) => {}
+    none => refuse_wrap(rows)
+  }
 
   start = rows[0].arrival_ms
-  if rows[rows.size - 1].arrival_ms - start > format.frame_ms * max_size {
+  if rows[rows.size - 1].arrival_ms - start > options.frame_ms * max_size {
     fail invalid("the arrival times span more than {max_size} frames")
   }
 
@@ -120,30 +122,30 @@ pub fn parse(file: [u8], format: Format, is_wraps_unsaid: Bool = false) -> Trace
 
   end = rows.find_where(row => row.sequence == highest) else panic("a row has that number")
   var pauses = Map<Int, Int>()
-  if format.clock_rate is some(clock_rate) {
-    check_timestamps(rows, clock_rate, format.frame_ms)
-    pauses = find_pauses(rows[..end + 1], lowest, clock_rate, format.frame_ms)
+  if options.clock_rate is some(clock_rate) {
+    check_timestamps(rows, clock_rate, options.frame_ms)
+    pauses = find_pauses(rows[..end + 1], lowest, clock_rate, options.frame_ms)
   }
 
   packets =
     rows.map(row => Packet { position: row.sequence - lowest, arrival_ms: row.arrival_ms - start })
   prove packets[end].position == span - 1
-  Trace { frame_ms: format.frame_ms, packets, first_sequence: lowest, span, pauses }
+  Trace { frame_ms: options.frame_ms, packets, first_sequence: lowest, span, pauses }
 }
 
-fn read_rows(text: Str, format: Format) -> List<Row> {
+fn read_rows(text: Str, options: Options) -> List<Row> {
   var reader = csv.named_reader(text, ',', max_columns), rows = List<Row>()
   reader.rename_columns(name => name.trim().lower_ascii())
   sequence_column = reader.names.find("sequence") else fail invalid("no column is named sequence")
   arrival_column =
     reader.names.find("arrival_ms") else fail invalid("no column is named arrival_ms")
-  timestamp_column: Int? = if format.clock_rate is none {
+  timestamp_column: Int? = if options.clock_rate is none {
     none
   } else {
     reader.names.find("timestamp") else fail invalid("no column is named timestamp")
   }
 
-  highest = if format.wraps { wrap_period - 1 } else { max_sequence }
+  highest = if options.wraps == true { wrap_period - 1 } else { max_sequence }
 
   while reader.next() {
     if rows.size == max_size { fail invalid("the file has more than {max_size} packets") }

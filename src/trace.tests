@@ -1,11 +1,11 @@
 import ./samples { file_of, voice }
 
-fn arrivals(file: Str, format: Format = Format {}) -> Text {
-  parse(file, format).packets.map(packet => "{packet.position}@{packet.arrival_ms}").join(" ")
+fn arrivals(file: Str, options: Options = Options {}) -> Text {
+  parse(file, options).packets.map(packet => "{packet.position}@{packet.arrival_ms}").join(" ")
 }
 
-fn refusal(file: [u8], format: Format = Format {}) -> Text {
-  _ = parse(file, format) catch e {
+fn refusal(file: [u8], options: Options = Options {}) -> Text {
+  _ = parse(file, options) catch e {
     expect e.status == 400
     return e.public_message()
   }
@@ -16,7 +16,7 @@ fn refusal(file: [u8], format: Format = Format {}) -> Text {
 test "positions and times count from the lowest and the earliest" {
   file = file_of("101,1800000000000.5 100,1800000000001 104,1800000000080.125")
   expect arrivals(file) == "1@0.000 0@0.500 4@79.625"
-  trace = parse(file, Format {})
+  trace = parse(file, Options {})
   expect trace.first_sequence == 100 and trace.span == 5
 }
 
@@ -31,20 +31,20 @@ test "a spreadsheet's export is read, whatever other columns it has" {
 
 test "16-bit numbers are followed across a wrap, even out of order" {
   file = file_of("65534,0 0,1 65535,2 1,3")
-  expect arrivals(file, Format { wraps: true }) == "0@0.000 2@1.000 1@2.000 3@3.000"
-  expect parse(file, Format {}).span == 65_536
-  expect parse(file_of("0,0 65535,1"), Format { wraps: true }).first_sequence == -1
-  expect refusal(file_of("65536,0"), Format { wraps: true })
+  expect arrivals(file, Options { wraps: true }) == "0@0.000 2@1.000 1@2.000 3@3.000"
+  expect parse(file, Options { wraps: false }).span == 65_536
+  expect parse(file_of("0,0 65535,1"), Options { wraps: true }).first_sequence == -1
+  expect refusal(file_of("65536,0"), Options { wraps: true })
     == "line 2: sequence must be a whole number from 0 to 65535"
 }
 
 test "a copy that's more than 32,768 numbers late is read as a later packet" {
-  expect parse(file_of("0,0 20000,1 32768,2 0,3"), Format { wraps: true }).span == 32_769
-  expect parse(file_of("0,0 20000,1 32769,2 0,3"), Format { wraps: true }).span == 65_537
+  expect parse(file_of("0,0 20000,1 32768,2 0,3"), Options { wraps: true }).span == 32_769
+  expect parse(file_of("0,0 20000,1 32769,2 0,3"), Options { wraps: true }).span == 65_537
 
   // Its timestamp then seems to fall.
   with_timestamps = file_of("0,0,0 20000,3200000,1 32769,5243040,2 0,0,3")
-  expect refusal(with_timestamps, Format { ..voice, wraps: true }).contains("timestamp falls")
+  expect refusal(with_timestamps, Options { ..voice, wraps: true }).contains("timestamp falls")
 }
 
 // Where a packet is from the highest number so far, within README.md's limits.
@@ -61,7 +61,7 @@ test "with wraps, each packet within the limits is read as it was sent, whatever
   }
 
   rows = List.filled_by(sent.size, at => "{sent[at].floor_mod(65_536)},{at}")
-  trace = parse(file_of(rows.join(" ")), Format { wraps: true })
+  trace = parse(file_of(rows.join(" ")), Options { wraps: true })
   expect trace.packets.map(packet => trace.first_sequence + packet.position) == sent
 }
 
@@ -86,18 +86,18 @@ test "a trace may span 500,000 frames, and no more" {
 
 test "any numbers are refused, or else give a packet for each row" (
   rows: List<(Int, Milliseconds)>,
-  format: Format,
+  options: Options,
 ) {
   file = file_of(rows.map(((sequence, arrival)) => "{sequence},{arrival}").join(" "))
-  trace = parse(file, format) catch error.Error { status: 400, .. } { return }
+  trace = parse(file, options) catch error.Error { status: 400, .. } { return }
   expect trace.packets.size == rows.size
   expect trace.packets.map(packet => packet.arrival_ms).is_sorted()
   expect trace.packets.all(packet => packet.position < trace.span)
 }
 
 // Returns each pause as the number that it follows, and its length.
-fn pauses_in(rows: Str, format: Format = voice) -> List<(Int, Int)> {
-  trace = parse(file_of(rows), format)
+fn pauses_in(rows: Str, options: Options = voice) -> List<(Int, Int)> {
+  trace = parse(file_of(rows), options)
   trace.pauses.map((position, frames) => (trace.first_sequence + position, frames))
 }
 
@@ -114,7 +114,7 @@ test "a rise is rounded to the nearest frame, with a half going up, even across 
   expect pauses_in("0,4294967136,0 1,239,50") == [(0, 1)]
   expect pauses_in("0,0,0 1,239,50").is_empty()
 
-  video = Format { frame_ms: 33.333, wraps: true, clock_rate: 90_000 }
+  video = Options { frame_ms: 33.333, wraps: true, clock_rate: 90_000 }
   expect pauses_in("65534,0,0 65535,3000,33 0,12000,133", video) == [(65_535, 2)]
 }
 
@@ -128,12 +128,12 @@ test "a packet that comes after the first copy of the highest number doesn't mov
   expect pauses_in("0,0,0 2,640,60 1,160,60") == [(0, 2)]
 
   // These two strays take the timestamps all the way around.
-  slow = Format { frame_ms: 1000, clock_rate: 1_000_000 }
+  slow = Options { frame_ms: 1000, clock_rate: 1_000_000 }
   expect pauses_in("0,0,0 3,5000000,1 1,2000000000,9000 2,4000000000,9000", slow) == [(0, 2)]
 }
 
 test "without a clock rate, timestamps aren't read" {
-  expect pauses_in("0,0,0 1,1600,200 2,soon,220", Format {}).is_empty()
+  expect pauses_in("0,0,0 1,1600,200 2,soon,220", Options {}).is_empty()
 }
 
 test "bad timestamps are refused with the reason, even in a stray packet" {
@@ -156,7 +156,7 @@ test "timestamps may rise by under 2^31 at once, and by 500,000 frames in all" {
   expect refusal(file_of("0,0,0 1,80000001,20"), voice) == too_long
   expect refusal(file_of("0,0,0 2,80000001,20 1,40000000,40"), voice) == too_long
 
-  fast = Format { clock_rate: 1_000_000 }
+  fast = Options { clock_rate: 1_000_000 }
   expect refusal(file_of("0,0,0 1,2147483647,0 2,4294967294,0 3,2147483645,0"), fast) == "accepted"
   expect refusal(file_of("0,0,0 1,2147483648,0"), fast).contains("2^31")
 }
@@ -167,8 +167,8 @@ test "any timestamps are refused, or else give no more silence than the limit" (
   clock_rate: ClockRate,
 ) {
   lines = rows.map(((sequence, timestamp, arrival)) => "{sequence},{timestamp},{arrival}")
-  format = Format { frame_ms, clock_rate }
-  trace = parse(file_of(lines.join(" ")), format) catch error.Error { status: 400, .. } { return }
+  options = Options { frame_ms, clock_rate }
+  trace = parse(file_of(lines.join(" ")), options) catch error.Error { status: 400, .. } { return }
 
   expect trace.pauses.values().sum() <= max_size
 }

@@ -1,5 +1,6 @@
 // The routes for a team's traces.
 import error
+import format
 import json { Json }
 import tasks
 import url
@@ -10,6 +11,7 @@ import server/verbs { Verbs }
 import ./access { Viewer }
 import ./files
 import ./memory
+import ./options { Options }
 import ./paging { Page, Wanted }
 import ./state { database, max_upload_time, Name, Staged, State, Upload }
 import ./trace { ClockRate, Format, FrameLength, max_size, parse }
@@ -47,16 +49,15 @@ fn view(id: Str, row: Upload) -> TraceView {
   TraceView { id, name, frame_ms, wraps, packets, lost, clock_rate, pauses, uploaded_at }
 }
 
-data NewTrace { name: Name, frame_ms: FrameLength = 20, wraps: Bool?, clock_rate: ClockRate? }
+data NewTrace is http.Query { name: Name, options: format.Flat<Options> }
 
-// An empty clock rate is refused, since ignoring it would quietly turn the pauses into underruns.
-NewTrace is http.Query { null_is_none = false }
+const option_names = format.names_of<NewTrace, http.InQuery>()
 
 // The library ignores a query's other names, so a misspelled option would quietly give wrong
 // figures.
 fn refuse_unknown_options(request: Request) {
   for option in url.parse_query(request.target().cut('?').1 else "") {
-    if option.name is "name" | "frame_ms" | "wraps" | "clock_rate" { continue }
+    if option_names.has(option.name) { continue }
     fail error.with_field(
       error.bad_request("isn't a known option", code: "unknown_name"),
       option.name,
@@ -70,21 +71,17 @@ fn upload(
   caller: SignedIn<Text>,
   request: Request,
   team: Str,
-  options: http.Later<NewTrace>,
+  query: http.Later<NewTrace>,
   body: http.Body,
 ) -> Response {
   refuse_unknown_options(request)
-  new = options.read()
+  new = query.read()
   _ = access.viewer_for(database.state(), caller, team)
-  format = Format {
-    frame_ms: new.frame_ms,
-    wraps: new.wraps else false,
-    clock_rate: new.clock_rate,
-  }
+  options = new.options.value
 
   // In a task of its own, running out of memory is only a reason to try again.
   staged = tasks.isolated(() => memory.with_room(memory_to_read(body.bytes), () => {
-    parsed = request.compute(() => parse(body.bytes, format, is_wraps_unsaid: new.wraps is none))
+    parsed = request.compute(() => parse(body.bytes, options))
     database.change(caller, (state, tx) => {
       _ = access.writer_for(state, tx, team)
       state.stage_trace(team, tx.new_id(), parsed, tx.now)
@@ -94,7 +91,7 @@ fn upload(
     fail error.unavailable("reading a trace was stopped: {stop.reason}")
   }
 
-  finish_upload(caller, staged, new.name, format, body.bytes) catch e {
+  finish_upload(caller, staged, new.name, options.format(), body.bytes) catch e {
     // If this fails too, the packets are freed when their time is up.
     database.change(rules.no_caller(), (state, tx) => {
       tx.allow_when_full()
