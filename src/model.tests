@@ -1,6 +1,6 @@
 // Compares replays with a slow, plain model that follows each packet by itself. The model is
 // written from the rules in README.md, and calls none of the code that it checks.
-import ./options { Options }
+import ./reading/options { Options }
 import ./pace { Settings }
 import ./playout
 import ./samples { Sequence, Tuning, file_of }

@@ -1,4 +1,4 @@
-import ./options { Options }
+import ./reading/options { Options }
 import ./samples {
   Few, Tuning, burst_with_pause, file_of, in_pauses, never_faster, replay_of, steady_with_pause,
 }

@@ -1,5 +1,5 @@
 // The calls and the settings that several files of tests share.
-import ./options { Options }
+import ./reading/options { Options }
 import ./pace { Rate, Settings, Step }
 import ./playout { Frame }
 import ./trace { Trace }

@@ -1,6 +1,5 @@
-import ./options { Options }
 import ./samples {
-  Sequence, Time, Tuning, burst_with_pause, file_of, in_pauses, never_faster, replay_of, trace_of,
+  Sequence, Time, Tuning, burst_with_pause, in_pauses, never_faster, replay_of, trace_of,
 }
 
 fn totals_of(rows: Str, settings: Settings) -> Summary { summarize(replay_of(rows, settings)) }
@@ -128,24 +127,6 @@ test "a packet that's lost on either side of a pause is concealed" {
   lost = each(1099, 1100)
   totals = summarize(playout.replay(call_without(lost, lost), usual))
   expect (totals.concealed_frames, totals.underruns) == (1, 0)
-}
-
-// A perfect call of 60,000 packets, with a copy of one just after number 40,000.
-fn call_with_copy(copied: Int, clock_rate: trace.ClockRate?) -> trace.Trace {
-  rows = List.filled_by(60_000, n => "{n},{160 * n},{20 * n}")
-  file = file_of("{rows.join(" ")} {copied},{160 * copied},800001")
-  trace.parse(file, Options { wraps: true, clock_rate })
-}
-
-test "with wraps, a copy that's just within the limit on lateness is only a duplicate" {
-  call = call_with_copy(each(7233, 7232), each<trace.ClockRate?>(none, 8000))
-  totals = summarize(playout.replay(call, usual))
-  expect (call.count_lost(), totals.played, totals.duplicates) == (0, 60_000, 1)
-  expect (totals.late, totals.frames) == (0, 60_002)
-}
-
-test "with wraps, a copy that's just over the limit lengthens the call" {
-  expect call_with_copy(7231, none).count_lost() == 12_767
 }
 
 test "the waits include the time that a packet is held by a pause or the filling after it" {

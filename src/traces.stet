@@ -11,7 +11,7 @@ import server/verbs { Verbs }
 import ./access { Viewer }
 import ./files
 import ./memory
-import ./options { Options }
+import ./reading/options { Options }
 import ./paging { Page, Wanted }
 import ./state { database, max_upload_time, Name, Staged, State, Upload }
 import ./trace { ClockRate, Format, FrameLength, max_size, parse }

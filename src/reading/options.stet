@@ -1,6 +1,6 @@
 // What an upload says about its file, which the file doesn't say about itself.
 import server/http
-import ./trace { ClockRate, Format, FrameLength }
+import ../trace { ClockRate, Format, FrameLength }
 
 // With `wraps`, the sequence numbers have 16 bits, as RTP's do. If it's left out, they're read as
 // they are, unless they seem to wrap. With a `clock_rate`, the file has timestamps, which show
