@@ -46,6 +46,10 @@ pub fn new_trace(
   path_of("{team}/traces", send_trace(member, team, query, file))
 }
 
+pub fn count_traces(member: TestClient, team: Str) -> Int {
+  member.get("{team}/traces").int_at("items.size")
+}
+
 pub const usual_settings = `{"target_depth":1,"capacity":3,"max_rate":1.5,"rate_step":0.25}`
 pub const plain_settings = `{"target_depth":1,"capacity":10,"max_rate":1}`
 

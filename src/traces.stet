@@ -2,19 +2,16 @@
 import error
 import format
 import json { Json }
-import tasks
 import url
 import server/attachments
-import server/http { Created, Reply, Request, Response, SignedIn }
-import server/rules
+import server/http { Request, Response, SignedIn }
 import server/verbs { Verbs }
-import ./access { Viewer }
-import ./files
-import ./memory
-import ./reading/options { Options }
+import ./access
 import ./paging { Page, Wanted }
-import ./state { database, max_upload_time, Name, Staged, State, Upload }
-import ./trace { ClockRate, Format, FrameLength, max_size, parse }
+import ./reading/options { Options }
+import ./state { database, max_upload_time, Name, Upload }
+import ./trace { ClockRate, Format, FrameLength }
+import ./uploads
 
 const max_file_bytes = 32 << 20
 
@@ -65,8 +62,6 @@ fn refuse_unknown_options(request: Request) {
   }
 }
 
-// The whole file is checked before it's stored, so that a mistake is reported at once, and no run
-// can meet one.
 fn upload(
   caller: SignedIn<Text>,
   request: Request,
@@ -75,69 +70,12 @@ fn upload(
   body: http.Body,
 ) -> Response {
   refuse_unknown_options(request)
-  new = query.read()
+  NewTrace { name, options } = query.read()
+
+  // Each change checks this again, but an outsider's file shouldn't even be read.
   _ = access.viewer_for(database.state(), caller, team)
-  options = new.options.value
-
-  // In a task of its own, running out of memory is only a reason to try again.
-  staged = tasks.isolated(() => memory.with_room(memory_to_read(body.bytes), () => {
-    parsed = request.compute(() => parse(body.bytes, options))
-    database.change(caller, (state, tx) => {
-      _ = access.writer_for(state, tx, team)
-      state.stage_trace(team, tx.new_id(), parsed, tx.now)
-    })
-  })) catch tasks.StopReport(stop) {
-    if stop.reason is :panic { fail error.other("reading a trace panicked") }
-    fail error.unavailable("reading a trace was stopped: {stop.reason}")
-  }
-
-  finish_upload(caller, staged, new.name, options.format(), body.bytes) catch e {
-    // If this fails too, the packets are freed when their time is up.
-    database.change(rules.no_caller(), (state, tx) => {
-      tx.allow_when_full()
-      state.unstage_trace(staged, tx.now)
-    }) catch _ {}
-
-    fail e
-  }
-}
-
-// Reading and saving a packet takes up to about 200 bytes, and its row has at least four.
-fn memory_to_read(file: [u8]) -> Size { 200 * min(file.size / 4, max_size) }
-
-fn finish_upload(
-  caller: SignedIn<Text>,
-  staged: Staged,
-  name: Name,
-  format: Format,
-  contents: [u8],
-) -> Response {
-  Staged { key: (team, id), at, packets, lost, pauses } = staged
-  files.save(caller, team, contents, (state, tx, file) => {
-    viewer = access.writer_for(state, tx, team)
-    row = Upload { name, format, packets, lost, pauses, uploaded_at: at, file }
-
-    // Storing a file ignores idempotency keys, so this is what makes a retry safe.
-    if find_same(state, viewer, team, row) is some(same) {
-      state.unstage_trace(staged, tx.now)
-      return http.json_of(200, same)
-    }
-
-    state.add_trace(staged, row)
-    Created(view(id, row)).respond()
-  })
-}
-
-fn find_same(state: State, viewer: Viewer, team: Str, new: Upload) -> TraceView? {
-  for row in state.traces.all().under(team) {
-    earlier = viewer.read(row.value())
-    is_same = earlier.name == new.name
-      and earlier.format == new.format
-      and earlier.file.sha256 == new.file.sha256
-    if is_same { return view(row.key().1, earlier) }
-  }
-
-  none
+  stored = uploads.store(caller, request, team, name, options.value, body.bytes)
+  http.json_of(if stored.is_repeat { 200 } else { 201 }, view(stored.id, stored.row))
 }
 
 fn list(caller: SignedIn<Text>, request: Request, team: Str, wanted: Wanted) -> Page<TraceView> {
