@@ -79,6 +79,9 @@ pub const picoseconds_per_microsecond = 1_000_000
 // How many picoseconds a frame lasts. A microsecond is too coarse, since the smallest speed-up
 // shortens a frame by less than that. Rounding up keeps playback from being faster than its rate.
 pub fn time_to_play(frame_ms: FrameLength, rate: Rate) -> Int {
+  // Even the shortest frame at the highest rate takes some time.
+  claim 250_000_000 <= result <= frame_ms.units * 1_000_000
+
   (frame_ms.units * picoseconds_per_microsecond * normal_rate.units).ceil_div(rate.units)
 }
 

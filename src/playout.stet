@@ -3,20 +3,12 @@ part proofs/playout, proofs/perfect_network
 
 import ./buffer { Buffer }
 import ./pace { Rate, Settings }
+import ./playback { Output, Playback, is_fair, takes_turns }
 import ./promises {
   arrived_by, counts_its_packets, drops_fairly, first_copy, has_reasons, is_repeat, packets_in,
   times_counted, times_dropped, turn_after, turn_after_overflow, were_overtaken,
 }
 import ./trace { Milliseconds, Trace }
-
-// What the listener gets during a frame.
-pub type Output =
-  | filling  // Playback hasn't begun, or hasn't resumed after a pause.
-  | played
-  | concealed  // This frame's packet is missing, but later ones are in the buffer.
-  | underrun   // The buffer ran empty, and isn't yet back at its target.
-  | silence    // The speaker paused.
-  | ended      // The call is over, but the trace still has stray packets.
 
 // The packets that were dropped since the frame before. The lists say which packets each count
 // stands for, by their indexes in the trace.
@@ -68,117 +60,47 @@ pub fn replay(trace: Trace, settings: Settings) -> List<Frame> {
   first_arrivals = trace.first_arrivals()
   heard_in_call = trace.heard_in_call()
   var buffer = Buffer(settings.capacity, trace.span), frames = List<Frame>()
-  var arrived: Size = 0, now: Milliseconds = 0, rate = pace.normal_rate, output = Output.filling
-  var picoseconds = 0    // `now`, before it's rounded
-  var silence_left = 0   // in frames
-  var is_at_gap = false  // whether packets are missing between the latest pause's neighbors
+  var arrived: Size = 0, rate = pace.normal_rate, playback = Playback.filling
+  var picoseconds = 0  // when the next frame begins
   while arrived < trace.packets.size or buffer.depth > 0 {
     // Time passes until the next packet comes, and after the last one each frame uses up a turn
     // or a frame of a pause.
     decreases (
       trace.packets.size - arrived,
-      wait_for(trace, arrived, now),
+      wait_for(trace, arrived, picoseconds / 1_000_000),
       trace.span - buffer.playhead,
-      silence_left,
+      playback.silence_left(),
     )
-    invariant picoseconds == promises.length_of(frames, trace)
-    invariant now.units == picoseconds / 1_000_000
-    invariant picoseconds <= frames.size * trace.frame_ms.units * 1_000_000
-    invariant picoseconds * settings.max_rate.units
-      >= frames.size * trace.frame_ms.units * 10_000_000_000
-    invariant has_received(buffer, trace, arrived)
-    invariant knows_spurt_ends(buffer, trace, arrived)
-    invariant follows_arrivals(buffer.playhead, trace, arrived)
-    invariant silence_left >= 0 and silence_left == promises.silence_owed(frames, trace)
-    invariant if silence_left > 0 or output is :silence { buffer.playhead < trace.span }
-    invariant if silence_left > 0 or output is :silence {
-      is_at_gap == promises.left_off_at_gap(frames, trace)
-    }
+    invariant buffer_agrees(buffer, arrived, frames, trace)
+    invariant counts_agree(buffer, arrived, frames, trace)
+    invariant rate_agrees(rate, playback, frames, settings)
+    invariant playback_agrees(playback, buffer.playhead, frames, trace)
+    invariant time_agrees(picoseconds, frames, trace, settings)
+    invariant is_right_so_far(frames, trace, settings)
 
-    invariant if output is :filling { not promises.left_off_at_gap(frames, trace) }
-    invariant promises.hides_no_outage(frames, trace)
-    invariant if frames.last() is some(last) { last.rate == rate }
-    invariant pace.can_ease_back(settings, rate, silence_left + 1)
-    invariant output == (frames.last()?.output else :filling)
-    invariant arrived
-      == if frames.last() is some(last) { arrived_by(last.time_ms, trace) } else { 0 }
-    invariant buffer.playhead == turn_after(frames, trace)
-    invariant every at, frame in frames {
-      (frame.output is :silence) == (promises.silence_owed(frames[..at], trace) > 0)
-    }
-
-    invariant every at, frame in frames {
-      promises.plays_fairly(frame, frames[..at], trace, settings)
-    }
-
-    invariant promises.really_plays_within_limits(frames, trace, settings)
-    invariant promises.is_in_order(frames)
-    invariant every frame in frames {
-      if frame.sequence is some(played) { played < trace.first_sequence + buffer.playhead }
-    }
-
-    invariant if output is :ended { buffer.playhead == trace.span }
-    invariant arrived <= trace.packets.size and frames.sum(packets_in) + buffer.depth == arrived
-    invariant every packet in 0..trace.packets.size {
-      frames.sum(frame => times_counted(packet, frame, trace))
-        == times_gone(packet, trace, arrived, buffer.playhead)
-    }
-
+    // 1. The packets that have arrived by now are taken in.
+    now = Milliseconds.units(picoseconds / pace.picoseconds_per_microsecond)
     drops = receive_until(now, trace, edit arrived, edit buffer)
-
-    prove arrived == trace.packets.size or wait_for(trace, arrived, now) > 0
-
-    // Once every packet has come, there's nothing to wait for.
-    prove if arrived == trace.packets.size { buffer.has_heard_end() }
-
-    prove if buffer.depth == 0 and buffer.has_heard_end() { buffer.playhead == trace.span }
-
     depth = buffer.depth
-    rate = pace.next_rate(settings, rate, depth, silence_left)
-    spec turn = buffer.playhead
-    spec before = buffer
-    spec owed = silence_left
-    position = play_frame(trace, settings, is_at_gap, edit buffer, edit output, edit silence_left)
 
-    // From then on, a frame that begins with any packets uses up a turn, unless it's in a pause.
-    prove if arrived == trace.packets.size and depth > 0 and output is not :silence {
-      buffer.playhead > turn
-    }
+    // 2. The rate moves by up to a step.
+    rate = pace.next_rate(settings, rate, depth, playback.silence_left())
 
-    // A silence uses up no turn, and a pause only begins before the call's last packet.
-    prove if output is :silence { buffer.playhead == turn and silence_left == owed - 1 }
-    prove if silence_left > 0 or output is :silence { buffer.playhead < trace.span }
-
-    proof if buffer.playhead > turn { only_the_earliest_leaves(buffer, trace, arrived, turn) }
+    // 3. The packet whose turn it is gets played.
+    spec before = (playback, buffer)
+    (output, position) = playback.play_frame(edit buffer, trace, heard_in_call, settings)
     sequence = position.map(it => trace.first_sequence + it)
     wait_ms = position.map(it => now - first_arrivals[it])
     next = Frame { time_ms: now, rate, depth, output, sequence, wait_ms, drops }
-    prove promises.plays_fairly(next, frames, trace, settings) by {
-      buffer_is_fair_to_trace(next, frames, before, is_at_gap, position, trace, arrived, settings)
-    }
-
-    begins_pause = silence_left > 0 and output is not :silence
-    if begins_pause { is_at_gap = not heard_in_call[buffer.playhead] }
-
-    // This frame's time is rounded down by less than a microsecond.
-    prove (now.units + 1) * settings.max_rate.units > frames.size * trace.frame_ms.units * 10_000
+    proof turn_is_fair(next, frames, before, buffer, position, trace, arrived, settings)
+    proof time_moves_on(next, frames, picoseconds, trace, settings)
     frames.push(next)
 
-    length = pace.time_to_play(trace.frame_ms, rate)
-
-    // Even the shortest frame at the highest rate takes some time.
-    prove 250_000_000 <= length <= trace.frame_ms.units * 1_000_000
-
-    picoseconds += length
-    now = Milliseconds.units(picoseconds / pace.picoseconds_per_microsecond)
+    // 4. The frame lasts `frame_ms` ÷ rate.
+    picoseconds += pace.time_to_play(trace.frame_ms, rate)
   }
 
-  prove buffer.has_heard_end()
-  prove buffer.playhead == trace.span
-  prove every packet in 0..trace.packets.size {
-    times_gone(packet, trace, arrived, buffer.playhead) == 1
-  }
-
+  proof nothing_is_left(buffer, trace)
   frames
 }
 
@@ -212,6 +134,12 @@ fn receive_until(
   claim has_received(buffer, trace, arrived) and arrived >= old arrived
   claim every at, packet in trace.packets { (at < arrived) == (packet.arrival_ms <= now) }
   claim arrived == arrived_by(now, trace)
+  claim if arrived == trace.packets.size {
+    buffer.has_heard_end()
+  } else {
+    wait_for(trace, arrived, now.units) > 0
+  }
+
   claim buffer.capacity == old buffer.capacity and buffer.playhead >= old buffer.playhead
   claim arrived - old arrived
     == buffer.depth - old buffer.depth + result.late + result.duplicates + result.overflow
@@ -258,53 +186,4 @@ fn receive_until(
   }
 
   drops
-}
-
-// Moves `output` on from the last frame's to this one's, and returns the position that's played.
-// `silence_left` is how many frames of a pause are still to come, and `is_at_gap` whether packets
-// are missing between its neighbors.
-fn play_frame(
-  trace: Trace,
-  settings: Settings,
-  is_at_gap: Bool,
-  edit buffer: Buffer,
-  edit output: Output,
-  edit silence_left: Int,
-) -> Size? {
-  claim is_fair(old output, output, result, old buffer, is_at_gap, settings)
-  claim (output is :silence) == (old silence_left > 0)
-  claim buffer.has_arrived == old buffer.has_arrived and buffer.playhead >= old buffer.playhead
-  claim buffer.last_spurt_end == old buffer.last_spurt_end
-  claim every passed in old buffer.playhead..buffer.playhead - 1 { not buffer.has_arrived[passed] }
-  claim (result is not none)
-    == (buffer.playhead > old buffer.playhead and buffer.has_arrived[buffer.playhead - 1])
-  claim if result is some(position) { position == buffer.playhead - 1 }
-  claim buffer.playhead == old buffer.playhead
-    or buffer.has_arrived[buffer.playhead - 1..].has(true)
-
-  if silence_left > 0 {
-    silence_left -= 1
-    output = :silence
-    return none
-  }
-
-  // Filling would pass over the missing packets, and no figure would show it.
-  if output is :silence and not is_at_gap { output = :filling }
-  is_waiting = output is :filling | :underrun
-  if buffer.depth == 0 {
-    if buffer.has_heard_end() { output = :ended } else if not is_waiting { output = :underrun }
-    return none
-  }
-
-  if is_waiting {
-    is_ready =
-      buffer.depth >= settings.target_depth or buffer.has_heard_end() or buffer.holds_spurt_end()
-    if not is_ready { return none }
-    buffer.skip_missing()  // The listener has already sat through their silence.
-  }
-
-  silence_left = trace.pause_after(buffer.playhead)
-  position = buffer.play()
-  output = if position is none { :concealed } else { :played }
-  position
 }

@@ -1,6 +1,70 @@
 // How the state of a replay relates to its trace, for the proofs of its loops.
 part of playout
 
+// The buffer has had the packets that came by the last frame, and is past those that were played.
+spec fn buffer_agrees(buffer: Buffer, arrived: Int, frames: [Frame], trace: Trace) -> Bool {
+  has_received(buffer, trace, arrived)
+    and knows_spurt_ends(buffer, trace, arrived)
+    and follows_arrivals(buffer.playhead, trace, arrived)
+    and arrived == (if frames.last() is some(last) { arrived_by(last.time_ms, trace) } else { 0 })
+    and buffer.playhead == turn_after(frames, trace)
+    and every frame in frames {
+      if frame.sequence is some(played) { played < trace.first_sequence + buffer.playhead }
+    }
+}
+
+// The frames have counted each packet that has arrived and isn't in the buffer, and no other.
+spec fn counts_agree(buffer: Buffer, arrived: Int, frames: [Frame], trace: Trace) -> Bool {
+  frames.sum(packets_in) + buffer.depth == arrived and every packet in 0..trace.packets.size {
+    frames.sum(frame => times_counted(packet, frame, trace))
+      == times_gone(packet, trace, arrived, buffer.playhead)
+  }
+}
+
+spec fn rate_agrees(rate: Rate, playback: Playback, frames: [Frame], settings: Settings) -> Bool {
+  rate == (frames.last()?.rate else 1)
+    and rate <= settings.max_rate
+    and pace.can_ease_back(settings, rate, playback.silence_left() + 1)
+}
+
+spec fn playback_agrees(playback: Playback, playhead: Int, frames: [Frame], trace: Trace) -> Bool {
+  playback_follows(playback, frames, trace)
+    and (if playback is :paused(_) { playhead < trace.span })
+    and if playback is :ended { playhead == trace.span }
+}
+
+// Where playback stands can be told from the timeline.
+spec fn playback_follows(playback: Playback, frames: [Frame], trace: Trace) -> Bool {
+  previous = frames.last()?.output else :filling
+  is_at_gap = promises.left_off_at_gap(frames, trace)
+  playback.silence_left() == promises.silence_owed(frames, trace) and match playback {
+    :filling => (previous is :filling | :silence) and not is_at_gap
+    :playing => (previous is :played | :concealed) or (previous is :silence and is_at_gap)
+    :underrun => previous is :underrun
+    :paused(pause) => (previous is :played | :concealed | :silence) and pause.is_at_gap == is_at_gap
+    :ended => previous is :ended
+  }
+}
+
+// The frames have taken as long as their rates say, and so no less than at the largest rate.
+spec fn time_agrees(picoseconds: Int, frames: [Frame], trace: Trace, settings: Settings) -> Bool {
+  picoseconds == promises.length_of(frames, trace)
+    and (frames.last()?.time_ms else 0).units <= picoseconds / 1_000_000
+    and picoseconds <= frames.size * trace.frame_ms.units * 1_000_000
+    and picoseconds * settings.max_rate.units >= frames.size * trace.frame_ms.units * 10_000_000_000
+}
+
+// The claims of `replay` that the prover doesn't carry through its loop unasked.
+spec fn is_right_so_far(frames: [Frame], trace: Trace, settings: Settings) -> Bool {
+  promises.hides_no_outage(frames, trace)
+    and promises.really_plays_within_limits(frames, trace, settings)
+    and promises.is_in_order(frames)
+    and every at, frame in frames {
+      (frame.output is :silence) == (promises.silence_owed(frames[..at], trace) > 0)
+    }
+    and every at, frame in frames { promises.plays_fairly(frame, frames[..at], trace, settings) }
+}
+
 // Whether the buffer has been given the trace's first `count` packets, and no others.
 spec fn has_received(buffer: Buffer, trace: Trace, count: Int) -> Bool {
   0 <= count <= trace.packets.size
@@ -49,44 +113,21 @@ proof fn only_the_earliest_leaves(buffer: Buffer, trace: Trace, arrived: Int, fr
   prove every at in 0..arrived { buffer.has_arrived[trace.packets[at].position] }
 }
 
-// What `promises.plays_fairly` says, in terms of the buffer as the frame begins.
-spec fn is_fair(
-  previous: Output,
-  output: Output,
-  position: Size?,
-  buffer: Buffer,
-  is_at_gap: Bool,
-  settings: Settings,
-) -> Bool {
-  fills = previous is :filling or (previous is :silence and not is_at_gap)
-  was_waiting = fills or previous is :underrun
-  has_heard_end = buffer.has_arrived.last() == true
-  is_ready = buffer.depth >= settings.target_depth
-    or has_heard_end
-    or buffer.last_spurt_end >= buffer.playhead
-  match output {
-    :played => position is some(played)
-      and played >= buffer.playhead
-      and if was_waiting { is_ready } else { played == buffer.playhead }
-      and every passed in buffer.playhead..played { not buffer.holds(passed) }
-    :concealed => not was_waiting and buffer.depth > 0 and not buffer.holds(buffer.playhead)
-    :filling => fills and not is_ready
-    :underrun => not is_ready and (previous is :underrun or (not was_waiting and buffer.depth == 0))
-    :silence => true
-    :ended => has_heard_end and buffer.depth == 0
-  }
-}
-
-proof fn buffer_is_fair_to_trace(
+// Puts what `play_frame` claims in terms of the trace. `before` is what it was given, and `after`
+// is the buffer that it left.
+proof fn turn_is_fair(
   frame: Frame,
   earlier: [Frame],
-  buffer: Buffer,
-  is_at_gap: Bool,
+  before: (Playback, Buffer),
+  after: Buffer,
   position: Size?,
   trace: Trace,
   arrived: Int,
   settings: Settings,
 ) {
+  spec playback = before.0
+  spec buffer = before.1
+
   require has_received(buffer, trace, arrived), knows_spurt_ends(buffer, trace, arrived)
   require every at, packet in trace.packets {
     (at < arrived) == (packet.arrival_ms <= frame.time_ms)
@@ -94,24 +135,68 @@ proof fn buffer_is_fair_to_trace(
 
   require buffer.playhead == turn_after_overflow(frame.drops, turn_after(earlier, trace), trace)
   require frame.depth == buffer.depth
-  require if position is some(played) {
-    frame.sequence is some(sequence) and sequence == trace.first_sequence + played
+  require match position {
+    some(played) => frame.sequence is some(sequence) and sequence == trace.first_sequence + played
+    none => frame.sequence is none
   }
 
-  require if frame.output is :silence { promises.silence_owed(earlier, trace) > 0 }
+  require playback_follows(playback, earlier, trace)
+  require (frame.output is :silence) == (playback is :paused(_))
+  require is_fair(playback, frame.output, position, buffer, settings)
+  require takes_turns(buffer, after, position), follows_arrivals(buffer.playhead, trace, arrived)
 
-  spec previous = earlier.last()?.output else :filling
-
-  require if previous is :silence { is_at_gap == promises.left_off_at_gap(earlier, trace) }
-  require is_fair(previous, frame.output, position, buffer, is_at_gap, settings)
-
+  claim has_received(after, trace, arrived) and knows_spurt_ends(after, trace, arrived)
+  claim follows_arrivals(after.playhead, trace, arrived)
   claim promises.plays_fairly(frame, earlier, trace, settings)
+  claim every packet in 0..trace.packets.size {
+    times_gone(packet, trace, arrived, after.playhead)
+        - times_gone(packet, trace, arrived, buffer.playhead)
+      == times_counted(packet, frame, trace) - times_dropped(packet, frame.drops)
+  }
+
+  if after.playhead > buffer.playhead {
+    only_the_earliest_leaves(after, trace, arrived, buffer.playhead)
+  }
+}
+
+// A frame that begins at `picoseconds` keeps the time right, and the next one begins later.
+proof fn time_moves_on(
+  frame: Frame,
+  earlier: [Frame],
+  picoseconds: Int,
+  trace: Trace,
+  settings: Settings,
+) {
+  require time_agrees(picoseconds, earlier, trace, settings)
+  require frame.time_ms.units == picoseconds / 1_000_000, frame.rate <= settings.max_rate
+
+  spec end = picoseconds + pace.time_to_play(trace.frame_ms, frame.rate)
+  claim time_agrees(end, earlier + [frame], trace, settings)
+  claim end / 1_000_000 > frame.time_ms.units
+
+  // Its time is rounded down by less than a microsecond.
+  claim (frame.time_ms.units + 1) * settings.max_rate.units
+    > earlier.size * trace.frame_ms.units * 10_000
+
+  prove (frame.time_ms.units + 1) * 1_000_000 * settings.max_rate.units
+    > picoseconds * settings.max_rate.units
+}
+
+// Once every packet has come and the buffer is empty, the call is over.
+proof fn nothing_is_left(buffer: Buffer, trace: Trace) {
+  require has_received(buffer, trace, trace.packets.size), buffer.depth == 0
+  claim buffer.playhead == trace.span
+  claim every packet in 0..trace.packets.size {
+    times_gone(packet, trace, trace.packets.size, buffer.playhead) == 1
+  }
+
+  prove buffer.has_heard_end()
 }
 
 // How many microseconds remain until a packet comes, if there is such a packet.
-spec fn wait_for(trace: Trace, at: Int, now: Milliseconds) -> Int {
+spec fn wait_for(trace: Trace, at: Int, microseconds: Int) -> Int {
   if trace.packets.get(at) is some(packet) {
-    max(packet.arrival_ms.units - now.units, 0)
+    max(packet.arrival_ms.units - microseconds, 0)
   } else {
     0
   }
