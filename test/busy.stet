@@ -2,24 +2,15 @@
 // what README.md advises, and then to too little. slow/busy.stet does the first for longer.
 import exec
 import io
-import json { Json }
 import system { Setting }
 import tasks
 import web
-import ./harness { Made, count_files, new_team, sign_up, start, stop, verify, wait_until }
-
-const roomy = `{"target_depth":1,"capacity":500000,"max_rate":1}`
-
-data Run is Json { status: Text }
+import ./harness {
+  count_files, delete, new_longest_trace, new_run, new_team, roomy, send_trace, sign_up, start,
+  stop, trace_in, verify, wait_for_run, wait_until,
+}
 
 data Endings { upload_statuses: List<Int>, run_statuses: List<Text> }
-
-// It has 1,333,332 frames, and 333,333 pauses.
-fn long_call() -> Text {
-  var file = "sequence,timestamp,arrival_ms\n0,0,0\n"
-  for n in 1..500_000 { file.add("{n},{min(n - 1, 333_333) * 240},10000000\n") }
-  file
-}
 
 // It has 31 MiB.
 fn large_call() -> Text {
@@ -28,47 +19,29 @@ fn large_call() -> Text {
   file
 }
 
-fn delete(api: web.Client, path: Url) { _ = api.request(path, web.Request { method: "DELETE" }) }
-
 fn keep_uploading(
   api: web.Client,
-  team: Str,
+  team: Url,
   sender: Int,
   file: Str,
   end: MonotonicTime,
 ) -> List<Int> {
   var statuses = List<Int>()
   while Clock.monotonic() < end {
-    upload = web.Request { method: "POST", body: :bytes("text/csv", file) }
-    :response(reply) = api.send("/teams/{team}/traces?name={sender}-{statuses.size}", upload)
-      else panic("an upload wasn't answered")
+    reply = send_trace(api, team, "{sender}-{statuses.size}", file)
     statuses.push(reply.status)
-    if reply.status == 201 {
-      delete(api, "/teams/{team}/traces/{json.decode<Made>(reply.body).id}")
-    }
+    if reply.status == 201 { delete(api, trace_in(team, reply)) }
   }
 
   statuses
 }
 
 // A run that's still pending after `patience` is given up on.
-fn keep_running(
-  api: web.Client,
-  team: Str,
-  trace: Str,
-  patience: Duration,
-  end: MonotonicTime,
-) -> List<Text> {
+fn keep_running(api: web.Client, trace: Url, patience: Duration, end: MonotonicTime) -> List<Text> {
   var statuses = List<Text>()
   while Clock.monotonic() < end {
-    id = api.post_json<Made>("/teams/{team}/traces/{trace}/runs", roomy).id
-    run: Url = "/teams/{team}/traces/{trace}/runs/{id}"
-    deadline = Clock.monotonic() + patience
-    while api.get_json<Run>(run).status == "pending" and Clock.monotonic() < deadline {
-      _ = tasks.sleep(100ms)
-    }
-
-    statuses.push(api.get_json<Run>(run).status)
+    run = new_run(api, trace, roomy)
+    statuses.push(wait_for_run(api, run, patience).status)
     delete(api, run)
   }
 
@@ -80,17 +53,18 @@ fn keep_busy(memory: Setting, time: Duration, patience: Duration) -> Endings {
   server = start([exec.EnvVar { name: "STET_MEMORY", value: memory }])
   api = web.Client { ..sign_up(), timeout: 2m }
   (uploaders, runners) = (new_team(api), new_team(api))
-  uploaded =
-    api.post("/teams/{runners}/traces?name=long&clock_rate=8000", :bytes("text/csv", long_call()))
-  (trace, file) = (json.decode<Made>(uploaded.body).id, large_call())
+
+  // It has 1,333,332 frames, and 333,333 pauses.
+  trace = new_longest_trace(api, runners, rise: 240)
+  file = large_call()
 
   end = Clock.monotonic() + time
   (uploads, runs) = tasks.all(
     () => tasks.map_index(8, sender => keep_uploading(api, uploaders, sender, file, end)),
-    () => tasks.map_index(2, _ => keep_running(api, runners, trace, patience, end)),
+    () => tasks.map_index(2, _ => keep_running(api, trace, patience, end)),
   )
 
-  for team in [uploaders, runners] { delete(api, "/teams/{team}") }
+  for team in [uploaders, runners] { delete(api, team) }
   wait_until("no file is left behind", 1m, () => count_files() == 0)
   stop(server)
   io.remove_tree("data")

@@ -1,10 +1,10 @@
 // Deletes a team that has as many traces and runs as it may, and checks that this is quick and
 // takes little memory. slow/full_quota.stet does the same with a full GiB of files.
-import json { Json }
 import tasks
 import web
 import ./harness {
-  Made, count_files, new_team, sign_up, start, stop, stop_and_measure, verify, wait_until,
+  count_files, delete, new_run, new_team, new_trace, sign_up, start, stop, stop_and_measure,
+  totals_of, verify, wait_until,
 }
 
 const trace_count = 1000
@@ -16,36 +16,24 @@ const run_settings = `{"target_depth":1,"capacity":1,"max_rate":1}`
 const max_wait = 5s
 const max_memory = 200 << 20
 
-data Run is Json { status: Text }
-
-fn upload(api: web.Client, team: Str, name: Str, file: Str) -> Text {
-  json.decode<Made>(api.post("/teams/{team}/traces?name={name}", :bytes("text/csv", file)).body).id
-}
-
 // The runs are all of one small trace. Each of the others has `packets` of the shortest rows.
-fn fill(api: web.Client, team: Str, packets: Size) {
-  small = upload(api, team, "small", "sequence,arrival_ms\n0,0\n")
+fn fill(api: web.Client, team: Url, packets: Size) {
+  small = new_trace(api, team, "small", "sequence,arrival_ms\n0,0\n")
   file = "sequence,arrival_ms\n" + "0,0\n".repeat(packets)
   _ = tasks.map_index(4, sender => {
-    for n in 1 + sender..trace_count by 4 { _ = upload(api, team, "{n}", file) }
+    for n in 1 + sender..trace_count by 4 { _ = new_trace(api, team, "{n}", file) }
   })
 
   senders = 20
   _ = tasks.map_index(senders, _ => {
-    var last = ""
-    for _ in 0..run_count / senders {
-      last = api.post_json<Made>("/teams/{team}/traces/{small}/runs", run_settings).id
-    }
-
-    wait_until("the runs are done", 5m, () => {
-      api.get_json<Run>("/teams/{team}/traces/{small}/runs/{last}").status == "done"
-    })
+    for _ in 1..run_count / senders { _ = new_run(api, small, run_settings) }
+    _ = totals_of(api, new_run(api, small, run_settings), 5m)
   })
 }
 
-fn delete_quickly(api: web.Client, team: Str) -> Duration {
+fn delete_quickly(api: web.Client, team: Url) -> Duration {
   began = Clock.monotonic()
-  _ = api.request("/teams/{team}", web.Request { method: "DELETE" })
+  delete(api, team)
   took = Clock.monotonic() - began
   verify(took <= max_wait, "a team is deleted quickly")
   took

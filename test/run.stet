@@ -5,24 +5,11 @@ import exec
 import io
 import json { Json }
 import random
-import tasks
 import web
-import ./harness { Made, sign_up, start, stop, verify }
-
-type Speed = Decimal(4)
-
-data Totals {
-  played: Int,
-  late: Int,
-  duplicates: Int,
-  overflow: Int,
-  frames: Int,
-  silence_frames: Int,
-  sped_up_frames: Int,
-  peak_rate: Speed,
+import ./harness {
+  new_longest_trace, new_run, new_team, new_trace, roomy, send_trace, sign_up, Speed, start, stop,
+  Totals, totals_of, verify,
 }
-
-data Run is Json { status: Text, summary: Totals? }
 
 data Row is csv.Csv {
   frame: Int,
@@ -49,16 +36,6 @@ fn largest_trace() -> Text {
   }
 
   file
-}
-
-fn wait_for_totals(api: web.Client, run: Url) -> Totals {
-  for _ in 0..600 {
-    reply = api.get_json<Run>(run)
-    if reply.status != "pending" { return reply.summary else panic("the run failed") }
-    _ = tasks.sleep(100ms)
-  }
-
-  panic("the run took over a minute")
 }
 
 // Checks the spec's rules on the file that a user gets.
@@ -88,34 +65,23 @@ fn verify_timeline(timeline: Str, totals: Totals) {
   verify(counts.all(count => count > 0), "the trace has packets of each kind")
 }
 
-// The longest replay waits 500,000 frames for its packets, plays as many, and has as many of
-// silence. That's one pause if the timestamps rise all at once, and the most if they rise by a
-// frame and a half. `quiet_peak` is the rate that its pauses have time to reach with `pauses_only`.
+// The call has one pause if its timestamps rise all at once, and the most if they rise by a frame
+// and a half. `quiet_peak` is the rate that its pauses have time to reach with `pauses_only`.
 fn verify_longest(
   api: web.Client,
-  team: Str,
+  team: Url,
   rise: Int,
   frames: Int,
   silence_frames: Int,
   quiet_peak: Speed,
 ) {
-  var file = "sequence,timestamp,arrival_ms\n0,0,0\n"
-  for n in 1..packet_count {
-    file.add("{n},{min(n - 1, 80_000_000 / rise) * rise},10000000\n")
-  }
-
-  uploaded = api.post("/teams/{team}/traces?name=paused&clock_rate=8000", :bytes("text/csv", file))
-  trace = json.decode<Made>(uploaded.body).id
-
-  roomy = `{"target_depth":1,"capacity":500000,"max_rate":1}`
-  run = api.post_json<Made>("/teams/{team}/traces/{trace}/runs", roomy).id
-  totals = wait_for_totals(api, "/teams/{team}/traces/{trace}/runs/{run}")
+  trace = new_longest_trace(api, team, rise)
+  totals = totals_of(api, new_run(api, trace, roomy))
   verify(totals.played == packet_count and totals.frames == frames, "the whole call is played")
   verify(totals.silence_frames == silence_frames, "each pause is there in full")
 
   in_pauses = `{"target_depth":1,"capacity":500000,"max_rate":4,"pauses_only":true}`
-  quiet_run = api.post_json<Made>("/teams/{team}/traces/{trace}/runs", in_pauses).id
-  quiet = wait_for_totals(api, "/teams/{team}/traces/{trace}/runs/{quiet_run}")
+  quiet = totals_of(api, new_run(api, trace, in_pauses))
   verify(
     quiet == Totals { ..totals, sped_up_frames: 0, peak_rate: quiet_peak },
     "only the pauses are sped up",
@@ -124,13 +90,11 @@ fn verify_longest(
 
 data Refusal is Json { error: Text }
 
-fn verify_limit_on_rows(api: web.Client, team: Str) {
+fn verify_limit_on_rows(api: web.Client, team: Url) {
   file = "sequence,arrival_ms\n" + "0,0\n".repeat(packet_count)
-  path: Url = "/teams/{team}/traces?name=copies"
-  verify(api.post(path, :bytes("text/csv", file)).status == 201, "a file may have 500,000 rows")
+  verify(send_trace(api, team, "copies", file).status == 201, "a file may have 500,000 rows")
 
-  too_long = web.Request { method: "POST", body: :bytes("text/csv", file + "0,0\n") }
-  :response(reply) = api.send(path, too_long) else panic("an upload wasn't answered")
+  reply = send_trace(api, team, "copies", file + "0,0\n")
   verify(
     reply.status == 400 and json.decode<Refusal>(reply.body).error == "invalid_trace",
     "one more row is refused",
@@ -140,19 +104,15 @@ fn verify_limit_on_rows(api: web.Client, team: Str) {
 fn main() {
   var server = start()
   api = sign_up()
-  team = api.post_json<Made>("/teams", `{"name":"Voice"}`).id
-
-  file = largest_trace()
-  uploaded = api.post("/teams/{team}/traces?name=long&wraps=true", :bytes("text/csv", file))
-  trace = json.decode<Made>(uploaded.body).id
-  run = api.post_json<Made>("/teams/{team}/traces/{trace}/runs", run_settings).id
+  team = new_team(api)
+  run = new_run(api, new_trace(api, team, "long", largest_trace(), wraps: "true"), run_settings)
 
   // The server is killed during the replay, which it has to take up again.
   _ = exec.stop(server, :kill, 0s)
   server = start()
-  totals = wait_for_totals(api, "/teams/{team}/traces/{trace}/runs/{run}")
+  totals = totals_of(api, run)
 
-  api.download("/teams/{team}/traces/{trace}/runs/{run}/timeline.csv", "timeline.csv")
+  api.download("{run}/timeline.csv", "timeline.csv")
   verify_timeline(io.read_text("timeline.csv"), totals)
 
   verify_longest(api, team, 80_000_000, 1_499_998, 499_999, quiet_peak: 4)

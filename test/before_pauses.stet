@@ -1,7 +1,9 @@
 // Starts the built server on before_pauses/, which is what the server saved before traces had
-// pauses and runs had waits. It has one account, team and trace, and a run that's done. This isn't
-// a scene, since nobody could sign in to one with a real password's hash.
-import ./harness { Made, first_id, log_in, restore, start, stop, text_at, verify, wait_for_both }
+// pauses and runs had waits. It has one account, team and trace, and a run that's done.
+import web
+import ./harness {
+  comparison_of, id_of, new_run, paths_in, send_trace, text_at, verify, with_old_data,
+}
 
 const old_data: [(Str, [u8])] = embed "before_pauses/"
 const old_file = "sequence,arrival_ms\n0,0\n1,20\n1,21\n2,100\n3,100\n4,100\n5,100\n"
@@ -23,28 +25,24 @@ const old_timeline = "frame,time_ms,rate,depth,output,sequence,late,duplicates,o
   + "6,116.000,1.5000,2,played,4,0,0,0\r\n"
   + "7,129.333,1.2500,1,played,5,0,0,0\r\n"
 
-fn main() {
-  restore(old_data)
-  server = start()
-  api = log_in()
-  team = first_id(api, "/teams")
-  trace = first_id(api, "/teams/{team}/traces")
-  old_run = first_id(api, "/teams/{team}/traces/{trace}/runs")
+fn verify_team(api: web.Client, team: Url) {
+  trace = paths_in(api, "{team}/traces")[0]
+  old_run = paths_in(api, "{trace}/runs")[0]
 
-  shown = text_at(api, "/teams/{team}/traces/{trace}")
+  shown = text_at(api, trace)
   verify(shown.contains(`"clock_rate":null,"pauses":0,`), "an old trace has no pauses")
-  repeat = api.post("/teams/{team}/traces?name=ann-call", :bytes("text/csv", old_file))
+  repeat = send_trace(api, team, "ann-call", old_file)
   verify(repeat.status == 200 and repeat.body.utf8() == shown, "its file is still a repeat")
 
-  run = text_at(api, "/teams/{team}/traces/{trace}/runs/{old_run}")
+  run = text_at(api, old_run)
   verify(run.contains(old_summary), "an old run keeps its figures, and has null waits")
-  timeline = text_at(api, "/teams/{team}/traces/{trace}/runs/{old_run}/timeline.csv")
-  verify(timeline == old_timeline, "its timeline is the same bytes")
+  verify(text_at(api, "{old_run}/timeline.csv") == old_timeline, "its timeline is the same bytes")
 
-  new_run = api.post_json<Made>("/teams/{team}/traces/{trace}/runs", old_settings).id
-  rows = wait_for_both(api, "/teams/{team}/traces/{trace}/comparison.csv")
+  fresh_run = new_run(api, trace, old_settings)
+  [old_row, fresh_row] = comparison_of(api, trace) else panic("there are two runs")
   figures = "1,3,1.5000,0.2500,false,5,0,1,1,1,3,0,3,8,1.5000,3,1.00,0"
-  verify(rows[0] == "{old_run},{figures},,,", "an old run's waits are empty cells")
-  verify(rows[1] == "{new_run},{figures},9.067,29.333,29.333", "a new run has waits")
-  stop(server)
+  verify(old_row == "{id_of(old_run)},{figures},,,", "an old run's waits are empty cells")
+  verify(fresh_row == "{id_of(fresh_run)},{figures},9.067,29.333,29.333", "a new run has waits")
 }
+
+fn main() { with_old_data(old_data, verify_team) }

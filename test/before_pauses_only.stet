@@ -1,7 +1,8 @@
 // Starts the built server on before_pauses_only/, which is what the server saved before runs had
 // `pauses_only`. Its trace has a pause and two runs with the same settings. The first is done, and
 // the second is pending.
-import ./harness { Listed, first_id, log_in, restore, start, stop, text_at, verify, wait_for_both }
+import web
+import ./harness { comparison_of, id_of, paths_in, text_at, verify, with_old_data }
 
 const old_data: [(Str, [u8])] = embed "before_pauses_only/"
 
@@ -23,24 +24,21 @@ const old_timeline = "frame,time_ms,rate,depth,output,sequence,late,duplicates,o
   + "5,80.000,1.2500,2,played,3,0,0,0,80.000\r\n"
   + "6,96.000,1.0000,1,played,4,0,0,0,96.000\r\n"
 
-fn main() {
-  restore(old_data)
-  server = start()
-  api = log_in()
-  team = first_id(api, "/teams")
-  trace = first_id(api, "/teams/{team}/traces")
-  rows = wait_for_both(api, "/teams/{team}/traces/{trace}/comparison.csv")
-
-  runs = api.get_json<Listed>("/teams/{team}/traces/{trace}/runs").items
-  verify(runs.size == 2, "both runs are listed")
+fn verify_team(api: web.Client, team: Url) {
+  trace = paths_in(api, "{team}/traces")[0]
+  (rows, runs) = (comparison_of(api, trace), paths_in(api, "{trace}/runs"))
+  verify(runs.size == 2 and rows.size == 2, "both runs are listed")
   for at, run in runs {
-    shown = text_at(api, "/teams/{team}/traces/{trace}/runs/{run.id}")
+    shown = text_at(api, run)
     verify(shown.contains(settings), "an old run shows pauses_only as false")
-    verify(rows[at].starts_with("{run.id},1,10,1.2500,0.2500,false,5,"), "so does its comparison")
+    verify(
+      rows[at].starts_with("{id_of(run)},1,10,1.2500,0.2500,false,5,"),
+      "so does its comparison",
+    )
     verify(shown.contains(old_summary), "it has the old program's figures")
-    timeline = text_at(api, "/teams/{team}/traces/{trace}/runs/{run.id}/timeline.csv")
+    timeline = text_at(api, "{run}/timeline.csv")
     verify(timeline == old_timeline, "its timeline is the old program's, to the byte")
   }
-
-  stop(server)
 }
+
+fn main() { with_old_data(old_data, verify_team) }
