@@ -25,8 +25,8 @@ None.
 10. With `wraps`, a copy that's at most 32,768 behind the highest number so far changes how no other
     packet is read.
 11. A run's counts add up to its own trace's packets, and its peaks keep within its own settings.
-12. A run that was accepted gets an outcome, even if the server restarts, and the outcome never
-    changes. Another team's backlog doesn't keep it waiting.
+12. A run that was accepted gets an outcome, which never changes. A restart neither loses nor fails it, and
+    another team's backlog doesn't keep it waiting.
 13. Only my team can see its members, or see or change its traces and runs.
 14. While a join code is set, nobody gets an account without it. The code never appears in an answer, a
     log or the saved data.
@@ -47,17 +47,11 @@ None.
 - A trace's rows may come in any order, and those with the same time arrive in the file's order.
   Other columns' values are ignored, but the whole file has to be UTF-8, and no two columns may have
   the same name. A file with a mistake is refused whole.
-- A trace's `lost` is how many numbers between its lowest and its highest never arrived. They aren't
-  packets of the trace, so no run counts them.
-- With `wraps`, a timeline's sequence numbers go on past 65,535, and are below 0 for packets that were
-  sent before a wrap that the first arrival came after.
 - An unknown option of an upload gets `unknown_name`, as an unknown setting of a run does, and is
   reported before any other mistake. Other routes ignore one.
 - A trace whose upload left out `wraps` shows it as false. A file that needs `wraps` is refused without
   it even if the same file is already stored.
 - An empty `clock_rate` gets 400. Without the option, `timestamp` is just another column.
-- Pauses are found from the timestamps alone, so a clock that's too coarse to tell one frame from the
-  next gives pauses that the speaker didn't make.
 - In finding pauses, a packet with the same time as the first copy of the highest number arrives after
   it if its row is later. The rise between two that remain is taken from their own timestamps, modulo
   2³², so that a stray between them changes nothing.
@@ -65,33 +59,23 @@ None.
   or change whether `filling` follows it.
 - Uploading the same file with the same name, `frame_ms`, `wraps` and `clock_rate` returns the earlier
   trace, with 200.
-- A frame's depth includes the packet that it plays, and its drops are those since the frame before.
-  `underruns` counts the times that the buffer ran empty, other than in a silence or the filling
-  after it.
-- `mean_depth` and `sped_up_frames` leave out the `silence` and `ended` frames, and count all others.
-  The mean is rounded to two places, with a tie going to the even one.
 - A run that's done is never summed up again, so an older one may differ from a new run of its trace.
   Its figures may count its `ended` frames, it may have `filling` after a pause whose neighbors are more
   than 1 apart, and if it's from before waits were measured, it has 0 `silence_frames` and no `wait_ms`
-  in its timeline. One that was still pending at an upgrade is replayed by today's rules, without
-  `pauses_only` if it's from before that setting.
-- A call ends when its highest number has been played. So a stray packet with a higher number is more
-  of the call, and the wait for it is an underrun.
+  in its timeline. One that was still pending at an upgrade is replayed by today's rules. A run from
+  before `pauses_only` has it as false.
 - A packet that comes behind one that a full buffer discarded is late, even before playback begins.
-- Playback never slows below normal, so a buffer that's under its target only deepens by an underrun
+- Playback never slows down to refill, so a buffer that's under its target only deepens by an underrun
   or a change in the network's delay.
 - A run fails at once with `out_of_space` if its report doesn't fit in the team's quota or on the
   disk. After any other trouble it stays pending, and fails with `server_error` only once it has been
-  tried ten times, over about nine minutes. A restart doesn't fail a run.
-- When memory is tight, large uploads and replays wait for each other, whichever teams they're for.
+  tried ten times, over about nine minutes.
 - If an upload is cut short by a crash or a full disk, the copy of its packets that replays would have
   read may stay in the store for ten minutes. Nobody can see it, and no quota counts it.
-- A comparison leaves out runs that aren't done, and their timelines get 409.
 - Someone may create teams until they own 20, counting any that they've inherited. A team may have 200
   members, 1,000 traces, 10,000 runs and 1 GiB of traces and reports. The copy of each trace that
   replays read isn't counted, and may take more of the disk than the file does.
 - There's no budget for an account or for all teams together. Those who have the code are trusted.
-- Any member may delete a trace, which deletes its runs. Only the owner may delete the team.
 - An owner adds any account by its name, ignoring case, without an invitation. Anyone but the owner may
   leave.
 - If an owner deletes their account, the team goes to the member with the oldest account, or is
