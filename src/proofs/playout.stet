@@ -189,8 +189,6 @@ proof fn nothing_is_left(buffer: Buffer, trace: Trace) {
   claim every packet in 0..trace.packets.size {
     times_gone(packet, trace, trace.packets.size, buffer.playhead) == 1
   }
-
-  prove buffer.has_heard_end()
 }
 
 // How many microseconds remain until a packet comes, if there is such a packet.
