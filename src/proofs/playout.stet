@@ -50,7 +50,7 @@ spec fn playback_follows(playback: Playback, frames: [Frame], trace: Trace) -> B
 spec fn time_agrees(picoseconds: Int, frames: [Frame], trace: Trace, settings: Settings) -> Bool {
   picoseconds == promises.length_of(frames, trace)
     and (frames.last()?.time_ms else 0).units <= picoseconds / 1_000_000
-    and picoseconds <= frames.size * trace.frame_ms.units * 1_000_000
+    and 0 <= picoseconds <= frames.size * trace.frame_ms.units * 1_000_000
     and picoseconds * settings.max_rate.units >= frames.size * trace.frame_ms.units * 10_000_000_000
 }
 
