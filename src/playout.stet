@@ -67,7 +67,7 @@ pub fn replay(trace: Trace, settings: Settings) -> List<Frame> {
     // or a frame of a pause.
     decreases (
       trace.packets.size - arrived,
-      wait_for(trace, arrived, picoseconds / 1_000_000),
+      wait_for(trace, arrived, picoseconds),
       trace.span - buffer.playhead,
       playback.silence_left(),
     )
@@ -137,7 +137,7 @@ fn receive_until(
   claim if arrived == trace.packets.size {
     buffer.has_heard_end()
   } else {
-    wait_for(trace, arrived, now.units) > 0
+    trace.packets[arrived].arrival_ms > now
   }
 
   claim buffer.capacity == old buffer.capacity and buffer.playhead >= old buffer.playhead

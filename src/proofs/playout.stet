@@ -172,7 +172,7 @@ proof fn time_moves_on(
 
   spec end = picoseconds + pace.time_to_play(trace.frame_ms, frame.rate)
   claim time_agrees(end, earlier + [frame], trace, settings)
-  claim end / 1_000_000 > frame.time_ms.units
+  claim end > picoseconds and picoseconds < (frame.time_ms.units + 1) * 1_000_000
 
   // Its time is rounded down by less than a microsecond.
   claim (frame.time_ms.units + 1) * settings.max_rate.units
@@ -191,10 +191,10 @@ proof fn nothing_is_left(buffer: Buffer, trace: Trace) {
   }
 }
 
-// How many microseconds remain until a packet comes, if there is such a packet.
-spec fn wait_for(trace: Trace, at: Int, microseconds: Int) -> Int {
+// How many picoseconds remain until a packet comes, if there is such a packet.
+spec fn wait_for(trace: Trace, at: Int, picoseconds: Int) -> Int {
   if trace.packets.get(at) is some(packet) {
-    max(packet.arrival_ms.units - microseconds, 0)
+    max(packet.arrival_ms.units * 1_000_000 - picoseconds, 0)
   } else {
     0
   }
