@@ -178,6 +178,7 @@ proof fn time_moves_on(
   claim (frame.time_ms.units + 1) * settings.max_rate.units
     > earlier.size * trace.frame_ms.units * 10_000
 
+  // The microsecond after its time is past `picoseconds`, which `time_agrees` bounds from below.
   prove (frame.time_ms.units + 1) * 1_000_000 * settings.max_rate.units
     > picoseconds * settings.max_rate.units
 }
